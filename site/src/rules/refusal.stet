@@ -1,6 +1,13 @@
 // The reasons for which a change to the club can be refused, in the words that the page shows.
 pub table Refusal   | message: Str {
   not_found         | "That's no longer in the register."
+  blank_name        | "A name can't be left blank."
+  member_name_taken | "Another member has that name. Add an initial or a nickname."
+  office_name_taken | "There's already an office with that name."
+  office_in_use     | "Move that office's members to another one first."
+  member_has_left   | "That member has left the club."
+  future_date       | "The date can't be in the future."
+  own_item          | "People can't swap with themselves."
   ring_has_moved_on | "That ring isn't at this step any more."
   handovers_begun   | "Handovers have begun in that ring, so someone would be left with nothing. Finish it, or have the things returned first."
 }

@@ -1,0 +1,72 @@
+// The club is everything that the volunteer records. Its fields can only be changed in this module
+// and its parts, so the claims below hold whatever the page does.
+part club_people, club_items
+
+import json { Json }
+import time { Date }
+import unicode
+import ./ids { ItemId, MemberId, OfficeId }
+import ./refusal { Refusal }
+
+pub data Member { name: Text, office: OfficeId, has_left: Bool = false }
+
+// The facts about an item that can be corrected later.
+pub data Listing {
+  name: Text,
+  picture: Text,
+  offered_on: Date,
+  note: Text = "",
+  is_bulky: Bool = false,  // A bulky item can only go to someone in its owner's office.
+}
+
+pub data Item { owner: MemberId, listing: Listing, is_withdrawn: Bool = false }
+
+// The owner of `gives` would accept `gets` for it.
+pub data Wish { gives: ItemId, gets: ItemId }
+
+pub type Club {
+  pub readonly offices: Map<OfficeId, Text> = Map(),
+  pub readonly members: Map<MemberId, Member> = Map(),
+  pub readonly items: Map<ItemId, Item> = Map(),
+  pub readonly wishes: Set<Wish> = Set(),
+  pub readonly turned_down: Set<Wish> = Set(),  // People said no to these, and aren't asked again.
+  next_id: Int = 1,
+}
+  // Records only refer to others that exist.
+  claim every _, member in @members { @offices.has(member.office) }
+  claim every _, item in @items { @members.has(item.owner) }
+  claim every wish in @wishes { @items.has(wish.gives) and @items.has(wish.gets) }
+  // A new record never takes the place of an old one.
+  claim every id, _ in @offices { Int(id) < @next_id }
+  claim every id, _ in @members { Int(id) < @next_id }
+  claim every id, _ in @items { Int(id) < @next_id }
+
+pub Club is Json
+
+pub fn Club.new() -> Club { Club {} }
+
+// These lookups are for ids that were read from this same club.
+pub fn Club.member(self, id: MemberId) -> read Member {
+  @members.get(id) else panic("no member has this id")
+}
+
+pub fn Club.item(self, id: ItemId) -> read Item { @items.get(id) else panic("no item has this id") }
+
+pub fn Club.owner(self, id: ItemId) -> read Member { @member(@item(id).owner) }
+
+pub fn Club.office_name(self, id: MemberId) -> Str {
+  @offices.get(@member(id).office) else panic("every member has an office")
+}
+
+fn Club.take_id(edit self) -> Int {
+  @next_id += 1
+  @next_id - 1
+}
+
+fn tidy_name(typed: Str) -> Text {
+  name = unicode.trim(typed)
+  if name.is_empty() { fail Refusal.blank_name }
+  name
+}
+
+fn are_same_name(a: Str, b: Str) -> Bool { unicode.name_key(a) == unicode.name_key(b) }

@@ -1,0 +1,47 @@
+import ./helpers { club_of, item_id, listing, member_id, today, wish }
+
+test "names are trimmed, and can't be blank or repeated" {
+  var club = Club()
+  leeds = club.add_office(" Leeds ")
+  ana = club.add_member("\u{a0}Ána ", leeds)
+  expect club.member(ana).name == "Ána" and club.office_name(ana) == "Leeds"
+  expect club.add_member("  ", leeds) fails Refusal.blank_name
+  expect club.add_member("áNA", leeds) fails Refusal.member_name_taken
+  expect club.add_office("LEEDS") fails Refusal.office_name_taken
+  expect club.office_named("leeds") == leeds
+
+  club.change_member(ana, "ÁNA", leeds)
+  expect club.member(ana).name == "ÁNA"
+}
+
+test "only an empty office can be removed" {
+  var club = Club()
+  leeds = club.add_office("Leeds")
+  york = club.add_office("York")
+  ana = club.add_member("Ana", leeds)
+  expect club.rename_office(york, "leeds") fails Refusal.office_name_taken
+  expect club.remove_office(leeds) fails Refusal.office_in_use
+
+  club.change_member(ana, "Ana", york)
+  club.remove_office(leeds)
+  expect club.offices.values() == ["York"]
+  expect club.add_member("Ben", leeds) fails Refusal.not_found
+}
+
+test "an item can't be offered in the future" {
+  var club = club_of([("Ana", "bike", 0)], "")
+  tomorrow = listing("tent", days: -1)
+  expect club.add_item(member_id(club, "Ana"), tomorrow, today) fails Refusal.future_date
+  expect club.change_item(item_id(club, "bike"), tomorrow, today) fails Refusal.future_date
+}
+
+test "a wish is for someone else's item, and the latest answer counts" {
+  var club = club_of([("Ana", "bike", 0), ("Ana", "lamp", 0), ("Ben", "tent", 0)], "bike>tent")
+  expect club.add_wish(wish(club, "bike>lamp")) fails Refusal.own_item
+
+  for_tent = wish(club, "bike>tent")
+  club.turn_down(for_tent)
+  expect club.wishes.is_empty() and club.turned_down.has(for_tent)
+  club.add_wish(for_tent)
+  expect club.wishes.has(for_tent) and club.turned_down.is_empty()
+}

@@ -1,0 +1,51 @@
+// Items, and what their owners would accept for them.
+part of club
+
+pub fn Club.add_item(edit self, owner: MemberId, listing: Listing, today: Date) -> ItemId {
+  tidied = tidy_listing(listing, today)
+  member = @members.get(owner) else fail Refusal.not_found
+  if member.has_left { fail Refusal.member_has_left }
+
+  id = ItemId(@take_id())
+  @items[id] = Item { owner, listing: tidied }
+  id
+}
+
+pub fn Club.change_item(edit self, id: ItemId, listing: Listing, today: Date) {
+  tidied = tidy_listing(listing, today)
+  edit item = @items.get(id) else fail Refusal.not_found
+  item.listing = tidied
+}
+
+fn tidy_listing(listing: Listing, today: Date) -> Listing {
+  if listing.offered_on > today { fail Refusal.future_date }
+  Listing { ..listing, name: tidy_name(listing.name), note: unicode.trim(listing.note) }
+}
+
+pub fn Club.add_wish(edit self, wish: Wish) {
+  claim if succeeds { @wishes.has(wish) }
+  claim every other: Wish {
+    other == wish or @wishes.has(other) == (old @wishes).has(other)
+  }
+
+  given = @items.get(wish.gives) else fail Refusal.not_found
+  wanted = @items.get(wish.gets) else fail Refusal.not_found
+  if given.owner == wanted.owner { fail Refusal.own_item }
+
+  @wishes.add(wish)
+  @turned_down.swap_remove(wish)
+}
+
+pub fn Club.remove_wish(edit self, wish: Wish) {
+  claim if succeeds { not @wishes.has(wish) }
+
+  @wishes.swap_remove(wish)
+}
+
+// Records that the owner said no to this trade.
+pub fn Club.turn_down(edit self, wish: Wish) {
+  claim if succeeds { not @wishes.has(wish) and @turned_down.has(wish) }
+
+  @remove_wish(wish)
+  @turned_down.add(wish)
+}

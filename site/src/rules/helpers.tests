@@ -1,0 +1,43 @@
+// Builds small clubs for tests from a few words.
+import time { Date }
+import ./club { Club, Listing, Wish }
+import ./ids { ItemId, MemberId }
+
+pub const today = Date.of(2027, 1, 8) else panic("this is a date")
+
+pub fn days_ago(days: Int) -> Date { today.plus_days(-days) else panic("this is a date") }
+
+pub fn listing(name: Str, days: Int = 0) -> Listing {
+  Listing { name, picture: "📦", offered_on: days_ago(days) }
+}
+
+// Each offer is a member, an item and how many days ago it was offered. The wishes are written as
+// in "bike>tent tent>guitar", where the bike's owner would accept the tent. Everyone is in Leeds.
+pub fn club_of(offers: [(Str, Str, Int)], wishes: Str) -> Club {
+  var club = Club()
+  office = club.add_office("Leeds")
+  for (owner, item, days) in offers {
+    if not club.members.any((_, member) => member.name == owner) {
+      _ = club.add_member(owner, office)
+    }
+
+    _ = club.add_item(member_id(club, owner), listing(item, days: days), today)
+  }
+
+  for written in wishes.words() { club.add_wish(wish(club, written)) }
+
+  club
+}
+
+pub fn member_id(club: Club, name: Str) -> MemberId {
+  club.members.keys().first_where(id => club.member(id).name == name) else panic("no such member")
+}
+
+pub fn item_id(club: Club, name: Str) -> ItemId {
+  club.items.keys().first_where(id => club.item(id).listing.name == name) else panic("no such item")
+}
+
+pub fn wish(club: Club, written: Str) -> Wish {
+  (gives, some(gets)) = written.cut('>') else panic("a wish has a > in it")
+  Wish { gives: item_id(club, gives), gets: item_id(club, gets) }
+}
