@@ -1,12 +1,14 @@
 // The club is everything that the volunteer records. Its fields can only be changed in this module
 // and its parts, so the claims below hold whatever the page does.
-part club_people, club_items
+part club_people, club_items, club_rings
 
 import json { Json }
 import time { Date }
 import unicode
-import ./ids { ItemId, MemberId, OfficeId }
+import ./circle { Circle, Trade }
+import ./ids { ItemId, MemberId, OfficeId, RingId }
 import ./refusal { Refusal }
+import ./ring { Cause, Ring }
 
 pub data Member { name: Text, office: OfficeId, has_left: Bool = false }
 
@@ -30,18 +32,46 @@ pub type Club {
   pub readonly items: Map<ItemId, Item> = Map(),
   pub readonly wishes: Set<Wish> = Set(),
   pub readonly turned_down: Set<Wish> = Set(),  // People said no to these, and aren't asked again.
+  pub readonly rings: Map<RingId, Ring> = Map(),
   next_id: Int = 1,
 }
+  // Everyone in a ring gives an item of their own, and gets one that they said they'd accept for
+  // it.
+  claim every _, ring in @rings {
+    if ring.holds_items() {
+      every trade in ring.circle.trades { is_wanted(trade, @items, @wishes) }
+    }
+  }
+  // No item is in two active rings, and none that has been swapped is in another.
+  // allow(slow-guard): a club starts some hundreds of rings in all.
+  claim every id, ring in @rings {
+    every other_id, other in @rings { id == other_id or not compete(ring, other) }
+  }
   // Records only refer to others that exist.
   claim every _, member in @members { @offices.has(member.office) }
   claim every _, item in @items { @members.has(item.owner) }
   claim every wish in @wishes { @items.has(wish.gives) and @items.has(wish.gets) }
+  claim every _, ring in @rings {
+    every trade in ring.circle.trades { @members.has(trade.member) and @items.has(trade.gives) }
+  }
   // A new record never takes the place of an old one.
   claim every id, _ in @offices { Int(id) < @next_id }
   claim every id, _ in @members { Int(id) < @next_id }
   claim every id, _ in @items { Int(id) < @next_id }
+  claim every id, _ in @rings { Int(id) < @next_id }
 
 pub Club is Json
+
+fn is_wanted(trade: Trade, items: Map<ItemId, Item>, wishes: Set<Wish>) -> Bool {
+  item = items.get(trade.gives) else return false
+  item.owner == trade.member and not item.is_withdrawn and wishes.has(wish_for(trade))
+}
+
+fn compete(a: Ring, b: Ring) -> Bool {
+  a.holds_items() and b.holds_items() and a.circle.overlaps(b.circle)
+}
+
+pub fn wish_for(trade: Trade) -> Wish { Wish { gives: trade.gives, gets: trade.gets } }
 
 pub fn Club.new() -> Club { Club {} }
 

@@ -39,7 +39,12 @@ pub fn Club.add_wish(edit self, wish: Wish) {
 pub fn Club.remove_wish(edit self, wish: Wish) {
   claim if succeeds { not @wishes.has(wish) }
 
+  if @rings.any((_, ring) => relies_on(ring, wish)) { fail Refusal.wish_in_ring }
   @wishes.swap_remove(wish)
+}
+
+fn relies_on(ring: Ring, wish: Wish) -> Bool {
+  ring.holds_items() and ring.circle.trades.any(trade => wish_for(trade) == wish)
 }
 
 // Records that the owner said no to this trade.

@@ -1,5 +1,6 @@
 // Builds small clubs for tests from a few words.
 import time { Date }
+import ./circle { Circle }
 import ./club { Club, Listing, Wish }
 import ./ids { ItemId, MemberId }
 
@@ -40,4 +41,10 @@ pub fn item_id(club: Club, name: Str) -> ItemId {
 pub fn wish(club: Club, written: Str) -> Wish {
   (gives, some(gets)) = written.cut('>') else panic("a wish has a > in it")
   Wish { gives: item_id(club, gives), gets: item_id(club, gets) }
+}
+
+// Returns the circle in which each of these items is swapped for the next.
+pub fn circle_of(club: Club, items: Str) -> Circle {
+  ids = items.words().list().map(name => item_id(club, name))
+  club.circle_through(ids) else panic("these items don't make a circle")
 }

@@ -8,6 +8,8 @@ pub table Refusal   | message: Str {
   member_has_left   | "That member has left the club."
   future_date       | "The date can't be in the future."
   own_item          | "People can't swap with themselves."
+  wish_in_ring      | "A ring depends on that wish. Record a withdrawal from the ring instead."
+  ring_unavailable  | "That ring can't be started any more."
   ring_has_moved_on | "That ring isn't at this step any more."
   handovers_begun   | "Handovers have begun in that ring, so someone would be left with nothing. Finish it, or have the things returned first."
 }

@@ -1,0 +1,78 @@
+// Starting rings and seeing them through.
+part of club
+
+// Returns the ring that an item is in, or was swapped in.
+pub fn Club.ring_holding(self, item: ItemId) -> RingId? {
+  for id, ring in @rings {
+    if ring.holds_items() and ring.circle.has_item(item) { return id }
+  }
+
+  none
+}
+
+// Returns the items that can go into a new ring, in the order in which they were recorded.
+pub fn Club.free_items(self) -> List<ItemId> {
+  var held = Set<ItemId>()
+  for _, ring in @rings {
+    if ring.holds_items() { held.extend(ring.circle.trades.map(trade => trade.gives)) }
+  }
+
+  @items.keys().filter(id => not @item(id).is_withdrawn and not held.has(id))
+}
+
+// Whether an item can get to the owner of another.
+pub fn Club.can_deliver(self, wish: Wish) -> Bool {
+  not @item(wish.gets).listing.is_bulky or @owner(wish.gets).office == @owner(wish.gives).office
+}
+
+pub fn Club.circle_through(self, items: [ItemId]) -> Circle? {
+  Circle.of(items.map(id => (@item(id).owner, id)))
+}
+
+pub fn Club.can_start(self, circle: Circle) -> Bool {
+  circle.trades.all(trade => is_wanted(trade, @items, @wishes))
+    and circle.trades.all(trade => @can_deliver(wish_for(trade)))
+    and not @rings.any((_, ring) => ring.holds_items() and ring.circle.overlaps(circle))
+}
+
+pub fn Club.start_ring(edit self, circle: Circle, today: Date) -> RingId {
+  claim succeeds == (old self).can_start(circle)
+  claim if fails { identical(self, old self) }
+  claim if succeeds { @rings.get(result) is some(ring) and ring.circle == circle }
+  claim if succeeds { @rings.get(result) is some(ring) and ring.agreed.is_empty() }
+
+  if not @can_start(circle) { fail Refusal.ring_unavailable }
+
+  id = RingId(@take_id())
+  @rings[id] = Ring(circle, today)
+  id
+}
+
+pub fn Club.set_agreed(edit self, id: RingId, member: MemberId, has_agreed: Bool) {
+  edit ring = @rings.get(id) else fail Refusal.not_found
+  ring.set_agreed(member, has_agreed)
+}
+
+pub fn Club.set_handed_over(
+  edit self,
+  id: RingId,
+  member: MemberId,
+  is_handed_over: Bool,
+  today: Date,
+) {
+  edit ring = @rings.get(id) else fail Refusal.not_found
+  ring.set_handed_over(member, is_handed_over, today)
+}
+
+// Nobody is promised an item that someone else is promised too, or has already been given.
+pub proof fn no_item_is_promised_twice(
+  club: Club,
+  a: RingId,
+  b: RingId,
+  mine: Trade,
+  yours: Trade,
+) {
+  require club.rings.get(a) is some(ring) and ring.holds_items() and ring.circle.trades.has(mine)
+  require club.rings.get(b) is some(ring) and ring.holds_items() and ring.circle.trades.has(yours)
+  claim if mine.gets == yours.gets { a == b and mine == yours }
+}
