@@ -1,6 +1,6 @@
 // The club is everything that the volunteer records. Its fields can only be changed in this module
 // and its parts, so the claims below hold whatever the page does.
-part club_people, club_items, club_rings
+part club_people, club_items, club_rings, club_withdrawals
 
 import json { Json }
 import time { Date }
@@ -46,6 +46,10 @@ pub type Club {
   // allow(slow-guard): a club starts some hundreds of rings in all.
   claim every id, ring in @rings {
     every other_id, other in @rings { id == other_id or not compete(ring, other) }
+  }
+  // A ring's trades never change once it has started, so an agreement always means the same thing.
+  claim every method {
+    every id, ring in old @rings { @rings.get(id) is some(now) and now.circle == ring.circle }
   }
   // Records only refer to others that exist.
   claim every _, member in @members { @offices.has(member.office) }

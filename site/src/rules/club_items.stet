@@ -17,6 +17,10 @@ pub fn Club.change_item(edit self, id: ItemId, listing: Listing, today: Date) {
   item.listing = tidied
 }
 
+pub fn Club.items_of(self, member: MemberId) -> List<ItemId> {
+  @items.keys().filter(id => @item(id).owner == member)
+}
+
 fn tidy_listing(listing: Listing, today: Date) -> Listing {
   if listing.offered_on > today { fail Refusal.future_date }
   Listing { ..listing, name: tidy_name(listing.name), note: unicode.trim(listing.note) }

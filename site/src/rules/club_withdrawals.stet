@@ -1,0 +1,66 @@
+// The ways to back out. Each calls off the rings that it affects, which frees their other items.
+part of club
+
+// The volunteer stops a ring. Nobody's wishes change, so it may be proposed again.
+pub fn Club.cancel_ring(edit self, id: RingId, today: Date) { @call_off(id, :canceled, today) }
+
+// A member no longer wants what the ring would bring them. That wish goes, so that the same ring
+// isn't proposed again.
+pub fn Club.decline(edit self, id: RingId, member: MemberId, today: Date) {
+  ring = @rings.get(id) else fail Refusal.not_found
+  trade = ring.circle.trades.first_where(it => it.member == member) else fail Refusal.not_found
+  wish = wish_for(trade)
+
+  @call_off(id, :declined(member), today)
+  @turn_down(wish)
+}
+
+pub fn Club.withdraw_item(edit self, id: ItemId, today: Date) {
+  claim if succeeds { @items.get(id) is some(item) and item.is_withdrawn }
+
+  owner = (@items.get(id) else fail Refusal.not_found).owner
+  @take_off_offer(id, :withdrew_item(owner), today)
+}
+
+// The item's wait starts again, since it wasn't waiting while it was withdrawn.
+pub fn Club.offer_again(edit self, id: ItemId, today: Date) {
+  edit item = @items.get(id) else fail Refusal.not_found
+  if @members.get(item.owner)?.has_left == true { fail Refusal.member_has_left }
+  if not item.is_withdrawn { return }
+
+  item.is_withdrawn = false
+  item.listing.offered_on = today
+}
+
+// Withdraws all that a member hasn't swapped, or nothing if one of their rings has to be finished.
+pub fn Club.leave(edit self, member: MemberId, today: Date) {
+  if not @members.has(member) { fail Refusal.not_found }
+
+  theirs = @rings.values().filter(ring => ring.is_active() and ring.circle.has_member(member))
+  if not theirs.all(ring => ring.can_call_off()) { fail Refusal.handovers_begun }
+
+  for id in @items_of(member).filter(item => not @is_swapped(item)) {
+    @take_off_offer(id, :left_club(member), today)
+  }
+
+  @set_left(member, true)
+}
+
+pub fn Club.rejoin(edit self, member: MemberId) { @set_left(member, false) }
+
+fn Club.set_left(edit self, id: MemberId, has_left: Bool) {
+  edit member = @members.get(id) else fail Refusal.not_found
+  member.has_left = has_left
+}
+
+fn Club.take_off_offer(edit self, id: ItemId, cause: Cause, today: Date) {
+  if @ring_holding(id) is some(ring) { @call_off(ring, cause, today) }
+
+  edit item = @items.get(id) else fail Refusal.not_found
+  item.is_withdrawn = true
+}
+
+fn Club.call_off(edit self, id: RingId, cause: Cause, today: Date) {
+  edit ring = @rings.get(id) else fail Refusal.not_found
+  ring.call_off(cause, today)
+}
