@@ -48,3 +48,8 @@ pub fn circle_of(club: Club, items: Str) -> Circle {
   ids = items.words().list().map(name => item_id(club, name))
   club.circle_through(ids) else panic("these items don't make a circle")
 }
+
+// Writes a circle as `circle_of` reads it.
+pub fn item_names(club: Club, circle: Circle) -> Text {
+  circle.trades.map(trade => club.item(trade.gives).listing.name).join(" ")
+}
