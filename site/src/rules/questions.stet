@@ -1,0 +1,58 @@
+// Finds rings that lack a single wish, so that the volunteer knows whom to ask about what.
+import ./circle { Circle, max_people }
+import ./club { Club, Wish }
+import ./graph { Graph }
+import ./ids { MemberId }
+import ./plan { Plan }
+import ./queue
+
+// If this wish were added, the circle could be started. The circle's first person is the one for
+// whom the question is asked, and its last is the one to ask.
+pub data Question { key wish: Wish, circle: Circle }
+
+// Returns questions that would help people who have no proposal, the longest wait first. They use
+// only items that the proposals leave over, and no two questions share an item.
+pub fn worth_asking(club: Club, plan: Plan, limit: Size) -> List<Question> {
+  places = queue.of(club)
+  var spare = club.free_items().filter(item => plan.circle_with(item) is none)
+  var unserved = Set.of(places.map(place => place.member).filter(it => not plan.serves(it)))
+  var graph = Graph(club, places, spare), questions = List<Question>()
+
+  for person, place in places {
+    if questions.size == limit { break }
+    if not unserved.has(place.member) { continue }
+    question = best_question(club, graph, person, unserved) else continue
+
+    unserved.retain(member => not question.circle.has_member(member))
+    spare.retain(item => not question.circle.has_item(item))
+    graph = Graph(club, places, spare)
+    questions.push(question)
+  }
+
+  questions
+}
+
+// The best question helps the most people, and then makes the shortest ring.
+fn best_question(club: Club, graph: Graph, person: Size, unserved: Set<MemberId>) -> Question? {
+  var best: Question? = none, most_helped = 0
+  for size in 2..=max_people {
+    for start, node in graph.nodes {
+      if node.person != person { continue }
+      graph.visit_paths(start, size, 0, path => {
+        wish = Wish { gives: graph.nodes[path[size - 1]].item, gets: node.item }
+        helped = path.count(each => unserved.has(club.item(graph.nodes[each].item).owner))
+        if helped > most_helped and is_open(club, wish) {
+          (best, most_helped) = (Question { wish, circle: graph.circle(club, path) }, helped)
+        }
+
+        most_helped < size
+      })
+    }
+  }
+
+  best
+}
+
+fn is_open(club: Club, wish: Wish) -> Bool {
+  club.can_deliver(wish) and not club.wishes.has(wish) and not club.turned_down.has(wish)
+}
