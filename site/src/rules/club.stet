@@ -86,6 +86,8 @@ pub fn Club.member(self, id: MemberId) -> read Member {
 
 pub fn Club.item(self, id: ItemId) -> read Item { @items.get(id) else panic("no item has this id") }
 
+pub fn Club.ring(self, id: RingId) -> read Ring { @rings.get(id) else panic("no ring has this id") }
+
 pub fn Club.owner(self, id: ItemId) -> read Member { @member(@item(id).owner) }
 
 pub fn Club.office_name(self, id: MemberId) -> Str {
