@@ -1,0 +1,43 @@
+import ./ring_card { RingCard, TradeRow }
+import ./ring_diagram { RingDiagram }
+import ../rules/circle { Circle }
+import ../rules/standing
+import ../state
+import ../words
+
+pub fn start(circle: Circle) {
+  news = "Started a ring for {words.people_in(state.club, circle)}."
+  state.change_and_tell(news, (edit club, today) => _ = club.start_ring(circle, today))
+}
+
+pub view ProposalCard(circle: Circle) {
+  live front = state.places.first_where(place => circle.has_member(place.member))
+
+  <RingCard circle={circle} class="proposal">
+    view drawing() {
+      <RingDiagram circle={circle} caption={words.kind_of(circle)}/>
+    }
+    view badges() {
+      if standing.is_replacement(state.club, circle) {
+        <span class="badge warning">"Replacement"</span>
+      }
+    }
+
+    <ol class="trades">
+      for position in 0..circle.size() { <TradeRow circle={circle} position={position}/> }
+    </ol>
+    <footer>
+      if @front is some(place) {
+        name = words.short_name(state.club, place.member)
+        <p class="reason">"{name} has waited {words.days(place.since, state.today)}."</p>
+      }
+      <button
+        class="primary"
+        aria-label="Start ring for {words.people_in(state.club, circle)}"
+        on.click={start(circle)}
+      >
+        "Start ring"
+      </button>
+    </footer>
+  </RingCard>
+}

@@ -1,0 +1,60 @@
+import test_tabs { css, open_tab, wait }
+
+with test_tabs
+
+test "the example's proposals are listed with the longest wait first" {
+  tab = open_tab("/")
+  expect tab.texts(css("h1")) == ["9 of the 12 people waiting can swap"]
+  expect tab.texts(css(".proposal h3"))
+    == ["Ana, Ben and Chloe", "Dev, Elin, Farah and Gus", "Hana and Ivan"]
+  expect tab.texts(css(".proposal .caption")) == ["Ring of three", "Ring of four", "Direct swap"]
+  expect tab.texts(css(".reason"))
+    == ["Ana has waited 64 days.", "Dev has waited 52 days.", "Hana has waited 15 days."]
+}
+
+test "a proposal says who gives what to whom, and where it has to go" {
+  tab = open_tab("/")
+  card = `[aria-label="Dev, Elin, Farah and Gus"]`
+  expect tab.texts(css("{card} .gives")) == [
+    "gives Espresso machine to Gus in Glasgow",
+    "gives Film camera to Dev in Bristol",
+    "gives Sewing machine to Elin in Glasgow",
+    "gives Telescope to Farah in Bristol",
+  ]
+  expect tab.texts(css(`[aria-label="Ana, Ben and Chloe"] .gets`)) == [
+    "gets Two-person tent from Ben",
+    "gets Acoustic guitar from Chloe",
+    "gets Road bike from Ana",
+  ]
+}
+
+test "the drawing sends each item from its owner to the person who wants it" {
+  tab = open_tab("/")
+  card = `[aria-label="Dev, Elin, Farah and Gus"]`
+  for (part, text, place) in [
+    (".person", "Dev", "0.0 -104.0"),
+    (".parcel", "☕", "73.5 -73.5"),
+    (".person", "Gus", "104.0 0.0"),
+    (".parcel", "🔭", "73.5 73.5"),
+    (".person", "Farah", "0.0 104.0"),
+  ] {
+    expect tab.attribute(css("{card} {part}", text: text), "transform") == "translate({place})"
+  }
+}
+
+test "the queue gives each wait, and marks those who have no ring" {
+  tab = open_tab("/")
+  expect tab.texts(css(".queue .name"))[..4] == ["Ana Ruiz", "Dev Patel", "Ben Okafor", "Rosa Lind"]
+  expect tab.texts(css(".queue .wait"))[..4] == ["64 days", "52 days", "41 days", "33 days"]
+  expect tab.texts(css(".queue li:has(.warning) .name"))
+    == ["Rosa Lind", "Marco Rossi", "Tom Becker"]
+}
+
+test "a started ring leaves the proposals, for good, and waits grow overnight" {
+  tab = open_tab("/")
+  tab.click("Start ring for Ana, Ben and Chloe")
+  tab.reload()
+  expect tab.texts(css("h1")) == ["6 of the 9 people waiting can swap"]
+  wait(24h)
+  expect tab.texts(css(".reason")) == ["Dev has waited 53 days.", "Hana has waited 16 days."]
+}

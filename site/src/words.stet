@@ -1,0 +1,58 @@
+// The phrases that several screens share.
+import time { Date }
+import ./rules/circle { Circle }
+import ./rules/club { Club }
+import ./rules/ids { ItemId, MemberId }
+import ./rules/queue
+
+// Returns a member's first name, or their whole name if another member has the same first name.
+pub fn short_name(club: Club, id: MemberId) -> Str {
+  name = club.member(id).name
+  first = first_word(name)
+  if club.members.count((_, other) => first_word(other.name) == first) > 1 { name } else { first }
+}
+
+fn first_word(name: Str) -> Str { name.cut(' ').0 }
+
+pub fn item_name(club: Club, id: ItemId) -> Str { club.item(id).listing.name }
+
+// This gives "Ben's Tent", since two people may each offer a tent.
+pub fn owned_item(club: Club, id: ItemId) -> Text {
+  "{short_name(club, club.item(id).owner)}’s {item_name(club, id)}"
+}
+
+// This gives "Ana, Ben and Chloe".
+pub fn names(club: Club, members: [MemberId]) -> Text {
+  var most = members.map(id => short_name(club, id))
+  last = most.pop() else return ""
+  if most.is_empty() { last } else { "{most.join(", ")} and {last}" }
+}
+
+pub fn people_in(club: Club, circle: Circle) -> Text {
+  names(club, circle.trades.map(trade => trade.member))
+}
+
+pub fn kind_of(circle: Circle) -> Str {
+  match circle.size() {
+    2 => "Direct swap"
+    3 => "Ring of three"
+    else => "Ring of four"
+  }
+}
+
+pub fn days(since: Date, today: Date) -> Text {
+  queue.days_since(since, today).with_noun("day", "days")
+}
+
+pub fn shortened(text: Str, max_chars: Size) -> Text {
+  if text.char_count() <= max_chars { return text }
+
+  var start = ""
+  for char in text.chars {
+    if start.char_count() + 1 < max_chars { start.push_char(char) }
+  }
+
+  "{start}…"
+}
+
+expect shortened("Zoë", 3) == "Zoë" and shortened("Zoë-Marie", 4) == "Zoë…"
