@@ -58,3 +58,15 @@ main [tabindex="-1"] { outline: none }
 .queue li { display: flex; gap: 0.6rem; align-items: center; padding-block: 0.25rem }
 .queue .name { flex: 1 }
 .queue .wait { min-width: 3.6rem; text-align: end; white-space: nowrap; color: var(--muted-foreground); font-variant-numeric: tabular-nums }
+
+/* Rings that have started */
+.steps { display: flex; flex-wrap: wrap; gap: 0.25rem 1rem; align-items: center }
+.steps label { display: flex; gap: 0.4rem; align-items: center; white-space: nowrap }
+.steps label:has(:disabled:not(:checked)) { color: var(--muted-foreground) }
+.blank { justify-items: center; padding: 2.5rem 1.5rem; text-align: center; color: var(--muted-foreground) }
+
+.history header { display: flex; flex-wrap: wrap; gap: 0.25rem 1rem; align-items: baseline }
+.history li { display: flex; flex-wrap: wrap; gap: 0.35rem 1rem; align-items: center; padding-block: 0.6rem; border-top: 1px solid var(--border) }
+.history li div { flex: 1 1 14rem }
+.history .pictures { width: 7rem; font-size: 1.3rem; white-space: nowrap }
+.called-off .pictures { filter: grayscale(1); opacity: 0.6 }

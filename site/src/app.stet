@@ -4,33 +4,53 @@ import icons { Icon }
 import site
 import widgets/toasts
 import ./screens/proposals { Proposals }
+import ./screens/rings { Rings }
+import ./state
 
 const config = site.Config { base: "./" }
 
 table Screen | label: Str {
   proposals  | "Proposals"
+  rings      | "Rings"
 }
 
-table icon_for(screen: Screen) -> icons.Drawing { :proposals => icons.sparkles }
+table icon_for(screen: Screen) -> icons.Drawing {
+  :proposals => icons.sparkles
+  :rings     => icons.handshake
+}
 
 view Page(show: Screen = :proposals) at "/" {
   <div class="shell">
-    <header>
-      <a class="brand" href="?show=proposals"><Icon name={icons.refresh_cw}/>"Staff Swap Circle"</a>
-      <nav>
-        for screen in Screen.all {
-          <a href="?show={screen.name}" aria-current={if screen == show { "page" }}>
-            <Icon name={icon_for(screen)}/>
-            {screen.label}
-          </a>
-        }
-      </nav>
-    </header>
+    <TopBar current={show}/>
     <main>
       match show {
         :proposals => <Proposals/>
+        :rings => <Rings/>
       }
     </main>
   </div>
   <toasts.ToastList/>
+}
+
+view TopBar(current: Screen) {
+  <header>
+    <a class="brand" href="?show=proposals"><Icon name={icons.refresh_cw}/>"Staff Swap Circle"</a>
+    <nav>
+      for screen in Screen.all {
+        <a href="?show={screen.name}" aria-current={if screen == current { "page" }}>
+          <Icon name={icon_for(screen)}/>
+          {screen.label}
+          if screen is :rings and not state.active_rings.is_empty() {
+            <span class="badge count" aria-hidden="true">"{state.active_rings.size}"</span>
+          }
+        </a>
+      }
+    </nav>
+    <div class="row">
+      <button class="ghost" aria-label="Undo" disabled={not state.can_undo} on.click={state.undo()}>
+        <Icon name={icons.undo_2}/>
+        <span class="wide-only">"Undo"</span>
+      </button>
+    </div>
+  </header>
 }

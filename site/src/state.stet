@@ -3,6 +3,7 @@ import json { Json }
 import locale
 import storage
 import time { Date }
+import extra/undo { History }
 import widgets/toasts
 import ./rules/club { Club }
 import ./rules/example
@@ -12,15 +13,25 @@ import ./rules/refusal { Refusal }
 
 data Saved is Json { club: Club, is_example: Bool = false }
 
+// What was saved before a change, and what that change was.
+data Version { saved: Saved, news: Text }
+
 pub var today = local_today()
 
 var first_visit = example_saved()
 
-live store = storage.slot("swap-circle", @first_visit)
+var history = History<Version>.new(max_steps: 50)
+
+// Undo would erase what another tab has saved, so that clears the history.
+live store = storage.slot("swap-circle", @first_visit, on.outside_change: @history.clear())
 
 pub live club = @store.value.club
 pub live places = queue.of(@club)
 pub live proposal = plan.propose(@club)
+pub live can_undo = @history.can_undo()
+
+// The newest comes first.
+pub live active_rings = @club.rings.keys().filter(id => @club.ring(id).is_active()).reversed()
 
 // The page may be left open overnight.
 task follow_the_date {
@@ -36,18 +47,36 @@ fn example_saved() -> Saved {
   Saved { club: example.club_as_of(local_today()), is_example: true }
 }
 
-// Saves a change, or fails and saves none of it.
-pub fn change(make_change: pure fn(edit Club, Date) fails Refusal) {
+// Saves a change, or fails and saves none of it. `news` describes it in a sentence.
+pub fn change(news: Str, make_change: pure fn(edit Club, Date) fails Refusal) {
   day = @today
-  @store.change(saved => {
+  before = @store.change(saved => {
     var changed = copy saved.club
     make_change(edit changed, day)
-    saved.club = changed
+    replace(edit saved, Saved { ..saved, club: changed })
   })
+
+  @history.record(Version { saved: before, news })
 }
 
-// This is for a button that has no form in which to show a refusal.
-pub fn change_and_tell(news: Str, make_change: pure fn(edit Club, Date) fails Refusal) {
-  change(make_change) catch refusal { return toasts.show(refusal.message, kind: :error) }
-  toasts.show(news, kind: :success)
+// This is for a control that has no form in which to show a refusal.
+pub fn attempt(news: Str, make_change: pure fn(edit Club, Date) fails Refusal) -> Bool {
+  change(news, make_change) catch refusal {
+    toasts.show(refusal.message, kind: :error)
+    return false
+  }
+
+  true
+}
+
+pub fn attempt_and_tell(news: Str, make_change: pure fn(edit Club, Date) fails Refusal) {
+  if attempt(news, make_change) { toasts.show(news, kind: :success) }
+}
+
+pub fn undo() {
+  var version = Version { saved: @store.value, news: "" }
+  if not @history.undo(edit version) { return }
+
+  @store.set(version.saved)
+  toasts.show("Undone: {version.news}")
 }

@@ -4,6 +4,7 @@ import ./rules/circle { Circle }
 import ./rules/club { Club }
 import ./rules/ids { ItemId, MemberId }
 import ./rules/queue
+import ./rules/ring { Ring }
 
 // Returns a member's first name, or their whole name if another member has the same first name.
 pub fn short_name(club: Club, id: MemberId) -> Str {
@@ -37,6 +38,22 @@ pub fn kind_of(circle: Circle) -> Str {
     2 => "Direct swap"
     3 => "Ring of three"
     else => "Ring of four"
+  }
+}
+
+// Says who got what in a completed ring, or why it was called off.
+pub fn ending(club: Club, ring: Ring) -> Text {
+  match ring.stage {
+    :called_off(_, :declined(member)) => "{short_name(club, member)} turned the trade down."
+    :called_off(_, :withdrew_item(member)) =>
+      "{short_name(club, member)} took their thing off offer."
+    :called_off(_, :left_club(member)) => "{short_name(club, member)} left the club."
+    :called_off(_, :canceled) => "You canceled it."
+    else => {
+      gains =
+        ring.circle.trades.map(it => "{short_name(club, it.member)} got {item_name(club, it.gets)}")
+      "{gains.join(", ")}."
+    }
   }
 }
 

@@ -1,3 +1,4 @@
+import ./clicks
 import ./ring_card { RingCard, TradeRow }
 import ./ring_diagram { RingDiagram }
 import ../rules/circle { Circle }
@@ -7,7 +8,7 @@ import ../words
 
 pub fn start(circle: Circle) {
   news = "Started a ring for {words.people_in(state.club, circle)}."
-  state.change_and_tell(news, (edit club, today) => _ = club.start_ring(circle, today))
+  state.attempt_and_tell(news, (edit club, today) => _ = club.start_ring(circle, today))
 }
 
 pub view ProposalCard(circle: Circle) {
@@ -34,7 +35,7 @@ pub view ProposalCard(circle: Circle) {
       <button
         class="primary"
         aria-label="Start ring for {words.people_in(state.club, circle)}"
-        on.click={start(circle)}
+        on.click={if not clicks.is_repeat(event) { start(circle) }}
       >
         "Start ring"
       </button>

@@ -50,6 +50,13 @@ pub fn Ring.is_active(self) -> Bool { @stage is :agreeing | :final }
 // A completed ring keeps its items for good, so that they can't be traded again.
 pub fn Ring.holds_items(self) -> Bool { @stage is not :called_off(_, _) }
 
+pub fn Ring.ended_on(self) -> Date? {
+  match @stage {
+    :completed(day) | :called_off(day, _) => day
+    :agreeing | :final => none
+  }
+}
+
 pub fn Ring.can_call_off(self) -> Bool { @is_active() and is_nobody(@circle, @handed_over) }
 
 // Records or takes back one person's agreement. The last agreement makes the ring final.

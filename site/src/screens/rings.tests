@@ -1,0 +1,72 @@
+import test_tabs { BrowserTab, css, open_tab }
+
+with test_tabs
+
+fn captions(tab: BrowserTab) -> List<Text> { tab.texts(css(".active .caption")) }
+
+test "a ring is final only when everyone has agreed, and then it's handed over" {
+  tab = open_tab("/")
+  tab.click("Start ring for Ana, Ben and Chloe")
+  tab.click("Rings")
+  expect tab.texts(css("h1")) == ["3 rings under way"] and tab.texts(css("nav .count")) == ["3"]
+  expect captions(tab) == ["0 of 3 agreed", "2 of 3 agreed", "1 of 3 handed over"]
+
+  for name in ["Ana Ruiz", "Ben Okafor", "Ana Ruiz", "Chloe Martin"] { tab.click("{name} agreed") }
+  expect tab.is_visible("Waiting for Ana to agree.") and tab.is_disabled("Ben Okafor handed over")
+  expect tab.texts(css(".active .badge")) == ["Not final yet", "Not final yet", "Final"]
+  expect tab.texts(css(`[aria-label="Ana, Ben and Chloe"] .person.agreed`)) == ["Ben", "Chloe"]
+
+  tab.click("Ana Ruiz agreed")
+  expect tab.texts(css(".active .badge"))[0] == "Final" and tab.is_disabled("Ana Ruiz agreed")
+  tab.click("Ben Okafor handed over")
+  expect tab.is_visible("Waiting for Ana and Chloe to hand over.")
+  expect tab.texts(css(".delivery.done")) == ["⛺", "🧘"]
+
+  for name in ["Ana Ruiz", "Chloe Martin"] { tab.click("{name} handed over") }
+  expect captions(tab) == ["2 of 3 agreed", "1 of 3 handed over"]
+  expect tab.is_visible("6 things have found a new home.")
+  expect tab.texts(css(".history li p")) == [
+    "Ana got Two-person tent, Ben got Acoustic guitar, Chloe got Road bike.",
+    "Hana got Desk lamp, Ivan got Hiking backpack, Gus got E-reader.",
+  ]
+}
+
+test "Undo takes back one step at a time, and says which" {
+  tab = open_tab("/?show=rings")
+  expect tab.is_disabled("Undo")
+  tab.click("Lena Fischer agreed")
+  tab.click("Lena Fischer handed over")
+  tab.click("Undo")
+  expect captions(tab)[0] == "0 of 3 handed over" and tab.is_visible("Undone: Lena handed over.")
+  tab.click("Undo")
+  expect captions(tab)[0] == "2 of 3 agreed" and not tab.is_checked("Lena Fischer agreed")
+  expect tab.is_disabled("Undo")
+}
+
+test "two tabs share one club, and neither can undo the other's work" {
+  first = open_tab("/?show=rings")
+  second = open_tab("/?show=rings")
+  first.click("Lena Fischer agreed")
+  second.click("Jo Campbell handed over")
+  expect captions(first)[0] == "1 of 3 handed over" and first.is_disabled("Undo")
+}
+
+test "a double click starts one ring" {
+  tab = open_tab("/")
+  tab.double_click("Start ring for Hana and Ivan")
+  expect tab.texts(css("nav .count")) == ["3"] and tab.count(css(".toast")) == 1
+}
+
+test "the message to copy says who gives what, and what to do next" {
+  tab = open_tab("/?show=rings")
+  tab.click("Copy message for Jo, Kofi and Lena")
+  expect tab.copied() == """
+    Hi Jo, Kofi and Lena, here is your swap:
+
+    • Jo Campbell gives Roller skates to Lena Fischer (Leeds).
+    • Kofi Mensah gives Record player to Jo Campbell (Leeds).
+    • Lena Fischer gives Cookbooks to Kofi Mensah (Glasgow).
+
+    Please tell me if you agree, and keep hold of your things until everyone has.
+    """
+}
