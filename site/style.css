@@ -18,7 +18,7 @@ main { box-sizing: border-box; width: 100%; max-width: 76rem; margin-inline: aut
 main h1 { font-size: clamp(1.6rem, 4vw, 2.2rem); line-height: 1.15 }
 main h2, main h3, dialog h2 { font-family: var(--font-heading) }
 main h2 { font-size: 1.3rem }
-main p { margin: 0 }
+main :is(p, h2, h3) { margin: 0 }
 main [tabindex="-1"] { outline: none }
 
 .screen-title { display: flex; flex-wrap: wrap; gap: 0.75rem 1.5rem; align-items: end; justify-content: space-between; margin-bottom: 1.25rem }
@@ -70,3 +70,10 @@ main [tabindex="-1"] { outline: none }
 .history li div { flex: 1 1 14rem }
 .history .pictures { width: 7rem; font-size: 1.3rem; white-space: nowrap }
 .called-off .pictures { filter: grayscale(1); opacity: 0.6 }
+
+/* Withdrawals */
+.replacements { padding: 1.1rem; border: 1px dashed var(--thread); border-radius: 18px; background: var(--warning-soft); scroll-margin-top: 6rem }
+.replacements > header { display: flex; align-items: center; justify-content: space-between; margin-bottom: -0.6rem }
+.preview { padding: 0.8rem 1rem; border-radius: var(--radius); background: var(--paper-shade) }
+.outlook { margin: 0.4rem 0 0; padding-inline-start: 1.2rem; color: var(--muted-foreground) }
+.outlook [data-standing="proposed"] { color: var(--success); font-weight: 500 }

@@ -7,9 +7,11 @@ import extra/undo { History }
 import widgets/toasts
 import ./rules/club { Club }
 import ./rules/example
+import ./rules/ids { RingId }
 import ./rules/plan
 import ./rules/queue
 import ./rules/refusal { Refusal }
+import ./rules/standing
 
 data Saved is Json { club: Club, is_example: Bool = false }
 
@@ -18,6 +20,7 @@ data Version { saved: Saved, news: Text }
 
 pub var today = local_today()
 
+var latest_called_off = List<RingId>()
 var first_visit = example_saved()
 
 var history = History<Version>.new(max_steps: 50)
@@ -32,6 +35,10 @@ pub live can_undo = @history.can_undo()
 
 // The newest comes first.
 pub live active_rings = @club.rings.keys().filter(id => @club.ring(id).is_active()).reversed()
+
+// These are the rings that the latest withdrawal called off, unless it has been undone.
+pub live just_called_off =
+  @latest_called_off.filter(id => { @club.rings.get(id) is some(ring) and ring.had_withdrawal() })
 
 // The page may be left open overnight.
 task follow_the_date {
@@ -56,8 +63,12 @@ pub fn change(news: Str, make_change: pure fn(edit Club, Date) fails Refusal) {
     replace(edit saved, Saved { ..saved, club: changed })
   })
 
+  called_off = standing.called_off_between(before.club, @club)
   @history.record(Version { saved: before, news })
+  if not called_off.is_empty() { @latest_called_off = called_off }
 }
+
+pub fn forget_called_off() { @latest_called_off = [] }
 
 // This is for a control that has no form in which to show a refusal.
 pub fn attempt(news: Str, make_change: pure fn(edit Club, Date) fails Refusal) -> Bool {

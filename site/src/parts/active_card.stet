@@ -5,12 +5,15 @@ import widgets/toasts
 import ./clicks
 import ./ring_card { RingCard, TradeRow }
 import ./ring_diagram { RingDiagram }
+import ./withdrawal_dialog { WithdrawalDialog }
+import ../rules/circle { Trade }
 import ../rules/ids { MemberId, RingId }
 import ../rules/ring { Ring }
 import ../state
 import ../words
 
 pub view ActiveCard(id: RingId, ring: Ring) {
+  var withdrawing: Trade? = none
   live people = words.people_in(state.club, ring.circle)
 
   <RingCard circle={ring.circle} class="active">
@@ -35,17 +38,43 @@ pub view ActiveCard(id: RingId, ring: Ring) {
       for position, trade in ring.circle.trades {
         <TradeRow circle={ring.circle} position={position}>
           <Steps id={id} ring={ring} member={trade.member}/>
+          if ring.can_call_off() {
+            <button
+              class="ghost small"
+              aria-label="{state.club.member(trade.member).name} withdraws"
+              on.click={@withdrawing = trade}
+            >
+              "Withdraws…"
+            </button>
+          }
         </TradeRow>
       }
     </ol>
     <footer>
       <p class="reason">{next_step(ring)}</p>
+      if ring.can_call_off() {
+        <button
+          class="ghost"
+          aria-label="Cancel ring for {@people}"
+          on.click={if not clicks.is_repeat(event) { cancel(id, @people) }}
+        >
+          "Cancel ring"
+        </button>
+      }
       <button aria-label="Copy message for {@people}" on.click={await copy_message(ring)}>
         <Icon name={icons.copy_icon}/>
         "Copy message"
       </button>
     </footer>
   </RingCard>
+  if @withdrawing is some(trade) {
+    <WithdrawalDialog id={id} ring={ring} trade={trade} on.close={@withdrawing = none}/>
+  }
+}
+
+fn cancel(id: RingId, people: Str) {
+  news = "Canceled the ring for {people}."
+  state.attempt_and_tell(news, (edit club, today) => club.cancel_ring(id, today))
 }
 
 view Steps(id: RingId, ring: Ring, member: MemberId) {

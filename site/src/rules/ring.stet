@@ -50,6 +50,10 @@ pub fn Ring.is_active(self) -> Bool { @stage is :agreeing | :final }
 // A completed ring keeps its items for good, so that they can't be traded again.
 pub fn Ring.holds_items(self) -> Bool { @stage is not :called_off(_, _) }
 
+pub fn Ring.had_withdrawal(self) -> Bool {
+  @stage is :called_off(_, cause) and cause is not :canceled
+}
+
 pub fn Ring.ended_on(self) -> Date? {
   match @stage {
     :completed(day) | :called_off(day, _) => day

@@ -38,9 +38,10 @@ pub fn of_items(club: Club, plan: Plan) -> Map<ItemId, Standing> {
 
 // A proposal is a replacement if one of its items was last in a ring that someone withdrew from.
 pub fn is_replacement(club: Club, circle: Circle) -> Bool {
+  ids = club.rings.keys()
   circle.trades.any(trade => {
-    latest = club.rings.values().last_where(ring => ring.circle.has_item(trade.gives))
-    latest?.stage is some(:called_off(_, cause)) and cause is not :canceled
+    latest = ids.last_where(id => club.ring(id).circle.has_item(trade.gives))
+    latest is some(id) and club.ring(id).had_withdrawal()
   })
 }
 

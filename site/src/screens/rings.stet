@@ -1,6 +1,7 @@
 // The rings that have started: those under way, and then those that have ended.
 import locale
 import ../parts/active_card { ActiveCard }
+import ../parts/replacements { Replacements }
 import ../rules/ring { Ring }
 import ../state
 import ../words
@@ -22,6 +23,7 @@ pub view Rings() {
     </hgroup>
   </header>
   <section class="cards" aria-label="Rings under way" tabindex="-1">
+    if not state.just_called_off.is_empty() { <Replacements/> }
     for id in state.active_rings { <ActiveCard id={id} ring={state.club.ring(id)}/> }
     if state.active_rings.is_empty() {
       <p class="panel blank">
