@@ -77,3 +77,11 @@ main [tabindex="-1"] { outline: none }
 .preview { padding: 0.8rem 1rem; border-radius: var(--radius); background: var(--paper-shade) }
 .outlook { margin: 0.4rem 0 0; padding-inline-start: 1.2rem; color: var(--muted-foreground) }
 .outlook [data-standing="proposed"] { color: var(--success); font-weight: 500 }
+
+/* The register */
+.titled { display: inline-flex; gap: 0.6rem; align-items: center }
+.offices li { display: flex; gap: 0.4rem; align-items: center; padding-block: 0.2rem }
+.offices .name { flex: 1 }
+.form-dialog { width: min(36rem, 100vw - 2rem) }
+.field { display: grid; gap: 0.35rem }
+.field small { color: var(--muted-foreground) }

@@ -2,7 +2,9 @@
 // from any folder of a plain file host.
 import icons { Icon }
 import site
+import widgets/dialog
 import widgets/toasts
+import ./screens/people { People }
 import ./screens/proposals { Proposals }
 import ./screens/rings { Rings }
 import ./state
@@ -12,11 +14,13 @@ const config = site.Config { base: "./" }
 table Screen | label: Str {
   proposals  | "Proposals"
   rings      | "Rings"
+  people     | "People"
 }
 
 table icon_for(screen: Screen) -> icons.Drawing {
   :proposals => icons.sparkles
   :rings     => icons.handshake
+  :people    => icons.users
 }
 
 view Page(show: Screen = :proposals) at "/" {
@@ -26,9 +30,11 @@ view Page(show: Screen = :proposals) at "/" {
       match show {
         :proposals => <Proposals/>
         :rings => <Rings/>
+        :people => <People/>
       }
     </main>
   </div>
+  <dialog.ConfirmDialog/>
   <toasts.ToastList/>
 }
 

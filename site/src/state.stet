@@ -31,6 +31,7 @@ live store = storage.slot("swap-circle", @first_visit, on.outside_change: @histo
 pub live club = @store.value.club
 pub live places = queue.of(@club)
 pub live proposal = plan.propose(@club)
+pub live standings = standing.of_items(@club, @proposal)
 pub live can_undo = @history.can_undo()
 
 // The newest comes first.

@@ -1,0 +1,74 @@
+import text_search
+import unicode
+import widgets/combobox
+import widgets/toasts
+import ./form_dialog { FormDialog }
+import ../rules/ids { MemberId }
+import ../state
+
+data Draft { name: Text = "", office: Text = "" }
+
+// With no `member`, this adds one.
+pub view MemberDialog(member: MemberId?, on.close) {
+  var initial = draft_of(member)
+  var draft = draft_of(member)
+  var problem: Text? = none
+  live offices = state.club.offices.values().filter(it => text_search.contains(it, @draft.office))
+
+  fn submit() {
+    save(member, @draft) catch refusal {
+      @problem = refusal.message
+      return
+    }
+
+    on.close()
+  }
+
+  <FormDialog
+    title={if member is none { "New member" } else { "Edit member" }}
+    accept="Save"
+    is_edited={@draft != @initial}
+    problem={@problem}
+    on.submit={submit()}
+    on.close={on.close()}
+  >
+    <label>
+      "Name" <input required maxlength="60" autocomplete="off" value={edit @draft.name}/>
+    </label>
+    <div class="field">
+      <label for="office">"Office"</label>
+      <combobox.Combobox
+        id="office"
+        required
+        maxlength="40"
+        text={@draft.office}
+        options={@offices}
+        no_options="This will be a new office."
+        on.input={@draft.office = value}
+        on.pick={@draft.office = value}
+      >
+        view row(office) { {office} }
+      </combobox.Combobox>
+      <small>"Pick an office, or type a new one."</small>
+    </div>
+  </FormDialog>
+}
+
+fn draft_of(member: MemberId?) -> Draft {
+  id = member else return Draft {}
+  Draft { name: state.club.member(id).name, office: state.club.office_name(id) }
+}
+
+fn save(member: MemberId?, draft: Draft) {
+  news = "{if member is none { "Added" } else { "Changed" }} {unicode.trim(draft.name)}."
+  state.change(news, (edit club, _) => {
+    office = club.office_named(draft.office)
+    if member is some(id) {
+      club.change_member(id, draft.name, office)
+    } else {
+      _ = club.add_member(draft.name, office)
+    }
+  })
+
+  toasts.show(news, kind: :success)
+}

@@ -1,0 +1,58 @@
+// Taking an item or a member out of the club, from the register's screens. If that would call off a
+// ring, the volunteer is asked first, and is then shown the replacements.
+import router
+import time { Date }
+import widgets/dialog
+import widgets/toasts
+import ../rules/club { Club }
+import ../rules/ids { ItemId, MemberId }
+import ../rules/standing
+import ../state
+import ../words
+
+type Removal = item(ItemId) | member(MemberId)
+
+pub fn withdraw_item(id: ItemId) {
+  remove(:item(id), "Took {words.owned_item(state.club, id)} off offer.")
+}
+
+pub fn leave(id: MemberId) {
+  remove(:member(id), "{state.club.member(id).name} left the club.")
+}
+
+fn apply(edit club: Club, removal: Removal, today: Date) {
+  match removal {
+    :item(id) => club.withdraw_item(id, today)
+    :member(id) => club.leave(id, today)
+  }
+}
+
+action remove(removal: Removal, news: Text) {
+  skip if running
+
+  var after = copy state.club
+  apply(edit after, removal, state.today) catch refusal {
+    return toasts.show(refusal.message, kind: :error)
+  }
+
+  rings = standing.called_off_between(state.club, after)
+  if not rings.is_empty() {
+    detail = rings.map(
+      id => "The ring of {words.people_in(after, after.ring(id).circle)} depends on this."
+    )
+    title = "Call off {rings.size.with_noun("ring", "rings")}?"
+    if not await dialog.confirm(
+      title,
+      detail: detail.join(" "),
+      accept: "Call off",
+      is_destructive: true,
+    ) {
+      return
+    }
+  }
+
+  if state.attempt(news, (edit club, today) => apply(edit club, removal, today)) {
+    toasts.show(news, kind: :success)
+    if not rings.is_empty() { router.push("?show=rings") }
+  }
+}
