@@ -29,7 +29,7 @@ main [tabindex="-1"] { outline: none }
 @media (max-width: 62rem) { .with-aside { grid-template-columns: minmax(0, 1fr) } }
 
 .panel, .ring-card { background: var(--card); border: 1px solid var(--border); border-radius: 14px; overflow-wrap: anywhere }
-.panel { display: grid; grid-template-columns: minmax(0, 1fr); gap: 0.6rem; padding: 1.1rem }
+.panel { --background: var(--card); display: grid; grid-template-columns: minmax(0, 1fr); gap: 0.6rem; padding: 1.1rem }
 .panel ol, .panel ul, .trades { margin: 0; padding: 0; list-style: none }
 
 /* A ring, proposed or started */
@@ -85,3 +85,22 @@ main [tabindex="-1"] { outline: none }
 .form-dialog { width: min(36rem, 100vw - 2rem) }
 .field { display: grid; gap: 0.35rem }
 .field small { color: var(--muted-foreground) }
+.field-pair { display: grid; grid-template-columns: repeat(auto-fit, minmax(12rem, 1fr)); gap: 0.9rem }
+.named-picture { display: grid; grid-template-columns: minmax(0, 1fr) auto; gap: 0.6rem; align-items: end }
+.picture-button { font-size: 1.3rem }
+.picture-grid { display: grid; grid-template-columns: repeat(7, 1fr) }
+.picture-grid button { padding: 0; font-size: 1.25rem }
+
+.picture { display: grid; flex: none; place-items: center; width: 2.4rem; height: 2.4rem; border-radius: 50%; background: var(--paper-shade); font-size: 1.3rem }
+.stacked { display: inline-grid }
+.stacked small { color: var(--muted-foreground) }
+.things td { white-space: normal }
+.things .title { display: inline; width: auto; font-weight: 600; text-align: start }
+.things .title:hover { text-decoration: underline }
+.wishes { display: flex; flex-wrap: wrap; gap: 0.25rem }
+.wishes li { padding: 0.1rem 0.55rem; border: 1px solid var(--border); border-radius: 1rem; font-size: 0.87rem }
+.wishes .too-far { border-style: dashed; color: var(--muted-foreground) }
+
+.badge[data-standing="waiting"] { background: var(--warning-soft); color: var(--warning) }
+.badge[data-standing="proposed"] { background: var(--selected); color: var(--primary-text) }
+.badge[data-standing="in_ring"] { background: var(--primary); color: var(--primary-foreground) }

@@ -7,6 +7,7 @@ import widgets/toasts
 import ./screens/people { People }
 import ./screens/proposals { Proposals }
 import ./screens/rings { Rings }
+import ./screens/things { Things }
 import ./state
 
 const config = site.Config { base: "./" }
@@ -14,12 +15,14 @@ const config = site.Config { base: "./" }
 table Screen | label: Str {
   proposals  | "Proposals"
   rings      | "Rings"
+  things     | "Things"
   people     | "People"
 }
 
 table icon_for(screen: Screen) -> icons.Drawing {
   :proposals => icons.sparkles
   :rings     => icons.handshake
+  :things    => icons.package
   :people    => icons.users
 }
 
@@ -30,6 +33,7 @@ view Page(show: Screen = :proposals) at "/" {
       match show {
         :proposals => <Proposals/>
         :rings => <Rings/>
+        :things => <Things/>
         :people => <People/>
       }
     </main>

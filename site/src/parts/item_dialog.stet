@@ -1,0 +1,157 @@
+import locale
+import time { Date }
+import unicode
+import widgets/menus
+import widgets/toasts
+import ./form_dialog { FormDialog }
+import ./item_picker { ItemPicker }
+import ../rules/club { Listing }
+import ../rules/ids { ItemId, MemberId }
+import ../rules/links { Links }
+import ../rules/pictures
+import ../rules/refusal { Refusal }
+import ../state
+
+data Draft {
+  offered_on: Date?,
+  owner: Int? = none,
+  name: Text = "",
+  picture: Text? = none,  // Until one is chosen, it's guessed from the name.
+  note: Text = "",
+  is_bulky: Bool = false,
+  links: Links = Links {},
+}
+
+// With no `item`, this adds one.
+pub view ItemDialog(item: ItemId?, on.close) {
+  var initial = draft_of(item)
+  var draft = draft_of(item)
+  var problem: Text? = none
+  live owner = @draft.owner.map(id => MemberId(id))
+
+  fn submit() {
+    save(item, @initial, @draft) catch refusal {
+      @problem = refusal.message
+      return
+    }
+
+    on.close()
+  }
+
+  <FormDialog
+    title={if item is none { "New thing" } else { "Edit thing" }}
+    accept="Save"
+    is_edited={@draft != @initial}
+    problem={@problem}
+    on.submit={submit()}
+    on.close={on.close()}
+  >
+    <div class="field-pair">
+      <label>
+        "Owner"
+        <select required disabled={item is not none} value={edit @draft.owner}>
+          <option value="">"Choose a member"</option>
+          for id in possible_owners(@owner) {
+            <option value="{Int(id)}">{state.club.member(id).name}</option>
+          }
+        </select>
+      </label>
+      <label>
+        "On offer since"
+        <input type="date" required max="{state.today}" value={edit @draft.offered_on}/>
+      </label>
+    </div>
+    <div class="named-picture">
+      <label>
+        "What is it?" <input required maxlength="60" autocomplete="off" value={edit @draft.name}/>
+      </label>
+      <PicturePicker current={@draft.shown_picture()} on.pick={@draft.picture = value}/>
+    </div>
+    <label>
+      "Note (optional)" <input maxlength="140" autocomplete="off" value={edit @draft.note}/>
+    </label>
+    <label>
+      <input type="checkbox" checked={edit @draft.is_bulky}/>
+      "Too bulky to send to another office"
+    </label>
+    <ItemPicker
+      id="accepts"
+      label="Would accept for it"
+      hint="Any one of these would do."
+      owner={@owner}
+      chosen={edit @draft.links.accepts}
+    />
+    <ItemPicker
+      id="takers"
+      label="Others would give for it"
+      hint="The owners of these have said that they’d accept it."
+      owner={@owner}
+      chosen={edit @draft.links.takers}
+    />
+  </FormDialog>
+}
+
+view PicturePicker(current: Str, on.pick: Text) {
+  <menus.Popover class="picture-button" aria-label="Picture: {current}" popup_label="Pictures">
+    view label() { {current} }
+    <div class="picture-grid">
+      for picture in pictures.all() {
+        <button
+          type="button"
+          class="ghost"
+          aria-pressed={picture == current}
+          on.click={
+            on.pick(picture)
+            menus.close_popover()
+          }
+        >
+          {picture}
+        </button>
+      }
+    </div>
+  </menus.Popover>
+}
+
+fn Draft.shown_picture(self) -> Text { @picture else pictures.guess(@name) }
+
+fn possible_owners(current: MemberId?) -> List<MemberId> {
+  var ids =
+    state.club.members.keys().filter(id => current == id or not state.club.member(id).has_left)
+  locale.sort_by(edit ids, id => state.club.member(id).name)
+  ids
+}
+
+fn draft_of(item: ItemId?) -> Draft {
+  id = item else return Draft { offered_on: state.today }
+  listing = state.club.item(id).listing
+  Draft {
+    offered_on: listing.offered_on,
+    owner: Int(state.club.item(id).owner),
+    name: listing.name,
+    picture: listing.picture,
+    note: listing.note,
+    is_bulky: listing.is_bulky,
+    links: links.of(state.club, id),
+  }
+}
+
+fn save(item: ItemId?, initial: Draft, draft: Draft) {
+  (some(owner), some(offered_on)) = (draft.owner, draft.offered_on) else fail Refusal.incomplete
+  picture = draft.shown_picture()
+  listing = Listing {
+    name: draft.name,
+    picture,
+    offered_on,
+    note: draft.note,
+    is_bulky: draft.is_bulky,
+  }
+
+  news = "{if item is none { "Added" } else { "Changed" }} {unicode.trim(draft.name)}."
+  state.change(news, (edit club, today) => {
+    if item is some(id) { club.change_item(id, listing, today) }
+    id = item else club.add_item(MemberId(owner), listing, today)
+    links.change(edit club, id, initial.links, draft.links)
+  })
+
+  toasts.show(news, kind: :success)
+}

@@ -1,0 +1,50 @@
+// A field for choosing several of other people's items by typing.
+import text_search
+import widgets/combobox { MultiSelect, Option }
+import ../rules/ids { ItemId, MemberId }
+import ../state
+import ../words
+
+pub view ItemPicker(
+  id: HtmlName,
+  label: Str,
+  hint: Str,
+  owner: MemberId?,
+  edit chosen: List<ItemId>,
+) {
+  var search = ""
+  live offered = state.club.items.keys().filter(item => {
+    not state.standings[item].is_gone() and owner != state.club.item(item).owner
+  })
+
+  live matches = options_for(@offered).filter(it => matches_words(it.label, @search))
+
+  <div class="field">
+    <label for={id}>{label}</label>
+    <MultiSelect
+      id={id}
+      placeholder="Type a thing or a name"
+      no_options="Nothing on offer matches that."
+      chosen={options_for(@chosen)}
+      options={@matches}
+      on.search={@search = value}
+      on.change={@chosen = value.filter_map(option => ItemId(try option.value.to_int()))}
+    />
+    <small>{hint}</small>
+  </div>
+}
+
+fn matches_words(label: Str, search: Str) -> Bool {
+  search.words().list().all(word => text_search.contains(label, word))
+}
+
+// Another tab may have taken back an item since it was chosen.
+fn options_for(items: [ItemId]) -> List<Option> {
+  items.filter_map(id => {
+    item = try state.club.items.get(id)
+    Option {
+      value: "{Int(id)}",
+      label: "{item.listing.picture} {words.owned_item(state.club, id)}",
+    }
+  })
+}

@@ -1,0 +1,92 @@
+import test_tabs { BrowserTab, css, open_tab }
+
+with test_tabs
+
+fn row(tab: BrowserTab, search: Str) -> List<Text> {
+  tab.type(css("input[type=search]"), search)
+  tab.texts(css("tbody :is(.title, .wishes li, .warning, [data-standing])"))
+}
+
+fn pick(tab: BrowserTab, field: Str, typed: Str) {
+  tab.type(field, typed)
+  tab.click(css("[role=option]"))
+}
+
+test "a row shows a thing's wishes, how many people want it, and where it stands" {
+  tab = open_tab("/?show=things")
+  expect tab.texts(css("h1")) == ["18 things on offer"]
+  expect row(tab, "Road bike")
+    == ["Road bike", "⛺ Ben’s Two-person tent", "📷 Elin’s Film camera", "Ring proposed"]
+  expect row(tab, "Roller") == ["Roller skates", "💿 Kofi’s Record player", "In a ring"]
+  expect tab.texts(css("tbody td"))[3] == "2"
+  expect row(tab, "Desk lamp") == ["Desk lamp", "Swapped"]
+}
+
+test "a new thing, with wishes both ways, makes a new proposal" {
+  tab = open_tab("/?show=things")
+  tab.click("Add a thing")
+  tab.type("Owner", "Nia Williams")
+  tab.type("What is it?", "Snare drum")
+  pick(tab, "Would accept for it", "rosa rod")
+  pick(tab, "Others would give for it", "piano")
+  tab.click("Save")
+  expect row(tab, "drum") == ["Snare drum", "🎣 Rosa’s Fishing rod", "Ring proposed"]
+  expect tab.texts(css("tbody .picture")) == ["🥁"]
+
+  tab.click("Proposals")
+  expect tab.texts(css(".proposal h3")).has("Rosa, Tom and Nia")
+  expect tab.texts(css(".queue li:last-child :is(.name, .badge)")) == ["Nia Williams", "In a ring"]
+}
+
+test "marking a thing as bulky stops it from going to another office" {
+  tab = open_tab("/?show=things")
+  tab.click("Film camera")
+  tab.click("Too bulky to send to another office")
+  tab.click("Save")
+  expect row(tab, "Espresso")
+    == ["Espresso machine", "📷 Elin’s Film camera (too bulky to send)", "Waiting"]
+}
+
+test "a wish that a ring depends on can't be removed, and the rest of that edit isn't saved" {
+  tab = open_tab("/?show=things")
+  tab.click("Roller skates")
+  tab.type("What is it?", "Ice skates")
+  tab.press_in("Would accept for it", "backspace")
+  tab.click("Save")
+  expect tab.has_text(css("dialog .alert"), "A ring depends on that wish.")
+  tab.click("Cancel")
+  expect row(tab, "skates") == ["Roller skates", "💿 Kofi’s Record player", "In a ring"]
+}
+
+test "wishes for a withdrawn thing come back with it, even after an edit" {
+  tab = open_tab("/?show=things")
+  tab.click("Actions for Stage piano of Tom Becker")
+  tab.click("Take off offer")
+  expect row(tab, "Fishing") == ["Fishing rod", "⛺ Ben’s Two-person tent", "Waiting"]
+  tab.click("Fishing rod")
+  tab.press_in("Would accept for it", "backspace")
+  tab.click("Save")
+  expect row(tab, "Fishing") == ["Fishing rod", "No wishes yet", "Waiting"]
+
+  expect row(tab, "piano") == ["Stage piano", "Withdrawn"]
+  tab.click("Actions for Stage piano of Tom Becker")
+  tab.click("Offer again")
+  expect row(tab, "Fishing") == ["Fishing rod", "🎹 Tom’s Stage piano", "Waiting"]
+}
+
+test "a thing needs an owner and a name, and may have a picture of its own" {
+  tab = open_tab("/?show=things")
+  tab.click("Add a thing")
+  tab.type("What is it?", "   ")
+  tab.click("Save")
+  tab.type("Owner", "Ana Ruiz")
+  tab.click("Save")
+  expect tab.texts(css("dialog .alert")) == ["A name can't be left blank."]
+
+  tab.click("Picture: 📦")
+  tab.click("🧸")
+  tab.type("What is it?", "Old friend's guitar")
+  tab.click("Save")
+  expect row(tab, "friend")[0] == "Old friend's guitar"
+    and tab.texts(css("tbody .picture")) == ["🧸"]
+}
