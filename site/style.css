@@ -104,3 +104,9 @@ main [tabindex="-1"] { outline: none }
 .badge[data-standing="waiting"] { background: var(--warning-soft); color: var(--warning) }
 .badge[data-standing="proposed"] { background: var(--selected); color: var(--primary-text) }
 .badge[data-standing="in_ring"] { background: var(--primary); color: var(--primary-foreground) }
+
+/* Questions to ask */
+.questions { border-color: var(--thread) }
+.questions li { display: grid; gap: 0.4rem }
+.questions li + li { margin-top: 0.8rem; padding-top: 0.8rem; border-top: 1px solid var(--border) }
+.question { font-weight: 600 }

@@ -1,6 +1,7 @@
 // The first screen: the rings that could start now, and who is waiting.
 import avatar { Avatar }
 import ../parts/proposal_card { ProposalCard }
+import ../parts/worth_asking { WorthAsking }
 import ../rules/queue { Place }
 import ../state
 import ../words
@@ -26,6 +27,7 @@ pub view Proposals() {
       }
     </section>
     <aside>
+      <WorthAsking/>
       if not state.places.is_empty() { <Queue/> }
     </aside>
   </div>

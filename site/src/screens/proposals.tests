@@ -58,3 +58,22 @@ test "a started ring leaves the proposals, for good, and waits grow overnight" {
   wait(24h)
   expect tab.texts(css(".reason")) == ["Dev has waited 53 days.", "Hana has waited 16 days."]
 }
+
+test "a yes to the suggested question closes its ring" {
+  tab = open_tab("/")
+  expect tab.texts(css(".questions p")) == [
+    "Would Marco take Rosa’s Fishing rod for their Studio headphones?",
+    "That would make a ring of three for Rosa, Tom and Marco.",
+  ]
+  tab.click("Marco said yes to Fishing rod")
+  expect tab.texts(css("h1")) == ["Everyone who’s waiting can swap"]
+  expect tab.texts(css(".proposal h3"))[2] == "Rosa, Tom and Marco"
+  expect tab.count(css(".questions")) == 0
+}
+
+test "a no is remembered, and brings the next question" {
+  tab = open_tab("/")
+  tab.click("Marco said no to Fishing rod")
+  tab.reload()
+  expect tab.texts(css(".question")) == ["Would Tom take Rosa’s Fishing rod for their Stage piano?"]
+}
