@@ -110,3 +110,14 @@ main [tabindex="-1"] { outline: none }
 .questions li { display: grid; gap: 0.4rem }
 .questions li + li { margin-top: 0.8rem; padding-top: 0.8rem; border-top: 1px solid var(--border) }
 .question { font-weight: 600 }
+
+/* The club as a whole */
+.notice { display: flex; flex-wrap: wrap; gap: 0.5rem 1rem; align-items: center; justify-content: space-between; margin-bottom: 1.25rem; padding: 0.5rem 0.6rem 0.5rem 1rem; border-radius: var(--radius); background: var(--selected) }
+.notice.problem { background: var(--destructive-soft) }
+.club-menu { display: grid; gap: 0.5rem }
+.club-menu p { margin: 0 }
+.first-steps { gap: 1rem; padding: 2rem }
+.first-steps p { max-width: 36rem }
+.first-steps .pictures { font-size: 2.2rem; color: var(--thread) }
+.first-steps ol { padding-inline-start: 1.5rem; list-style: decimal; line-height: 2 }
+.first-steps .done::marker { content: "✓  "; color: var(--success) }

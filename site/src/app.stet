@@ -4,6 +4,7 @@ import icons { Icon }
 import site
 import widgets/dialog
 import widgets/toasts
+import ./parts/club_menu { ClubMenu, Notices }
 import ./screens/people { People }
 import ./screens/proposals { Proposals }
 import ./screens/rings { Rings }
@@ -30,6 +31,7 @@ view Page(show: Screen = :proposals) at "/" {
   <div class="shell">
     <TopBar current={show}/>
     <main>
+      <Notices/>
       match show {
         :proposals => <Proposals/>
         :rings => <Rings/>
@@ -61,6 +63,7 @@ view TopBar(current: Screen) {
         <Icon name={icons.undo_2}/>
         <span class="wide-only">"Undo"</span>
       </button>
+      <ClubMenu/>
     </div>
   </header>
 }

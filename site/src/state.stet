@@ -13,12 +13,16 @@ import ./rules/queue
 import ./rules/refusal { Refusal }
 import ./rules/standing
 
-data Saved is Json { club: Club, is_example: Bool = false }
+const storage_key = "swap-circle"
+
+pub data Saved is Json { club: Club, is_example: Bool = false }
 
 // What was saved before a change, and what that change was.
 data Version { saved: Saved, news: Text }
 
 pub var today = local_today()
+
+pub var unreadable_text: Text? = none
 
 var latest_called_off = List<RingId>()
 var first_visit = example_saved()
@@ -26,12 +30,14 @@ var first_visit = example_saved()
 var history = History<Version>.new(max_steps: 50)
 
 // Undo would erase what another tab has saved, so that clears the history.
-live store = storage.slot("swap-circle", @first_visit, on.outside_change: @history.clear())
+live store = storage.slot(storage_key, @first_visit, on.outside_change: @history.clear())
 
-pub live club = @store.value.club
+pub live saved = @store.value
+pub live club = @saved.club
 pub live places = queue.of(@club)
 pub live proposal = plan.propose(@club)
 pub live standings = standing.of_items(@club, @proposal)
+pub live has_work_to_lose = @store.found is not none and not @club.members.is_empty()
 pub live can_undo = @history.can_undo()
 
 // The newest comes first.
@@ -40,6 +46,12 @@ pub live active_rings = @club.rings.keys().filter(id => @club.ring(id).is_active
 // These are the rings that the latest withdrawal called off, unless it has been undone.
 pub live just_called_off =
   @latest_called_off.filter(id => { @club.rings.get(id) is some(ring) and ring.had_withdrawal() })
+
+task notice_damage {
+  restart on @store.is_unreadable
+
+  @unreadable_text = if @store.is_unreadable { Storage.get(:local, storage_key) } else { none }
+}
 
 // The page may be left open overnight.
 task follow_the_date {
@@ -51,17 +63,17 @@ task follow_the_date {
 
 fn local_today() -> Date { locale.local_date(Clock.now()) else time.date(Clock.now()) }
 
-fn example_saved() -> Saved {
+pub fn example_saved() -> Saved {
   Saved { club: example.club_as_of(local_today()), is_example: true }
 }
 
 // Saves a change, or fails and saves none of it. `news` describes it in a sentence.
 pub fn change(news: Str, make_change: pure fn(edit Club, Date) fails Refusal) {
   day = @today
-  before = @store.change(saved => {
-    var changed = copy saved.club
+  before = @store.change(latest => {
+    var changed = copy latest.club
     make_change(edit changed, day)
-    replace(edit saved, Saved { ..saved, club: changed })
+    replace(edit latest, Saved { ..latest, club: changed })
   })
 
   called_off = standing.called_off_between(before.club, @club)
@@ -85,8 +97,15 @@ pub fn attempt_and_tell(news: Str, make_change: pure fn(edit Club, Date) fails R
   if attempt(news, make_change) { toasts.show(news, kind: :success) }
 }
 
+pub fn replace_all(replacement: Saved, news: Str) {
+  @history.record(Version { saved: @saved, news })
+  @store.set(replacement)
+  forget_called_off()
+  toasts.show(news, kind: :success)
+}
+
 pub fn undo() {
-  var version = Version { saved: @store.value, news: "" }
+  var version = Version { saved: @saved, news: "" }
   if not @history.undo(edit version) { return }
 
   @store.set(version.saved)

@@ -31,7 +31,7 @@ pub view People() {
   live columns = [
     data_table.column("name", "Name"),
     data_table.column("office", "Office", filter: true),
-    data_table.column("on_offer", "Things", numeric: true, searchable: false),
+    data_table.column("on_offer", "On offer", numeric: true, searchable: false),
     data_table.column("days_waiting", "Days waiting", numeric: true, searchable: false),
     data_table.column("swaps", "Swaps", numeric: true, searchable: false),
     data_table.actions_column("Actions"),

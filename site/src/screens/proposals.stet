@@ -1,5 +1,6 @@
 // The first screen: the rings that could start now, and who is waiting.
 import avatar { Avatar }
+import ../parts/first_steps { FirstSteps }
 import ../parts/proposal_card { ProposalCard }
 import ../parts/worth_asking { WorthAsking }
 import ../rules/queue { Place }
@@ -19,6 +20,7 @@ pub view Proposals() {
   <div class="with-aside">
     <section class="cards" aria-label="Proposed rings" tabindex="-1">
       for circle in state.proposal.circles key circle { <ProposalCard circle={circle}/> }
+      if state.proposal.circles.is_empty() { <FirstSteps/> }
       if not state.proposal.is_best {
         <p class="muted">
           "There are too many combinations to compare them all, so a fairer set may exist. "

@@ -57,8 +57,12 @@ pub view Things() {
       <a class="button primary" href="?show=people">"Add a member first"</a>
     }
   </header>
-  <section class="panel things" aria-label="Things">
-    <data_table.DataTable table={@table} label="Things" empty="Nothing has been offered yet.">
+  <section class="panel things" aria-label="Register of things">
+    <data_table.DataTable
+      table={@table}
+      label="Offered things"
+      empty="Nothing has been offered yet."
+    >
       view cell(row, field) {
         id = ItemId(row.id)
         match field {

@@ -1,0 +1,62 @@
+import test_tabs { BrowserTab, css, open_tab }
+
+with test_tabs
+
+fn add_member(tab: BrowserTab, name: Str) {
+  tab.click("Add a member")
+  tab.type(css("dialog input[maxlength='60']"), name)
+  tab.type(css("#office"), "Leeds")
+  tab.press("enter")
+}
+
+fn pick(tab: BrowserTab, field: Str, typed: Str) {
+  tab.type(field, typed)
+  tab.click(css("[role=option]"))
+}
+
+fn begin_thing(tab: BrowserTab, owner: Str, name: Str) {
+  tab.click("Add a thing")
+  tab.type("Owner", owner)
+  tab.type("What is it?", name)
+}
+
+test "a volunteer goes from an empty club to a completed ring" {
+  tab = open_tab("/")
+  tab.click("Start your own")
+  tab.click("Things")
+  tab.click("Add a member first")
+  people = ["Ana Ruiz", "Ben Okafor", "Ana Silva"]
+  for name in people { add_member(tab, name) }
+
+  tab.click("Things")
+  begin_thing(tab, "Ana Ruiz", "Bike")
+  tab.click("Save")
+  begin_thing(tab, "Ben Okafor", "Tent")
+  pick(tab, "Others would give for it", "bike")
+  tab.click("Save")
+  tab.click("Proposals")
+  expect tab.texts(css("h1")) == ["No ring closes yet"]
+
+  tab.click("Things")
+  begin_thing(tab, "Ana Silva", "Guitar")
+  pick(tab, "Would accept for it", "bike")
+  pick(tab, "Others would give for it", "tent")
+  tab.click("Save")
+  tab.click("Proposals")
+  tab.click("Start ring for Ana Ruiz, Ben and Ana Silva")
+
+  tab.click("Rings")
+  for name in people { tab.click("{name} agreed") }
+  for name in people { tab.click("{name} handed over") }
+  tab.reload()
+  expect tab.texts(css(".history li p"))
+    == ["Ana Ruiz got Tent, Ben got Guitar, Ana Silva got Bike."]
+}
+
+test "every screen has something to say when the club is emptied in another tab" {
+  screen = each(Screen.all)
+  tab = open_tab("/?show={screen.name}")
+  before = tab.texts(css("h1"))
+  open_tab("/").click("Start your own")
+  expect tab.count(css("h1")) == 1 and tab.texts(css("h1")) != before
+}

@@ -1,0 +1,106 @@
+// The things that are done to the club as a whole: backing it up, restoring it and starting afresh.
+import browser
+import icons { Icon }
+import json
+import router
+import uploads
+import widgets/dialog
+import widgets/menus
+import widgets/toasts
+import ../rules/club { Club }
+import ../state { Saved }
+
+pub view ClubMenu() {
+  <menus.Popover class="ghost" aria-label="Club" popup_label="Club">
+    view label() {
+      <Icon name={icons.archive}/><span class="wide-only">"Club"</span>
+    }
+    <div class="club-menu">
+      <p class="muted">
+        "The club is saved only in this browser, so download a backup now and then."
+      </p>
+      <button
+        on.click={
+          download_backup()
+          menus.close_popover()
+        }
+      >
+        <Icon name={icons.download}/>
+        "Download a backup"
+      </button>
+      <uploads.FileButton
+        accept=".json"
+        multiple={false}
+        on.files={for file in value { restore(file) }}
+      >
+        <Icon name={icons.upload}/>
+        "Restore a backup"
+      </uploads.FileButton>
+      <button class="ghost" on.click={start_empty()}>"Start an empty club"</button>
+      <button class="ghost" on.click={load_example()}>"Load the example"</button>
+    </div>
+  </menus.Popover>
+}
+
+pub view Notices() {
+  if state.unreadable_text is some(text) {
+    <div class="notice problem" role="alert">
+      <p>
+        "The club that was saved here can’t be read, so this is the example. Keep a copy before you go on."
+      </p>
+      <button on.click={Files.download(File([text], "swap-circle-damaged.json"))}>
+        "Download it"
+      </button>
+    </div>
+  } else if state.saved.is_example {
+    <div class="notice example">
+      <p>"This is an example club, so try anything you like."</p>
+      <button class="small" on.click={start_empty()}>"Start your own"</button>
+    </div>
+  }
+}
+
+fn download_backup() {
+  Files.download(File([json.encode(state.saved)], "swap-circle-{state.today}.json"))
+}
+
+// Reading a club checks all of its claims, so a file that breaks a rule is refused.
+action restore(file: File) {
+  skip if running
+
+  text = await Files.read_text(file)
+  menus.close_popover()
+  backup = json.try_decode<Saved>(text else "")
+    else return toasts.show("That file isn’t a backup, or it has been damaged.", kind: :error)
+
+  members = backup.club.members.size.with_noun("member", "members")
+  if await may_replace("Restore this backup of {members}?") {
+    state.replace_all(backup, "Restored a backup.")
+  }
+}
+
+action start_empty() {
+  skip if running
+
+  menus.close_popover()
+  if await may_replace("Start an empty club?") {
+    state.replace_all(Saved { club: Club() }, "Started an empty club.")
+    router.push("?show=proposals")
+  }
+}
+
+action load_example() {
+  skip if running
+
+  menus.close_popover()
+  if await may_replace("Load the example?") {
+    state.replace_all(state.example_saved(), "Loaded the example.")
+  }
+}
+
+fn may_replace(question: Str) -> Bool {
+  if not state.has_work_to_lose { return true }
+
+  detail = "It replaces all the members, things and rings that are here now."
+  await dialog.confirm(question, detail: detail, accept: "Replace", is_destructive: true)
+}

@@ -1,0 +1,64 @@
+import test_tabs { BrowserTab, css, open_tab }
+
+with test_tabs
+
+fn backup_of(tab: BrowserTab) -> Text {
+  tab.click("Club")
+  tab.click("Download a backup")
+  (tab.downloads().last() else panic("nothing was downloaded")).text()
+}
+
+fn restore_from(tab: BrowserTab, text: Str) {
+  tab.add_file("backup.json", "application/json", text.bytes)
+  tab.click("Club")
+  tab.type(css("input[type=file]"), "backup.json")
+}
+
+test "a backup carries the club to another browser" {
+  office = open_tab("/?show=rings")
+  office.click("Lena Fischer agreed")
+  home = open_tab("/?show=rings", browser: "home")
+  restore_from(home, backup_of(office))
+  expect home.texts(css(".active .caption")) == ["0 of 3 handed over", "1 of 3 handed over"]
+}
+
+type Damage = cut_short | final_too_soon | no_wishes
+
+test "a file that breaks a rule is refused" {
+  damage = each(Damage.all)
+  tab = open_tab("/")
+  backup = backup_of(tab)
+  damaged = match damage {
+    :cut_short => backup.first_bytes(200)
+    :final_too_soon => backup.replace(`"agreeing"`, `"final"`)
+    :no_wishes => backup.replace(`"wishes"`, `"whims"`)
+  }
+
+  expect damaged != backup
+  restore_from(tab, damaged)
+  expect tab.is_visible("That file isn’t a backup, or it has been damaged.")
+    and tab.is_disabled("Undo")
+}
+
+test "work is only replaced after a yes, and Undo brings it back" {
+  tab = open_tab("/")
+  tab.click("Start ring for Hana and Ivan")
+  tab.click("Start your own")
+  tab.click("Cancel")
+  expect tab.count(css(".proposal")) == 2
+
+  tab.click("Start your own")
+  tab.click("Replace")
+  expect tab.texts(css("h1")) == ["Nobody is waiting for a swap"]
+    and not tab.is_visible("Start your own")
+  tab.click("Undo")
+  expect tab.count(css(".proposal")) == 2
+}
+
+test "a saved club that can't be read can still be rescued" {
+  tab = open_tab("/")
+  tab.store(:local, "swap-circle", "not a club")
+  tab.reload()
+  tab.click("Download it")
+  expect tab.downloads().map(file => file.text()) == ["not a club"]
+}
