@@ -113,6 +113,7 @@ main [tabindex="-1"] { outline: none }
 
 /* The club as a whole */
 .notice { display: flex; flex-wrap: wrap; gap: 0.5rem 1rem; align-items: center; justify-content: space-between; margin-bottom: 1.25rem; padding: 0.5rem 0.6rem 0.5rem 1rem; border-radius: var(--radius); background: var(--selected) }
+.notice button { background: var(--card) }
 .notice.problem { background: var(--destructive-soft) }
 .club-menu { display: grid; gap: 0.5rem }
 .club-menu p { margin: 0 }
@@ -121,3 +122,11 @@ main [tabindex="-1"] { outline: none }
 .first-steps .pictures { font-size: 2.2rem; color: var(--thread) }
 .first-steps ol { padding-inline-start: 1.5rem; list-style: decimal; line-height: 2 }
 .first-steps .done::marker { content: "✓  "; color: var(--success) }
+
+/* Beside the map */
+.legend { display: flex; flex-wrap: wrap; gap: 0.25rem 1.5rem; justify-content: center; color: var(--muted-foreground) }
+.legend li::before { content: ""; display: inline-block; width: 1.6rem; margin-inline-end: 0.5rem; border-top: 1px solid var(--input); vertical-align: middle }
+.legend [data-standing="proposed"]::before { border-top: 3px dotted var(--thread) }
+.legend [data-standing="in_ring"]::before { border-top: 3px solid var(--primary-text) }
+.chosen h3 { font: 600 0.9rem var(--font-sans) }
+.possible li { display: grid; grid-template-columns: minmax(0, 1fr) auto; gap: 0.75rem; align-items: center; padding-block: 0.6rem; border-top: 1px solid var(--border) }

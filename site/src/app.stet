@@ -5,6 +5,7 @@ import site
 import widgets/dialog
 import widgets/toasts
 import ./parts/club_menu { ClubMenu, Notices }
+import ./screens/map { MapScreen }
 import ./screens/people { People }
 import ./screens/proposals { Proposals }
 import ./screens/rings { Rings }
@@ -18,6 +19,7 @@ table Screen | label: Str {
   rings      | "Rings"
   things     | "Things"
   people     | "People"
+  map        | "Map"
 }
 
 table icon_for(screen: Screen) -> icons.Drawing {
@@ -25,6 +27,7 @@ table icon_for(screen: Screen) -> icons.Drawing {
   :rings     => icons.handshake
   :things    => icons.package
   :people    => icons.users
+  :map       => icons.waypoints
 }
 
 view Page(show: Screen = :proposals) at "/" {
@@ -37,6 +40,7 @@ view Page(show: Screen = :proposals) at "/" {
         :rings => <Rings/>
         :things => <Things/>
         :people => <People/>
+        :map => <MapScreen/>
       }
     </main>
   </div>

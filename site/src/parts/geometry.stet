@@ -10,6 +10,32 @@ pub fn on_circle(radius: F64, turns: F64) -> Point {
 
 pub fn Point.text(self) -> Text { "{tenths(@x)} {tenths(@y)}" }
 
+// Returns the point that's this far along the way to another.
+pub fn Point.toward(self, other: Point, distance: F64) -> Point {
+  share = distance / @distance_to(other)
+  Point { x: @x + (other.x - @x) * share, y: @y + (other.y - @y) * share }
+}
+
+fn Point.distance_to(self, other: Point) -> F64 { (other.x - @x).hypot(other.y - @y) }
+
+pub fn Point.degrees_to(self, other: Point) -> F64 {
+  (other.y - @y).atan2(other.x - @x) / radians_per_turn * 360.0
+}
+
+// Returns the control point of a curve between two points on a circle. A longer curve is pulled
+// further inward, to clear what it passes. Each is also moved to one side, so that the curves there
+// and back don't lie on top of each other.
+pub fn bend_between(from: Point, to: Point) -> Point {
+  length = from.distance_to(to)
+  diameter = 2.0 * from.distance_to(Point { x: 0.0, y: 0.0 })
+  reach = (1.0 - length / diameter) / 2.0
+  sideways = 22.0 / length
+  Point {
+    x: (from.x + to.x) * reach + (to.y - from.y) * sideways,
+    y: (from.y + to.y) * reach - (to.x - from.x) * sideways,
+  }
+}
+
 // Adding zero turns a negative zero into a plain one.
 fn tenths(number: F64) -> Text { ((number * 10.0).round() / 10.0 + 0.0).to_fixed(1) }
 

@@ -1,0 +1,46 @@
+import test_tabs { BoundingBox, css, open_tab }
+
+with test_tabs
+
+test "the map has a node for each thing on offer, and an arrow for each of their wishes" {
+  tab = open_tab("/?show=map")
+  expect tab.texts(css("h1")) == ["25 wishes on the map"]
+  expect tab.count(css(".node")) == 18 and tab.count(css(".wish")) == 25
+  expect tab.count(css(".wish[data-standing=proposed]")) == 9
+  expect tab.count(css(".wish[data-standing=in_ring]")) == 6
+}
+
+test "an arrow leaves the thing that's offered, and points at the one that's wanted" {
+  tab = open_tab("/?show=map")
+  tab.click("Priya’s Power drill")
+  wanted = tab.bounding_box(css(`[aria-label="Nia’s Yoga mat"] circle`))
+  offered = tab.bounding_box(css(`[aria-label="Omar’s Chess set"] circle`))
+  heads = tab.bounding_boxes(css(".wish.lit .head"))
+  expect heads.count(head => are_near(head, wanted)) == 1
+  expect heads.count(head => are_near(head, offered)) == 0
+}
+
+fn are_near(head: BoundingBox, node: BoundingBox) -> Bool {
+  dx = head.x + head.width / 2.0 - node.x - node.width / 2.0
+  dy = head.y + head.height / 2.0 - node.y - node.height / 2.0
+  (dx * dx + dy * dy).sqrt() < node.width * 0.8
+}
+
+test "a chosen thing lists its wishes and its rings, and another ring can be started instead" {
+  tab = open_tab("/?show=map")
+  tab.click("Ana’s Road bike")
+  expect tab.count(css(".wish.lit")) == 3
+  expect tab.texts(css(`[aria-label="Would accept"] li`))
+    == ["⛺ Ben’s Two-person tent", "📷 Elin’s Film camera"]
+  expect tab.texts(css(`[aria-label="Others would give"] li`)) == ["🎸 Chloe’s Acoustic guitar"]
+  expect tab.texts(css(".possible li p")) == [
+    "Road bike → Two-person tent → Acoustic guitar",
+    "This one is proposed.",
+    "Road bike → Film camera → Acoustic guitar",
+    "It would displace 2 proposals.",
+  ]
+
+  tab.click("Start ring for Ana, Elin and Chloe")
+  tab.click("Proposals")
+  expect tab.texts(css(".proposal h3")) == ["Farah, Ivan and Hana"]
+}
