@@ -1,6 +1,7 @@
-// The frame round the screens. The screen's name is in the query string, so that the page works
-// from any folder of a plain file host.
+// The frame round the screens. The screen's name is in the address's fragment, so that the page
+// works from any folder of a plain file host.
 import icons { Icon }
+import router
 import site
 import widgets/dialog
 import widgets/toasts
@@ -30,12 +31,20 @@ table icon_for(screen: Screen) -> icons.Drawing {
   :map       => icons.waypoints
 }
 
-view Page(show: Screen = :proposals) at "/" {
+view Page() {
+  live show = Screen.from_name(router.fragment()) else :proposals
+
+  task start_at_top {
+    restart on @show
+
+    Window.scroll("html", 0, 0)
+  }
+
   <div class="shell">
-    <TopBar current={show}/>
+    <TopBar current={@show}/>
     <main>
       <Notices/>
-      match show {
+      match @show {
         :proposals => <Proposals/>
         :rings => <Rings/>
         :things => <Things/>
@@ -50,10 +59,10 @@ view Page(show: Screen = :proposals) at "/" {
 
 view TopBar(current: Screen) {
   <header>
-    <a class="brand" href="?show=proposals"><Icon name={icons.refresh_cw}/>"Staff Swap Circle"</a>
+    <a class="brand" href="#proposals"><Icon name={icons.refresh_cw}/>"Staff Swap Circle"</a>
     <nav>
       for screen in Screen.all {
-        <a href="?show={screen.name}" aria-current={if screen == current { "page" }}>
+        <a href="#{screen.name}" aria-current={if screen == current { "page" }}>
           <Icon name={icon_for(screen)}/>
           {screen.label}
           if screen is :rings and not state.active_rings.is_empty() {

@@ -1,4 +1,4 @@
-import test_tabs { BrowserTab, css, open_tab }
+import test_tabs { BrowserTab, css, open_blank_tab, open_tab }
 
 with test_tabs
 
@@ -55,8 +55,30 @@ test "a volunteer goes from an empty club to a completed ring" {
 
 test "every screen has something to say when the club is emptied in another tab" {
   screen = each(Screen.all)
-  tab = open_tab("/?show={screen.name}")
+  tab = open_tab("/#{screen.name}")
   before = tab.texts(css("h1"))
   open_tab("/").click("Start your own")
   expect tab.count(css("h1")) == 1 and tab.texts(css("h1")) != before
+}
+
+test "Back returns to the screen before, and an unknown address shows the proposals" {
+  tab = open_tab("/#nowhere")
+  tab.click("Map")
+  expect tab.title() == "Map · Staff Swap Circle"
+  tab.back()
+  expect tab.title() == "Proposals · Staff Swap Circle"
+}
+
+test "every screen fits a phone" {
+  screen = each(Screen.all)
+  tab = open_blank_tab()
+  tab.resize(360, 740)
+  tab.visit("/#{screen.name}")
+  expect not tab.overflows_horizontally(css("html"))
+}
+
+test "nothing that's done at random makes the page panic" {
+  set_time_limit(120s)
+  screen = each(Screen.all)
+  open_tab("/#{screen.name}").run_random_steps(60)
 }

@@ -85,7 +85,7 @@ action start_empty() {
   menus.close_popover()
   if await may_replace("Start an empty club?") {
     state.replace_all(Saved { club: Club() }, "Started an empty club.")
-    router.push("?show=proposals")
+    router.push("#proposals")
   }
 }
 

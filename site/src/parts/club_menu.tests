@@ -15,9 +15,9 @@ fn restore_from(tab: BrowserTab, text: Str) {
 }
 
 test "a backup carries the club to another browser" {
-  office = open_tab("/?show=rings")
+  office = open_tab("/#rings")
   office.click("Lena Fischer agreed")
-  home = open_tab("/?show=rings", browser: "home")
+  home = open_tab("/#rings", browser: "home")
   restore_from(home, backup_of(office))
   expect home.texts(css(".active .caption")) == ["0 of 3 handed over", "1 of 3 handed over"]
 }

@@ -10,13 +10,13 @@ pub view FirstSteps() {
     </p>
     <ol>
       <li class.done={state.club.members.size >= 2}>
-        <a href="?show=people">"Add your colleagues"</a> " and their offices."
+        <a href="#people">"Add your colleagues"</a> " and their offices."
       </li>
       <li class.done={state.places.size >= 2}>
-        <a href="?show=things">"Add the things"</a> " that they offer."
+        <a href="#things">"Add the things"</a> " that they offer."
       </li>
       <li>
-        "For each thing, " <a href="?show=things">"record what its owner would accept"</a> "."
+        "For each thing, " <a href="#things">"record what its owner would accept"</a> "."
       </li>
     </ol>
   </div>

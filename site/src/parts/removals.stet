@@ -53,6 +53,6 @@ action remove(removal: Removal, news: Text) {
 
   if state.attempt(news, (edit club, today) => apply(edit club, removal, today)) {
     toasts.show(news, kind: :success)
-    if not rings.is_empty() { router.push("?show=rings") }
+    if not rings.is_empty() { router.push("#rings") }
   }
 }

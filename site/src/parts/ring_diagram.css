@@ -15,8 +15,3 @@ text { text-anchor: middle; dominant-baseline: central }
 .person text.long { font-size: 10.5px }
 .agreed circle { fill: var(--primary); stroke: var(--primary) }
 .agreed text { fill: var(--primary-foreground) }
-
-@media (prefers-reduced-motion: no-preference) {
-  .ring-diagram:hover .track { animation: travel 0.6s linear infinite }
-}
-@keyframes travel { to { stroke-dashoffset: -8 } }

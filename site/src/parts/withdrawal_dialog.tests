@@ -9,7 +9,7 @@ const after_lena: List<Text> = [
 ]
 
 test "a withdrawal is previewed, and then brings up its replacement" {
-  tab = open_tab("/?show=rings")
+  tab = open_tab("/#rings")
   tab.click("Lena Fischer withdraws")
   expect tab.texts(css(".preview li"))[2] == "Lena’s Cookbooks: back to waiting."
   tab.click("Lena is taking Cookbooks off offer")
@@ -32,7 +32,7 @@ test "a withdrawal is previewed, and then brings up its replacement" {
 }
 
 test "a trade that was turned down isn't proposed again" {
-  tab = open_tab("/?show=rings")
+  tab = open_tab("/#rings")
   tab.click("Jo Campbell withdraws")
   tab.click("Record withdrawal")
   expect tab.is_visible("No replacement ring for now")
@@ -44,7 +44,7 @@ test "a trade that was turned down isn't proposed again" {
 }
 
 test "closing the dialog records nothing, and Undo brings a ring back with its agreements" {
-  tab = open_tab("/?show=rings")
+  tab = open_tab("/#rings")
   tab.click("Lena Fischer withdraws")
   tab.press("escape")
   expect tab.is_disabled("Undo")
@@ -57,18 +57,18 @@ test "closing the dialog records nothing, and Undo brings a ring back with its a
 }
 
 test "nobody can withdraw while a thing is out of its owner's hands" {
-  tab = open_tab("/?show=rings")
+  tab = open_tab("/#rings")
   expect not tab.is_visible("Omar Aziz withdraws")
   tab.click("Nia Williams handed over")
   tab.click("Omar Aziz withdraws")
 
-  open_tab("/?show=rings").click("Nia Williams handed over")
+  open_tab("/#rings").click("Nia Williams handed over")
   expect tab.is_disabled("Record withdrawal")
   expect tab.has_text(role(:dialog), "Handovers have begun")
 }
 
 test "a canceled ring goes back among the proposals" {
-  tab = open_tab("/?show=rings")
+  tab = open_tab("/#rings")
   tab.click("Cancel ring for Jo, Kofi and Lena")
   expect tab.texts(css(".history li p"))[0] == "You canceled it."
   tab.click("Proposals")

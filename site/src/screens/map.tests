@@ -3,7 +3,7 @@ import test_tabs { BoundingBox, css, open_tab }
 with test_tabs
 
 test "the map has a node for each thing on offer, and an arrow for each of their wishes" {
-  tab = open_tab("/?show=map")
+  tab = open_tab("/#map")
   expect tab.texts(css("h1")) == ["25 wishes on the map"]
   expect tab.count(css(".node")) == 18 and tab.count(css(".wish")) == 25
   expect tab.count(css(".wish[data-standing=proposed]")) == 9
@@ -11,7 +11,7 @@ test "the map has a node for each thing on offer, and an arrow for each of their
 }
 
 test "an arrow leaves the thing that's offered, and points at the one that's wanted" {
-  tab = open_tab("/?show=map")
+  tab = open_tab("/#map")
   tab.click("Priya’s Power drill")
   wanted = tab.bounding_box(css(`[aria-label="Nia’s Yoga mat"] circle`))
   offered = tab.bounding_box(css(`[aria-label="Omar’s Chess set"] circle`))
@@ -27,7 +27,7 @@ fn are_near(head: BoundingBox, node: BoundingBox) -> Bool {
 }
 
 test "a chosen thing lists its wishes and its rings, and another ring can be started instead" {
-  tab = open_tab("/?show=map")
+  tab = open_tab("/#map")
   tab.click("Ana’s Road bike")
   expect tab.count(css(".wish.lit")) == 3
   expect tab.texts(css(`[aria-label="Would accept"] li`))

@@ -15,7 +15,7 @@ fn add_member(tab: BrowserTab, name: Str, office: Str) {
 }
 
 test "each member's row counts their things, their wait and their swaps" {
-  tab = open_tab("/?show=people")
+  tab = open_tab("/#people")
   expect tab.texts(css("h1")) == ["18 members"]
   expect tab.texts(css(".offices li .muted")) == ["5 members", "5 members", "8 members"]
   expect figures(tab, "Ana Ruiz") == ["Leeds", "1", "64", "0"]
@@ -24,7 +24,7 @@ test "each member's row counts their things, their wait and their swaps" {
 }
 
 test "a member can bring a new office, but a refused one leaves nothing behind" {
-  tab = open_tab("/?show=people")
+  tab = open_tab("/#people")
   add_member(tab, "Uma Shah", "York")
   add_member(tab, "Vic Young", "york")
   add_member(tab, " ana ruiz", "Hull")
@@ -36,7 +36,7 @@ test "a member can bring a new office, but a refused one leaves nothing behind" 
 }
 
 test "a half-filled form isn't lost to Escape" {
-  tab = open_tab("/?show=people")
+  tab = open_tab("/#people")
   tab.click("Add a member")
   tab.type(css("dialog input[maxlength='60']"), "Uma")
   tab.press("escape")
@@ -48,7 +48,7 @@ test "a half-filled form isn't lost to Escape" {
 }
 
 test "an office can be renamed, and removed once it's empty" {
-  tab = open_tab("/?show=people")
+  tab = open_tab("/#people")
   add_member(tab, "Uma Shah", "Yrok")
   tab.click("Rename Yrok")
   tab.type(css("dialog input"), "York")
@@ -64,7 +64,7 @@ test "an office can be renamed, and removed once it's empty" {
 }
 
 test "leaving asks before it calls off a ring, and then shows the replacement" {
-  tab = open_tab("/?show=people")
+  tab = open_tab("/#people")
   tab.click("Actions for Lena Fischer")
   tab.click("Leaves the club")
   expect tab.is_visible("The ring of Jo, Kofi and Lena depends on this.")
@@ -79,7 +79,7 @@ test "leaving asks before it calls off a ring, and then shows the replacement" {
 }
 
 test "someone who owes a handover can't leave" {
-  tab = open_tab("/?show=people")
+  tab = open_tab("/#people")
   tab.click("Actions for Omar Aziz")
   tab.click("Leaves the club")
   expect tab.has_text(css(".toast"), "Handovers have begun") and tab.is_disabled("Undo")

@@ -28,7 +28,7 @@ pub view Rings() {
     if state.active_rings.is_empty() {
       <p class="panel blank">
         <span>
-          "Start one of the " <a href="?show=proposals">"proposals"</a> ", and follow it here."
+          "Start one of the " <a href="#proposals">"proposals"</a> ", and follow it here."
         </span>
       </p>
     }

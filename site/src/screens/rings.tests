@@ -32,7 +32,7 @@ test "a ring is final only when everyone has agreed, and then it's handed over" 
 }
 
 test "Undo takes back one step at a time, and says which" {
-  tab = open_tab("/?show=rings")
+  tab = open_tab("/#rings")
   expect tab.is_disabled("Undo")
   tab.click("Lena Fischer agreed")
   tab.click("Lena Fischer handed over")
@@ -44,8 +44,8 @@ test "Undo takes back one step at a time, and says which" {
 }
 
 test "two tabs share one club, and neither can undo the other's work" {
-  first = open_tab("/?show=rings")
-  second = open_tab("/?show=rings")
+  first = open_tab("/#rings")
+  second = open_tab("/#rings")
   first.click("Lena Fischer agreed")
   second.click("Jo Campbell handed over")
   expect captions(first)[0] == "1 of 3 handed over" and first.is_disabled("Undo")
@@ -58,7 +58,7 @@ test "a double click starts one ring" {
 }
 
 test "the message to copy says who gives what, and what to do next" {
-  tab = open_tab("/?show=rings")
+  tab = open_tab("/#rings")
   tab.click("Copy message for Jo, Kofi and Lena")
   expect tab.copied() == """
     Hi Jo, Kofi and Lena, here is your swap:

@@ -54,7 +54,7 @@ pub view Things() {
         <Icon name={icons.plus}/>"Add a thing"
       </button>
     } else {
-      <a class="button primary" href="?show=people">"Add a member first"</a>
+      <a class="button primary" href="#people">"Add a member first"</a>
     }
   </header>
   <section class="panel things" aria-label="Register of things">

@@ -13,7 +13,7 @@ fn pick(tab: BrowserTab, field: Str, typed: Str) {
 }
 
 test "a row shows a thing's wishes, how many people want it, and where it stands" {
-  tab = open_tab("/?show=things")
+  tab = open_tab("/#things")
   expect tab.texts(css("h1")) == ["18 things on offer"]
   expect row(tab, "Road bike")
     == ["Road bike", "⛺ Ben’s Two-person tent", "📷 Elin’s Film camera", "Ring proposed"]
@@ -23,7 +23,7 @@ test "a row shows a thing's wishes, how many people want it, and where it stands
 }
 
 test "a new thing, with wishes both ways, makes a new proposal" {
-  tab = open_tab("/?show=things")
+  tab = open_tab("/#things")
   tab.click("Add a thing")
   tab.type("Owner", "Nia Williams")
   tab.type("What is it?", "Snare drum")
@@ -39,7 +39,7 @@ test "a new thing, with wishes both ways, makes a new proposal" {
 }
 
 test "marking a thing as bulky stops it from going to another office" {
-  tab = open_tab("/?show=things")
+  tab = open_tab("/#things")
   tab.click("Film camera")
   tab.click("Too bulky to send to another office")
   tab.click("Save")
@@ -48,7 +48,7 @@ test "marking a thing as bulky stops it from going to another office" {
 }
 
 test "a wish that a ring depends on can't be removed, and the rest of that edit isn't saved" {
-  tab = open_tab("/?show=things")
+  tab = open_tab("/#things")
   tab.click("Roller skates")
   tab.type("What is it?", "Ice skates")
   tab.press_in("Would accept for it", "backspace")
@@ -59,7 +59,7 @@ test "a wish that a ring depends on can't be removed, and the rest of that edit 
 }
 
 test "wishes for a withdrawn thing come back with it, even after an edit" {
-  tab = open_tab("/?show=things")
+  tab = open_tab("/#things")
   tab.click("Actions for Stage piano of Tom Becker")
   tab.click("Take off offer")
   expect row(tab, "Fishing") == ["Fishing rod", "⛺ Ben’s Two-person tent", "Waiting"]
@@ -75,7 +75,7 @@ test "wishes for a withdrawn thing come back with it, even after an edit" {
 }
 
 test "a thing needs an owner and a name, and may have a picture of its own" {
-  tab = open_tab("/?show=things")
+  tab = open_tab("/#things")
   tab.click("Add a thing")
   tab.type("What is it?", "   ")
   tab.click("Save")
