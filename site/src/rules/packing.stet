@@ -4,6 +4,9 @@
 // without breaking a promise to anyone ahead. A promise is for some ring and not for a particular
 // one, so those ahead may be moved to other rings to make room.
 
+// A step is the work of looking at one candidate, and trying one takes about this many.
+const steps_per_try = 20
+
 // A possible ring. Its items and people are numbered from 0, and the people in queue order.
 pub data Candidate { items: List<Size>, people: List<Size> }
 
@@ -79,6 +82,7 @@ fn Search.satisfy(edit self, people: [Size], depth: Int) -> Bool {
 
   // The person with the fewest options is the likeliest to show a dead end.
   person = waiting.min_by(person => @options[person].size) else return true
+  @steps_left -= @options[person].size
 
   for index in @open_options(person) {
     if depth == 0 or @steps_left <= 0 {
@@ -93,7 +97,7 @@ fn Search.satisfy(edit self, people: [Size], depth: Int) -> Bool {
 }
 
 fn Search.try_with(edit self, index: Size, waiting: [Size], depth: Int) -> Bool {
-  @steps_left -= 1
+  @steps_left -= steps_per_try
   var displaced = List<Size>()
   for item in @candidates[index].items {
     if @holders[item] is some(other) {

@@ -8,7 +8,7 @@ import ./queue { Place }
 
 // These keep the page quick when nearly everyone wants nearly everything.
 const max_rings_per_item = 300
-const max_steps = 60_000
+const max_steps = 8_000_000
 
 pub data Plan {
   circles: List<Circle>,  // The ring of the person who has waited longest comes first.
