@@ -22,6 +22,7 @@ main :is(p, h2, h3) { margin: 0 }
 main [tabindex="-1"] { outline: none }
 
 .screen-title { display: flex; flex-wrap: wrap; gap: 0.75rem 1.5rem; align-items: end; justify-content: space-between; margin-bottom: 1.25rem }
+.screen-title select { width: min(20rem, 100%) }
 .screen-title p { margin-top: 0.35rem; color: var(--muted-foreground) }
 
 .with-aside { display: grid; grid-template-columns: minmax(0, 1fr) 20rem; gap: 1.5rem; align-items: start }
@@ -93,7 +94,7 @@ main [tabindex="-1"] { outline: none }
 
 .picture { display: grid; flex: none; place-items: center; width: 2.4rem; height: 2.4rem; border-radius: 50%; background: var(--paper-shade); font-size: 1.3rem }
 .stacked { display: inline-grid }
-.stacked small { color: var(--muted-foreground) }
+.stacked small { font-weight: 400; color: var(--muted-foreground) }
 .things td { white-space: normal }
 .things .title { display: inline; width: auto; font-weight: 600; text-align: start }
 .things .title:hover { text-decoration: underline }

@@ -5,7 +5,7 @@ pub view FirstSteps() {
   <div class="panel first-steps">
     <p class="pictures" aria-hidden="true">"🚲 → ⛺ → 🎸"</p>
     <p>
-      "Ana wants Ben’s tent, Ben wants Chloe’s guitar, and Chloe wants Ana’s bike. "
+      "Suppose that Ana wants Ben’s tent, Ben wants Chloe’s guitar, and Chloe wants Ana’s bike. "
       "No two of them can swap, but all three can. Rings like that appear here by themselves."
     </p>
     <ol>

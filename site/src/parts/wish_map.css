@@ -1,4 +1,8 @@
 .wish-map { display: block; width: 100% }
+
+/* This leaves room for the zoom buttons. */
+@media (max-width: 44rem) { .wish-map { padding-bottom: 3rem } }
+
 text { dominant-baseline: central }
 
 [data-standing="waiting"] { color: var(--input) }

@@ -1,4 +1,5 @@
 // All the wishes at once, and every ring that one item could go into.
+import locale
 import extra/zoomable { Zoomable }
 import ../parts/clicks
 import ../parts/proposal_card
@@ -23,6 +24,16 @@ pub view MapScreen() {
       <h1>"{@wish_count.with_noun("wish", "wishes")} on the map"</h1>
       <p>"Each arrow points from a thing to something that its owner would accept for it."</p>
     </hgroup>
+    <select
+      aria-label="Thing to look at"
+      value={@selected.map(id => Int(id))}
+      on.change={@clicked = value.map(id => ItemId(id))}
+    >
+      <option value="">"Choose a thing"</option>
+      for id in sorted_items() {
+        <option value="{Int(id)}">{words.owned_item(state.club, id)}</option>
+      }
+    </select>
   </header>
   if state.standings.all((_, standing) => standing.is_gone()) {
     <p class="panel blank">"The map fills in as you add things and wishes."</p>
@@ -55,6 +66,12 @@ pub view MapScreen() {
 }
 
 fn is_shown(id: ItemId) -> Bool { state.standings.get(id)?.is_gone() == false }
+
+fn sorted_items() -> List<ItemId> {
+  var ids = state.club.items.keys().filter(is_shown)
+  locale.sort_by(edit ids, id => words.owned_item(state.club, id))
+  ids
+}
 
 view Details(id: ItemId) {
   live linked = links.of(state.club, id)

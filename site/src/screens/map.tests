@@ -1,4 +1,4 @@
-import test_tabs { BoundingBox, css, open_tab }
+import test_tabs { BoundingBox, css, open_tab, role }
 
 with test_tabs
 
@@ -12,7 +12,7 @@ test "the map has a node for each thing on offer, and an arrow for each of their
 
 test "an arrow leaves the thing that's offered, and points at the one that's wanted" {
   tab = open_tab("/#map")
-  tab.click("Priya’s Power drill")
+  tab.type("Thing to look at", "Priya’s Power drill")
   wanted = tab.bounding_box(css(`[aria-label="Nia’s Yoga mat"] circle`))
   offered = tab.bounding_box(css(`[aria-label="Omar’s Chess set"] circle`))
   heads = tab.bounding_boxes(css(".wish.lit .head"))
@@ -28,7 +28,7 @@ fn are_near(head: BoundingBox, node: BoundingBox) -> Bool {
 
 test "a chosen thing lists its wishes and its rings, and another ring can be started instead" {
   tab = open_tab("/#map")
-  tab.click("Ana’s Road bike")
+  tab.click(role(:button, "Ana’s Road bike"))
   expect tab.count(css(".wish.lit")) == 3
   expect tab.texts(css(`[aria-label="Would accept"] li`))
     == ["⛺ Ben’s Two-person tent", "📷 Elin’s Film camera"]
