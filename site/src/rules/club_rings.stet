@@ -76,7 +76,17 @@ pub proof fn no_item_is_promised_twice(
   mine: Trade,
   yours: Trade,
 ) {
-  require club.rings.get(a) is some(ring) and ring.holds_items() and ring.circle.trades.has(mine)
-  require club.rings.get(b) is some(ring) and ring.holds_items() and ring.circle.trades.has(yours)
+  require club.rings.get(a) is some(ring) and ring.circle.trades.has(mine)
+  require club.rings.get(a)?.stage is not some(:called_off(_, _))
+  require club.rings.get(b) is some(ring) and ring.circle.trades.has(yours)
+  require club.rings.get(b)?.stage is not some(:called_off(_, _))
   claim if mine.gets == yours.gets { a == b and mine == yours }
+}
+
+// Nobody is signed up to give away someone else's item, or to get one that they didn't ask for.
+pub proof fn nobody_gets_a_surprise(club: Club, id: RingId, trade: Trade) {
+  require club.rings.get(id) is some(ring) and ring.circle.trades.has(trade)
+  require club.rings.get(id)?.stage is not some(:called_off(_, _))
+  claim club.items.get(trade.gives)?.owner == trade.member
+  claim club.wishes.has(Wish { gives: trade.gives, gets: trade.gets })
 }

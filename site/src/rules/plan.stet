@@ -33,7 +33,11 @@ pub fn propose(club: Club) -> Plan {
 
 spec fn are_apart(circles: [Circle]) -> Bool {
   every i in 0..circles.size {
-    every j in 0..i { not circles[i].overlaps(circles[j]) }
+    every j in 0..i {
+      every a in circles[i].trades {
+        every b in circles[j].trades { a.gives != b.gives }
+      }
+    }
   }
 }
 

@@ -1,7 +1,7 @@
 // A ring is a circle that the volunteer has started, with its agreements and handovers.
 import json { Json }
 import time { Date }
-import ./circle { Circle }
+import ./circle { Circle, Trade }
 import ./ids { MemberId }
 import ./refusal { Refusal }
 
@@ -28,6 +28,8 @@ pub type Ring {
   claim if @stage is :agreeing | :called_off(_, _) { is_nobody(@circle, @handed_over) }
   // A ring is completed when everyone has handed over, and not before.
   claim (@stage is :completed(_)) == is_everyone(@circle, @handed_over)
+  // Agreements are only ever recorded one at a time, by name.
+  claim every method except [set_agreed] { identical(@agreed, old @agreed) }
 
 pub Ring is Json
 
@@ -103,4 +105,11 @@ pub fn Ring.call_off(edit self, cause: Cause, today: Date) {
   if not @is_active() { fail Refusal.ring_has_moved_on }
   if not @can_call_off() { fail Refusal.handovers_begun }
   @stage = :called_off(today, cause)
+}
+
+// Nobody parts with an item unless everyone has agreed and the ring is going ahead.
+pub proof fn nobody_gives_in_vain(ring: Ring, mine: Trade, yours: Trade) {
+  require ring.circle.trades.has(mine) and ring.circle.trades.has(yours)
+  claim if ring.handed_over.has(mine.member) { ring.stage is :final | :completed(_) }
+  claim if ring.stage is :final | :completed(_) { ring.agreed.has(yours.member) }
 }
