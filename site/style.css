@@ -13,7 +13,9 @@
 
 /* The frame */
 body, .shell { background: var(--paper) }
-.brand { font: 700 1.2rem var(--font-heading) }
+.brand { font: 700 1.2rem var(--font-heading); white-space: nowrap }
+@media (width < 62rem) { .shell > header .wide-only { display: none } }
+@media (44rem < width < 62rem) { .shell > header nav svg { display: none } }
 main { box-sizing: border-box; width: 100%; max-width: 76rem; margin-inline: auto; padding: 1.5rem clamp(0.9rem, 3vw, 2rem) 4rem }
 main h1 { font-size: clamp(1.6rem, 4vw, 2.2rem); line-height: 1.15 }
 main h2, main h3, dialog h2 { font-family: var(--font-heading) }
@@ -43,7 +45,7 @@ main [tabindex="-1"] { outline: none }
 .reason { flex: 1 1 12rem; color: var(--muted-foreground) }
 
 .trade { display: flex; flex-wrap: wrap; gap: 0.35rem 0.9rem; align-items: center; padding-block: 0.5rem; border-top: 1px solid var(--border) }
-.trade .who { display: grid; flex: 0 0 8rem }
+.trade .who { display: grid; flex: 0 0 8.5rem }
 .trade .who small, .trade .terms { color: var(--muted-foreground) }
 .trade .terms { flex: 1 1 15rem }
 .trade .verb { display: inline-block; width: 2.4rem }

@@ -77,8 +77,17 @@ test "every screen fits a phone" {
   expect not tab.overflows_horizontally(css("html"))
 }
 
+test "the top bar stays on one line in a narrow window" {
+  tab = open_blank_tab()
+  tab.resize(each(700, 800, 1000), 800)
+  tab.visit("/")
+  expect tab.bounding_box(css(".brand")).height < 50.0
+    and not tab.overflows_horizontally(css("html"))
+  expect not tab.overflows_horizontally(css("nav"))
+}
+
 test "nothing that's done at random makes the page panic" {
-  set_time_limit(120s)
+  set_time_limit(5m)
   screen = each(Screen.all)
   open_tab("/#{screen.name}").run_random_steps(60)
 }

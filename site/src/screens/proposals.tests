@@ -40,6 +40,10 @@ test "the drawing sends each item from its owner to the person who wants it" {
   ] {
     expect tab.attribute(css("{card} {part}", text: text), "transform") == "translate({place})"
   }
+
+  // Dev's arrow ends just above Gus, pointing down at him.
+  arrowhead = css("{card} .delivery:first-of-type .arrowhead")
+  expect tab.attribute(arrowhead, "transform") == "translate(97.2 -37.1) rotate(69.1)"
 }
 
 test "the queue gives each wait, and marks those who have no ring" {

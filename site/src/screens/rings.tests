@@ -70,3 +70,10 @@ test "the message to copy says who gives what, and what to do next" {
     Please tell me if you agree, and keep hold of your things until everyone has.
     """
 }
+
+// A test's clock starts on the first of March.
+test "each ring shows the day on which it started or ended" {
+  tab = open_tab("/#rings")
+  expect tab.texts(css(".active header small")) == ["Started Feb 27, 2027", "Started Feb 21, 2027"]
+  expect tab.texts(css(".history small")) == ["Feb 9, 2027"]
+}
