@@ -32,13 +32,13 @@ downloads and restores a backup.
 These are proved, for every club that the code in site/src/rules can make. A saved club or a backup
 is checked against the first four as it's read, and is refused if it breaks one.
 
-- A ring has two to four different people. Each gives one thing of their own and gets one thing,
-  and each thing that's given goes to exactly one other person.
-- Unless a ring has been called off, what each person gets is something that they said they'd accept
-  for what they give.
+- A ring has two to four different people. Each gives one thing and gets one thing, and each thing
+  that's given goes to exactly one other person.
+- Unless a ring has been called off, each person gives a thing of their own, and gets one that they
+  said they'd accept for it.
 - No thing is in two active rings, and one that has been swapped is in no active ring.
-- A ring is final exactly when everyone in it has agreed. Nothing is marked as handed over before
-  that, or in a ring that has been called off.
+- An active ring is final exactly when everyone in it has agreed. Nothing is marked as handed over
+  before that, or in a ring that has been called off.
 - A ring starts with no agreements, and its trades never change afterward.
 - Every proposal can be started, and no two share a thing. This is checked on every call, by a
   proved step that drops any ring from the search that doesn't qualify.
