@@ -43,6 +43,29 @@ test "Undo takes back one step at a time, and says which" {
   expect tab.is_disabled("Undo")
 }
 
+test "Undo takes back the latest 50 changes, and no more" {
+  tab = open_tab("/#rings")
+  tab.click("Omar Aziz handed over")
+  for _ in 0..50 { tab.click("Jo Campbell agreed") }
+
+  for undone in 1..=50 {
+    expect not tab.is_disabled("Undo")
+    tab.click("Undo")
+    expect tab.is_checked("Jo Campbell agreed") == (undone % 2 == 0)
+  }
+
+  expect tab.is_disabled("Undo") and tab.is_checked("Omar Aziz handed over")
+}
+
+test "what Undo took back stays undone after a reload, which ends the history" {
+  tab = open_tab("/#rings")
+  tab.click("Lena Fischer agreed")
+  tab.click("Lena Fischer handed over")
+  tab.click("Undo")
+  tab.reload()
+  expect captions(tab)[0] == "0 of 3 handed over" and tab.is_disabled("Undo")
+}
+
 test "two tabs share one club, and neither can undo the other's work" {
   first = open_tab("/#rings")
   second = open_tab("/#rings")
@@ -68,6 +91,21 @@ test "the message to copy says who gives what, and what to do next" {
     • Lena Fischer gives Cookbooks to Kofi Mensah (Glasgow).
 
     Please tell me if you agree, and keep hold of your things until everyone has.
+    """
+}
+
+test "the message asks for the handovers once the last person has agreed" {
+  tab = open_tab("/#rings")
+  tab.click("Lena Fischer agreed")
+  tab.click("Copy message for Jo, Kofi and Lena")
+  expect tab.copied() == """
+    Hi Jo, Kofi and Lena, here is your swap:
+
+    • Jo Campbell gives Roller skates to Lena Fischer (Leeds).
+    • Kofi Mensah gives Record player to Jo Campbell (Leeds).
+    • Lena Fischer gives Cookbooks to Kofi Mensah (Glasgow).
+
+    Everyone has agreed, so please hand your things over.
     """
 }
 
