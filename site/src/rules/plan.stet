@@ -23,11 +23,11 @@ pub fn Plan.circle_with(self, item: ItemId) -> read Circle? {
   @circles.first_where(circle => circle.has_item(item))
 }
 
-pub fn propose(club: Club) -> Plan {
+pub fn propose(club: Club, steps: Int = max_steps) -> Plan {
   claim every circle in result.circles { club.can_start(circle) }
   claim are_apart(result.circles)
 
-  (preferred, is_best) = search(club)
+  (preferred, is_best) = search(club, steps)
   Plan { circles: keep_compatible(club, preferred), is_best }
 }
 
@@ -61,12 +61,12 @@ fn keep_compatible(club: Club, preferred: [Circle]) -> List<Circle> {
   kept
 }
 
-fn search(club: Club) -> (List<Circle>, Bool) {
+fn search(club: Club, steps: Int) -> (List<Circle>, Bool) {
   places = queue.of(club)
   graph = Graph(club, places, club.free_items())
   (candidates, found_all) = find_candidates(club, graph)
 
-  steps_each = max_steps / max(1, places.size)
+  steps_each = steps / max(1, places.size)
   packed = packing.pack(candidates, places.size, graph.nodes.size, steps_each)
   chosen = with_leftovers(packed.chosen.map(index => candidates[index]), candidates)
   circles = chosen.sorted_by(it => it.items[0]).map(it => graph.circle(club, it.items))

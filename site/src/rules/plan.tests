@@ -33,6 +33,15 @@ test "someone ahead is moved to another ring if that makes room" {
   expect proposed(roomy) == ["a d e", "b f g"]
 }
 
+test "a search that runs out of steps says that it may have passed someone over" {
+  club = club_with("a b f d e c g", "a>b b>c c>a a>d d>e e>a b>f f>g g>b")
+  third = member_id(club, "f")
+  expect propose(club).serves(third) and propose(club).is_best
+
+  hurried = propose(club, steps: 0)
+  expect not hurried.serves(third) and not hurried.is_best
+}
+
 test "where the same people are served either way, fewer items travel between offices" {
   offers = [
     ("Ana", "a", 9), ("Ben", "b1", 5), ("Ben", "b2", 5), ("Cy", "c1", 4), ("Cy", "c2", 4),
@@ -51,4 +60,17 @@ test "a person's second item goes into a ring too, once the others have had thei
   both = "a1>b1 b1>a1 a2>b2 b2>a2"
   expect proposed(club_of(offers, both)) == ["a1 b1", "a2 b2"]
   expect proposed(club_of(offers, "{both} b2>c c>b2")) == ["a1 b1", "b2 c"]
+}
+
+// Ana's item is wanted by, and would be given for, each of this many items of Ben's.
+fn club_with_swaps(swaps: Size) -> Club {
+  names = List.filled_by(swaps, n => "b{n}")
+  var offers: List<(Str, Str, Int)> = [("Ana", "a", 9)]
+  for name in names { offers.push(("Ben", name, 5)) }
+  club_of(offers, names.map(name => "a>{name} {name}>a").join(" "))
+}
+
+test "a search that has steps to spare says so too if it couldn't list every ring" {
+  expect propose(club_with_swaps(299)).is_best
+  expect not propose(club_with_swaps(301)).is_best
 }

@@ -1,4 +1,6 @@
+import json
 import test_tabs { css, open_tab, wait }
+import ../rules/model { random_club }
 
 with test_tabs
 
@@ -80,4 +82,13 @@ test "a no is remembered, and brings the next question" {
   tab.click("Marco said no to Fishing rod")
   tab.reload()
   expect tab.texts(css(".question")) == ["Would Tom take Rosa’s Fishing rod for their Stage piano?"]
+}
+
+test "the page says when a fairer set of rings may exist, and only then" {
+  tab = open_tab("/")
+  expect not tab.has_text(css(".cards"), "a fairer set may exist")
+
+  tangled = state.Saved { club: random_club(1, 13, 13, 600) }
+  tab.store(:local, "swap-circle", json.encode(tangled))
+  expect tab.has_text(css(".cards"), "a fairer set may exist")
 }
