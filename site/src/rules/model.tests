@@ -1,32 +1,39 @@
 // Compares the proposals with a slow model, which tries every set of rings. The model is written
-// from the rules in README.md, and shares no code with the search.
+// from the rules in README.md, and shares no code with the search or the queue.
 import random
-import ./club { Club, Listing, Wish }
-import ./helpers { listing, today }
+import ./club { Club, Wish }
+import ./graph
 import ./ids { ItemId, MemberId }
-import ./plan
+import ./plan { Plan }
 import ./queue
+import ./random_clubs { club_with_a_past, random_club }
 
-// Makes a club in two offices, where some people have several items and some items are bulky.
-pub fn random_club(seed: u64, people: Size, items: Size, wishes: Size) -> Club {
-  var rng = random.new(seed), club = Club()
-  offices = ["Leeds", "York"].map(name => club.add_office(name))
-  members = List.filled_by(people, n => club.add_member("Member {n}", offices[rng.below(2)]))
-  ids = List.filled_by(items, n => {
-    owner = members[if n < people { n } else { rng.below(people) }]
-    details = Listing { ..listing("Item {n}", days: rng.below(30)), is_bulky: rng.below(8) == 0 }
-    club.add_item(owner, details, today)
-  })
+fn is_free(club: Club, id: ItemId) -> Bool {
+  rings = club.rings.values().filter(ring => ring.circle.trades.any(trade => trade.gives == id))
+  not club.item(id).is_withdrawn and rings.all(ring => ring.stage is :called_off(_, _))
+}
 
-  for _ in 0..wishes {
-    (gives, gets) = (ids[rng.below(items)], ids[rng.below(items)])
-    if club.item(gives).owner != club.item(gets).owner { club.add_wish(Wish { gives, gets }) }
+// Returns the people who have a free item, in the order of their turns.
+fn turns(club: Club) -> List<MemberId> {
+  var waiting = List<(Bool, Int, MemberId)>()
+  for member, _ in club.members {
+    free = club.items.keys().filter(id => club.item(id).owner == member and is_free(club, id))
+    var since = free.map(id => club.item(id).listing.offered_on.day_number()).min() else continue
+    var is_busy = false
+    for _, ring in club.rings {
+      if ring.circle.trades.all(trade => trade.member != member) { continue }
+      if ring.stage is :completed(day) { since = max(since, day.day_number()) }
+      if ring.stage is :agreeing | :final { is_busy = true }
+    }
+
+    waiting.push((is_busy, since, member))
   }
 
-  club
+  waiting.sorted_by(it => (it.0, it.1)).map(it => it.2)
 }
 
 fn would_take(club: Club, gives: ItemId, gets: ItemId) -> Bool {
+  if not is_free(club, gives) or not is_free(club, gets) { return false }
   is_near = club.owner(gives).office == club.owner(gets).office
   club.wishes.has(Wish { gives, gets }) and (is_near or not club.item(gets).listing.is_bulky)
 }
@@ -67,19 +74,75 @@ fn best_scores(
   max(with_it, best_scores(club, people, chosen, rest[1..]))
 }
 
+fn every_ring(club: Club) -> List<List<ItemId>> {
+  club.items.keys().flat_map(id => rings_after(club, [id]))
+}
+
+fn items_in(proposal: Plan) -> List<List<ItemId>> {
+  proposal.circles.map(circle => circle.trades.map(trade => trade.gives))
+}
+
+fn expect_fairest(club: Club, proposal: Plan) {
+  order = turns(club)
+  expect queue.of(club).map(place => place.member) == order
+  expect scores(club, order, items_in(proposal)) == best_scores(club, order, [], every_ring(club))
+}
+
+fn expect_no_room(club: Club, proposal: Plan) {
+  proposed = items_in(proposal)
+  expect every_ring(club).all(ring => proposed.any(other => other.any(id => ring.has(id))))
+}
+
+fn expect_best_proposals(club: Club) {
+  proposal = plan.propose(club)
+  expect proposal.is_best
+  expect_fairest(club, proposal)
+  expect_no_room(club, proposal)
+}
+
 test "no other set of rings would be fairer, and no ring could be added" (seed: u64) {
   var rng = random.new(seed)
   people = 2 + rng.below(10)
   items = people + rng.below(5)
-  club = random_club(seed, people, items, items * (2 + rng.below(3)))
-  every_ring = club.items.keys().flat_map(id => rings_after(club, [id]))
-  order = queue.of(club).map(place => place.member)
+  expect_best_proposals(random_club(seed, people, items, items * (2 + rng.below(3))))
+}
 
-  proposal = plan.propose(club)
-  proposed = proposal.circles.map(circle => circle.trades.map(trade => trade.gives))
-  expect proposal.is_best
-  expect scores(club, order, proposed) == best_scores(club, order, [], every_ring)
-  expect every_ring.all(ring => proposed.any(other => other.any(id => ring.has(id))))
+test "the same holds after rings, swaps, withdrawals and moves" (seed: u64) {
+  expect_best_proposals(club_with_a_past(seed))
+}
+
+// This keeps the test above from passing just because its clubs have nothing left to propose.
+test "many clubs with a past have proposals, beside rings at each stage" {
+  clubs = List.filled_by(200, seed => club_with_a_past(u64(seed)))
+  for club in clubs { expect_best_proposals(club) }
+
+  lively = clubs.filter(club => every_ring(club).size >= 2)
+  stages = lively.flat_map(club => club.rings.values().map(ring => ring.stage))
+  expect stages.count(stage => stage is :agreeing) >= 10
+  expect stages.count(stage => stage is :final) >= 10
+  expect stages.count(stage => stage is :completed(_)) >= 10
+  expect stages.count(stage => stage is :called_off(_, _)) >= 10
+  expect lively.count(club => club.members.any((_, member) => member.has_left)) >= 10
+  expect lively.count(club => not club.turned_down.is_empty()) >= 10
+}
+
+test "however few steps the search has, it's fairest unless it says otherwise" (seed: u64) {
+  club = club_with_a_past(seed)
+  for steps in [0, 100, 300, 1000, 3000] {
+    proposal = plan.propose(club, steps: steps)
+    if proposal.is_best { expect_fairest(club, proposal) }
+    expect_no_room(club, proposal)
+  }
+}
+
+test "the map offers every ring that an item could go into, and no other" (seed: u64) {
+  club = club_with_a_past(seed)
+  rings = every_ring(club)
+  for id, _ in club.items {
+    expected = rings.filter_map(ring => ring.find(id).map(at => ring[at..] + ring[..at]))
+    offered = graph.circles_with(club, id, 1000).map(circle => circle.trades.map(it => it.gives))
+    expect offered.size == expected.size and expected.all(ring => offered.has(ring))
+  }
 }
 
 test "a club too tangled to search in full says so, and still serves its longest wait" {

@@ -1,5 +1,5 @@
 import ./helpers { club_of, item_names, wish }
-import ./model { random_club }
+import ./random_clubs { random_club }
 
 const offers = [("Ana", "a", 9), ("Ben", "b", 8), ("Cy", "c", 7), ("Di", "d", 6), ("Ed", "e", 5)]
 

@@ -1,6 +1,6 @@
 import json
 import test_tabs { css, open_tab, wait }
-import ../rules/model { random_club }
+import ../rules/random_clubs { random_club }
 
 with test_tabs
 
