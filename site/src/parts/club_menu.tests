@@ -22,7 +22,7 @@ test "a backup carries the club to another browser" {
   expect home.texts(css(".active .caption")) == ["0 of 3 handed over", "1 of 3 handed over"]
 }
 
-type Damage = cut_short | final_too_soon | no_wishes
+type Damage = cut_short | final_too_soon | no_wishes | everyone_left | two_anas
 
 test "a file that breaks a rule is refused" {
   damage = each(Damage.all)
@@ -32,6 +32,8 @@ test "a file that breaks a rule is refused" {
     :cut_short => backup.first_bytes(200)
     :final_too_soon => backup.replace(`"agreeing"`, `"final"`)
     :no_wishes => backup.replace(`"wishes"`, `"whims"`)
+    :everyone_left => backup.replace(`"has_left":false`, `"has_left":true`)
+    :two_anas => backup.replace("Ben Okafor", "Ana Ruiz")
   }
 
   expect damaged != backup

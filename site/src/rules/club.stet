@@ -51,6 +51,26 @@ pub type Club {
   claim every method {
     every id, ring in old @rings { @rings.get(id) is some(now) and now.circle == ring.circle }
   }
+  // A member who has left has nothing on offer: each of their items is withdrawn or was swapped.
+  // allow(slow-guard): the rings are only searched for what former members swapped.
+  claim every id, item in @items {
+    if @members.get(item.owner)?.has_left == true { item.is_withdrawn or was_swapped(id, @rings) }
+  }
+  // A trade that was turned down isn't also a wish.
+  claim every wish in @turned_down { not @wishes.has(wish) }
+  // Nothing has a blank name, and no two members or offices share one.
+  claim every _, name in @offices { not is_blank(name) }
+  claim every _, member in @members { not is_blank(member.name) }
+  claim every _, item in @items { not is_blank(item.listing.name) }
+  // allow(slow-guard): a company has a few offices.
+  claim every id, name in @offices {
+    every other_id, other in @offices { id == other_id or not are_same_name(name, other) }
+  }
+  // A saved club is checked by the first of these, in one pass. Proofs use the second.
+  claim find_namesakes(@members) is none
+  claim every a: MemberId {
+    every b: MemberId { not are_namesakes(a, b, @members) }
+  }
   // Records only refer to others that exist.
   claim every _, member in @members { @offices.has(member.office) }
   claim every _, item in @items { @members.has(item.owner) }
@@ -73,6 +93,10 @@ fn is_wanted(trade: Trade, items: Map<ItemId, Item>, wishes: Set<Wish>) -> Bool 
 
 fn compete(a: Ring, b: Ring) -> Bool {
   a.holds_items() and b.holds_items() and a.circle.overlaps(b.circle)
+}
+
+fn was_swapped(item: ItemId, rings: Map<RingId, Ring>) -> Bool {
+  rings.any((_, ring) => ring.stage is :completed(_) and ring.circle.has_item(item))
 }
 
 pub fn wish_for(trade: Trade) -> Wish { Wish { gives: trade.gives, gets: trade.gets } }
@@ -105,4 +129,39 @@ fn tidy_name(typed: Str) -> Text {
   name
 }
 
+fn is_blank(name: Str) -> Bool { unicode.trim(name).is_empty() }
+
 fn are_same_name(a: Str, b: Str) -> Bool { unicode.name_key(a) == unicode.name_key(b) }
+
+spec fn are_namesakes(a: MemberId, b: MemberId, members: Map<MemberId, Member>) -> Bool {
+  (some(one), some(other)) = (members.get(a), members.get(b)) else return false
+  a != b and unicode.name_key(one.name) == unicode.name_key(other.name)
+}
+
+fn find_namesakes(members: Map<MemberId, Member>) -> (MemberId, MemberId)? {
+  claim if result is some((a, b)) { are_namesakes(a, b, members) }
+  claim if result is none {
+    every a: MemberId {
+      every b: MemberId { not are_namesakes(a, b, members) }
+    }
+  }
+
+  var seen = Map<Text, MemberId>()
+  for id, member in members {
+    invariant every other_id, other in members {
+      _rest.has(other_id) or seen.get(unicode.name_key(other.name)) == other_id
+    }
+
+    invariant every name, other_id in seen {
+      not _rest.has(other_id)
+        and members.get(other_id) is some(other)
+        and unicode.name_key(other.name) == name
+    }
+
+    name_key = unicode.name_key(member.name)
+    if seen.get(name_key) is some(earlier) { return (earlier, id) }
+    seen[name_key] = id
+  }
+
+  none
+}

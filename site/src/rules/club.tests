@@ -1,4 +1,4 @@
-import ./helpers { club_of, item_id, listing, member_id, today, wish }
+import ./helpers { circle_of, club_of, item_id, listing, member_id, today, wish }
 
 test "names are trimmed, and can't be blank or repeated" {
   var club = Club()
@@ -44,4 +44,34 @@ test "a wish is for someone else's item, and the latest answer counts" {
   expect club.wishes.is_empty() and club.turned_down.has(for_tent)
   club.add_wish(for_tent)
   expect club.wishes.has(for_tent) and club.turned_down.is_empty()
+}
+
+// Ana and Ben are in a ring, and Cy, who is in York, has turned down Ana's bike.
+fn saved_club() -> Text {
+  offers = [("Ana", "bike", 0), ("Ben", "tent", 0), ("Cy", "wok", 0)]
+  var club = club_of(offers, "bike>tent tent>bike bike>wok")
+  _ = club.start_ring(circle_of(club, "bike tent"), today)
+  club.change_member(member_id(club, "Cy"), "Cy", club.add_office("York"))
+  club.turn_down(wish(club, "wok>bike"))
+  json.encode(club)
+}
+
+table Damage         | sound: Str                          | damaged: Str {
+  left_with_an_offer | `"Cy","office":9,"has_left":false`  | `"Cy","office":9,"has_left":true`
+  left_in_a_ring     | `"Ana","office":1,"has_left":false` | `"Ana","office":1,"has_left":true`
+  wish_turned_down   | `"wishes":[`                        | `"wishes":[{"gives":7,"gets":3},`
+  empty_member       | `"Cy"`                              | `""`
+  blank_member       | `"Cy"`                              | `" \u00a0"`
+  blank_office       | `"York"`                            | `" "`
+  blank_item         | `"wok"`                             | `" "`
+  two_anas           | `"Cy"`                              | `"Ana"`
+  two_anas_by_case   | `"Cy"`                              | `"ANA "`
+  two_leeds          | `"York"`                            | `"leeds"`
+}
+
+test "a saved club that the page couldn't have made isn't read" {
+  damage = each(Damage.all)
+  saved = saved_club()
+  expect json.try_decode<Club>(saved) is not none and saved.contains(damage.sound)
+  expect json.try_decode<Club>(saved.replace(damage.sound, damage.damaged)) is none
 }

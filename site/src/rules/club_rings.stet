@@ -10,9 +10,7 @@ pub fn Club.ring_holding(self, item: ItemId) -> RingId? {
   none
 }
 
-pub fn Club.is_swapped(self, item: ItemId) -> Bool {
-  @rings.any((_, ring) => ring.stage is :completed(_) and ring.circle.has_item(item))
-}
+pub fn Club.is_swapped(self, item: ItemId) -> Bool { was_swapped(item, @rings) }
 
 // Returns the items that can go into a new ring, in the order in which they were recorded.
 pub fn Club.free_items(self) -> List<ItemId> {

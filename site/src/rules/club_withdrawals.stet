@@ -39,22 +39,35 @@ pub fn Club.leave(edit self, member: MemberId, today: Date) {
   theirs = @rings.values().filter(ring => ring.is_active() and ring.circle.has_member(member))
   if not theirs.all(ring => ring.can_call_off()) { fail Refusal.handovers_begun }
 
-  for id in @items_of(member).filter(item => not @is_swapped(item)) {
-    @take_off_offer(id, :left_club(member), today)
+  ids = @items.keys()
+  for at, id in ids {
+    invariant every other, item in @items {
+      item.owner != member
+        or item.is_withdrawn
+        or was_swapped(other, @rings)
+        or ids[at..].has(other)
+    }
+
+    if @item(id).owner == member and not @is_swapped(id) {
+      @take_off_offer(id, :left_club(member), today)
+    }
   }
 
-  @set_left(member, true)
+  @members[member].has_left = true
 }
 
-pub fn Club.rejoin(edit self, member: MemberId) { @set_left(member, false) }
-
-fn Club.set_left(edit self, id: MemberId, has_left: Bool) {
+pub fn Club.rejoin(edit self, id: MemberId) {
   edit member = @members.get(id) else fail Refusal.not_found
-  member.has_left = has_left
+  member.has_left = false
 }
 
 fn Club.take_off_offer(edit self, id: ItemId, cause: Cause, today: Date) {
+  claim every other: ItemId {
+    if was_swapped(other, old @rings) { was_swapped(other, @rings) }
+  }
+
   if @ring_holding(id) is some(ring) { @call_off(ring, cause, today) }
+  prove every _, ring in @rings { not (ring.holds_items() and ring.circle.has_item(id)) }
 
   edit item = @items.get(id) else fail Refusal.not_found
   item.is_withdrawn = true
