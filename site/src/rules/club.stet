@@ -1,6 +1,6 @@
 // The club is everything that the volunteer records. Its fields can only be changed in this module
 // and its parts, so the claims below hold whatever the page does.
-part club_people, club_items, club_rings, club_withdrawals
+part club_people, club_items, club_rings, club_withdrawals, club_changes
 
 import json { Json }
 import time { Date }
@@ -8,7 +8,7 @@ import unicode
 import ./circle { Circle, Trade }
 import ./ids { ItemId, MemberId, OfficeId, RingId }
 import ./refusal { Refusal }
-import ./ring { Cause, Ring }
+import ./ring { Cause, Ring, records_agreement, records_calling_off, records_handover }
 
 pub data Member { name: Text, office: OfficeId, has_left: Bool = false }
 
@@ -50,6 +50,38 @@ pub type Club {
   // A ring's trades never change once it has started, so an agreement always means the same thing.
   claim every method {
     every id, ring in old @rings { @rings.get(id) is some(now) and now.circle == ring.circle }
+  }
+  // Nor does its starting date, and a ring that's completed or called off doesn't change at all.
+  claim every method {
+    every id, ring in old @rings {
+      @rings.get(id) is some(now)
+        and now.started_on == ring.started_on
+        and (ring.stage is :agreeing | :final or identical(now, ring))
+    }
+  }
+  // No member or item is ever deleted, and an item keeps its owner.
+  claim every method {
+    every id, _ in old @members { @members.has(id) }
+  }
+  claim every method {
+    every id, item in old @items { @items.get(id)?.owner == item.owner }
+  }
+  // Only these can touch a ring, so editing the register never agrees or hands over for anyone.
+  claim every pub method except [
+    start_ring,
+    set_agreed,
+    set_handed_over,
+    cancel_ring,
+    decline,
+    withdraw_item,
+    leave,
+  ] { identical(@rings, old @rings) }
+  // A no stands until its wish is entered afresh, and no wish appears in any other way.
+  claim every method except [add_wish] {
+    every wish in old @turned_down { @turned_down.has(wish) }
+  }
+  claim every method except [add_wish] {
+    every wish in @wishes { (old @wishes).has(wish) }
   }
   // A member who has left has nothing on offer: each of their items is withdrawn or was swapped.
   // allow(slow-guard): the rings are only searched for what former members swapped.

@@ -28,6 +28,7 @@ fn tidy_listing(listing: Listing, today: Date) -> Listing {
 
 pub fn Club.add_wish(edit self, wish: Wish) {
   claim if succeeds { @wishes.has(wish) }
+  claim changes_only_wish(old self, self, wish)
   claim every other: Wish {
     other == wish or @wishes.has(other) == (old @wishes).has(other)
   }
@@ -41,7 +42,10 @@ pub fn Club.add_wish(edit self, wish: Wish) {
 }
 
 pub fn Club.remove_wish(edit self, wish: Wish) {
+  claim fails == any _, ring in old @rings { relies_on(ring, wish) }
+  claim if fails { identical(self, old self) }
   claim if succeeds { not @wishes.has(wish) }
+  claim changes_only_wish(old self, self, wish)
 
   if @rings.any((_, ring) => relies_on(ring, wish)) { fail Refusal.wish_in_ring }
   @wishes.swap_remove(wish)
@@ -53,7 +57,10 @@ fn relies_on(ring: Ring, wish: Wish) -> Bool {
 
 // Records that the owner said no to this trade.
 pub fn Club.turn_down(edit self, wish: Wish) {
+  claim fails == any _, ring in old @rings { relies_on(ring, wish) }
+  claim if fails { identical(self, old self) }
   claim if succeeds { not @wishes.has(wish) and @turned_down.has(wish) }
+  claim changes_only_wish(old self, self, wish)
 
   @remove_wish(wish)
   @turned_down.add(wish)

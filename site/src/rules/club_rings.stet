@@ -42,6 +42,9 @@ pub fn Club.start_ring(edit self, circle: Circle, today: Date) -> RingId {
   claim if fails { identical(self, old self) }
   claim if succeeds { @rings.get(result) is some(ring) and ring.circle == circle }
   claim if succeeds { @rings.get(result) is some(ring) and ring.agreed.is_empty() }
+  claim if succeeds {
+    not (old @rings).has(result) and changes_only_ring(old self, self, result)
+  }
 
   if not @can_start(circle) { fail Refusal.ring_unavailable }
 
@@ -51,6 +54,15 @@ pub fn Club.start_ring(edit self, circle: Circle, today: Date) -> RingId {
 }
 
 pub fn Club.set_agreed(edit self, id: RingId, member: MemberId, has_agreed: Bool) {
+  claim succeeds
+    == ((old @rings).get(id) is some(was)
+      and was.stage is :agreeing
+      and was.circle.has_member(member))
+  claim if fails { identical(self, old self) } else { changes_only_ring(old self, self, id) }
+  claim if succeeds {
+    records_agreement((old @rings)[id], @rings[id], member, has_agreed)
+  }
+
   edit ring = @rings.get(id) else fail Refusal.not_found
   ring.set_agreed(member, has_agreed)
 }
@@ -62,6 +74,13 @@ pub fn Club.set_handed_over(
   is_handed_over: Bool,
   today: Date,
 ) {
+  claim succeeds
+    == ((old @rings).get(id) is some(was) and was.stage is :final and was.circle.has_member(member))
+  claim if fails { identical(self, old self) } else { changes_only_ring(old self, self, id) }
+  claim if succeeds {
+    records_handover((old @rings)[id], @rings[id], member, is_handed_over, today)
+  }
+
   edit ring = @rings.get(id) else fail Refusal.not_found
   ring.set_handed_over(member, is_handed_over, today)
 }

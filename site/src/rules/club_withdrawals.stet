@@ -2,16 +2,47 @@
 part of club
 
 // The volunteer stops a ring. Nobody's wishes change, so it may be proposed again.
-pub fn Club.cancel_ring(edit self, id: RingId, today: Date) { @call_off(id, :canceled, today) }
+pub fn Club.cancel_ring(edit self, id: RingId, today: Date) {
+  claim succeeds == ((old @rings).get(id) is some(was) and was.can_call_off())
+  claim if fails { identical(self, old self) } else { changes_only_ring(old self, self, id) }
+  claim if succeeds {
+    records_calling_off((old @rings)[id], @rings[id], :canceled, today)
+  }
+
+  @call_off(id, :canceled, today)
+}
 
 // A member no longer wants what the ring would bring them. That wish goes, so that the same ring
 // isn't proposed again.
 pub fn Club.decline(edit self, id: RingId, member: MemberId, today: Date) {
+  claim succeeds
+    == ((old @rings).get(id) is some(was) and was.can_call_off() and was.circle.has_member(member))
+  claim if fails { identical(self, old self) }
+  claim keeps_people(old self, self) and identical(@items, old @items)
+  claim keeps_other_rings(old self, self, id)
+  claim if succeeds {
+    records_calling_off((old @rings)[id], @rings[id], :declined(member), today)
+  }
+
+  claim if succeeds {
+    every theirs in (old @rings)[id].circle.trades {
+      if theirs.member == member {
+        @turned_down.has(wish_for(theirs)) and keeps_other_wishes(old self, self, wish_for(theirs))
+      }
+    }
+  }
+
   ring = @rings.get(id) else fail Refusal.not_found
   trade = ring.circle.trades.first_where(it => it.member == member) else fail Refusal.not_found
   wish = wish_for(trade)
+  prove every theirs in ring.circle.trades { theirs.member != member or theirs == trade }
+  prove ring.circle.has_item(wish.gives)
+  prove every other_id, other in @rings {
+    if ring.holds_items() and other_id != id { not relies_on(other, wish) }
+  }
 
   @call_off(id, :declined(member), today)
+  prove every _, other in @rings { not relies_on(other, wish) }
   @turn_down(wish)
 }
 

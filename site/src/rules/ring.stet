@@ -30,6 +30,10 @@ pub type Ring {
   claim (@stage is :completed(_)) == is_everyone(@circle, @handed_over)
   // Agreements are only ever recorded one at a time, by name.
   claim every method except [set_agreed] { identical(@agreed, old @agreed) }
+  claim every method except [set_handed_over] { identical(@handed_over, old @handed_over) }
+  claim every method {
+    identical(@circle, old @circle) and @started_on == old @started_on
+  }
 
 pub Ring is Json
 
@@ -63,7 +67,12 @@ pub fn Ring.ended_on(self) -> Date? {
   }
 }
 
-pub fn Ring.can_call_off(self) -> Bool { @is_active() and is_nobody(@circle, @handed_over) }
+pub fn Ring.can_call_off(self) -> Bool {
+  spec is_untouched = every trade in @circle.trades { not @handed_over.has(trade.member) }
+  claim result == (@stage is :agreeing or (@stage is :final and is_untouched))
+
+  @is_active() and is_nobody(@circle, @handed_over)
+}
 
 // Records or takes back one person's agreement. The last agreement makes the ring final.
 pub fn Ring.set_agreed(edit self, member: MemberId, has_agreed: Bool) {
@@ -105,6 +114,37 @@ pub fn Ring.call_off(edit self, cause: Cause, today: Date) {
   if not @is_active() { fail Refusal.ring_has_moved_on }
   if not @can_call_off() { fail Refusal.handovers_begun }
   @stage = :called_off(today, cause)
+}
+
+// The next three say all that a step does to a ring, for the club's claims. Where they leave the
+// stage open, the claims on Ring settle it.
+pub spec fn records_agreement(was: Ring, now: Ring, member: MemberId, has_agreed: Bool) -> Bool {
+  changes_one(was.agreed, now.agreed, member, has_agreed)
+    and identical(now.handed_over, was.handed_over)
+    and now.stage is :agreeing | :final
+}
+
+pub spec fn records_handover(
+  was: Ring,
+  now: Ring,
+  member: MemberId,
+  is_done: Bool,
+  day: Date,
+) -> Bool {
+  changes_one(was.handed_over, now.handed_over, member, is_done)
+    and identical(now.agreed, was.agreed)
+    and (now.stage is :final or now.stage == :completed(day))
+}
+
+pub spec fn records_calling_off(was: Ring, now: Ring, cause: Cause, day: Date) -> Bool {
+  identical(now.agreed, was.agreed)
+    and identical(now.handed_over, was.handed_over)
+    and now.stage == :called_off(day, cause)
+}
+
+spec fn changes_one(was: Set<MemberId>, now: Set<MemberId>, member: MemberId, is_in: Bool) -> Bool {
+  now.has(member) == is_in
+    and every other: MemberId { other == member or now.has(other) == was.has(other) }
 }
 
 // Nobody parts with an item unless everyone has agreed and the ring is going ahead.
