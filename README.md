@@ -53,7 +53,9 @@ These are only tested.
   swap. People who are already in an active ring go behind the rest, and a tie goes to whoever was
   added first. A ring that's called off costs the others nothing.
 - **Offices.** A thing that's marked as bulky is only proposed to people in its owner's office.
-  Among rings of one size, those with fewer trips between offices are tried first.
+  Among rings of one size, those with fewer trips between offices are tried first. The bulky rule
+  stops once a ring has started. If someone then moves, or a thing is marked as bulky, the ring goes
+  on, and its card and its message give a warning until that thing is handed over.
 - **Withdrawals.** Someone can turn a trade down, take their thing off offer or leave the club. A
   trade that was turned down isn't proposed or suggested again, unless its wish is entered afresh.
 - All that the page shows, that each control records the change that it names, Undo and saving.

@@ -50,6 +50,9 @@ pub view ActiveCard(id: RingId, ring: Ring) {
         </TradeRow>
       }
     </ol>
+    for position, warning in bulky_warnings(ring) key position {
+      <p class="alert warning">{warning}</p>
+    }
     <footer>
       <p class="reason">{next_step(ring)}</p>
       if ring.can_call_off() {
@@ -140,6 +143,16 @@ fn next_step(ring: Ring) -> Text {
   "Waiting for {words.names(state.club, holdouts(ring))} to {step}."
 }
 
+// The bulky rule is only enforced as a ring starts. Someone may have moved since then, or an item
+// may have been marked as bulky.
+fn bulky_warnings(ring: Ring) -> List<Text> {
+  state.club.stranded_trades(ring).map(trade => {
+    from = state.club.office_name(state.club.item(trade.gets).owner)
+    to = state.club.office_name(trade.member)
+    "{words.owned_item(state.club, trade.gets)} is too bulky to send from {from} to {to}."
+  })
+}
+
 fn copy_message(ring: Ring) {
   if await Clipboard.write(message(ring)) {
     toasts.show("Copied. Paste it into an email or a chat.")
@@ -156,6 +169,8 @@ fn message(ring: Ring) -> Text {
     text.add("{words.item_name(state.club, trade.gives)} to {state.club.member(receiver).name} ")
     text.add("({state.club.office_name(receiver)}).\n")
   }
+
+  for warning in bulky_warnings(ring) { text.add("\n{warning}\n") }
 
   if ring.stage is :agreeing {
     "{text}\nPlease tell me if you agree, and keep hold of your things until everyone has."

@@ -27,6 +27,13 @@ pub fn Club.can_deliver(self, wish: Wish) -> Bool {
   not @item(wish.gets).listing.is_bulky or @owner(wish.gets).office == @owner(wish.gives).office
 }
 
+// Returns the trades in a ring that are still waiting for a bulky item from another office.
+pub fn Club.stranded_trades(self, ring: Ring) -> List<Trade> {
+  ring.circle.trades.filter(trade => {
+    not @can_deliver(wish_for(trade)) and not ring.handed_over.has(@item(trade.gets).owner)
+  })
+}
+
 pub fn Club.circle_through(self, items: [ItemId]) -> Circle? {
   Circle.of(items.map(id => (@item(id).owner, id)))
 }

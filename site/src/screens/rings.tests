@@ -109,6 +109,39 @@ test "the message asks for the handovers once the last person has agreed" {
     """
 }
 
+test "a ring goes on if someone moves away from a bulky thing, but warns until it's handed over" {
+  warning = "Ana’s Road bike is too bulky to send from Leeds to York."
+  tab = open_tab("/")
+  tab.click("Start ring for Ana, Ben and Chloe")
+  tab.click("Rings")
+  expect tab.count(css(".active .alert")) == 0
+
+  tab.click("People")
+  tab.click("Actions for Chloe Martin")
+  tab.click("Edit")
+  tab.type(css("#office"), "York")
+  tab.press("enter")
+  tab.click("Rings")
+  expect tab.texts(css(".active .alert")) == [warning]
+
+  for name in ["Ana Ruiz", "Ben Okafor", "Chloe Martin"] { tab.click("{name} agreed") }
+  tab.click("Chloe Martin handed over")
+  tab.click("Copy message for Ana, Ben and Chloe")
+  expect (tab.copied() else "").contains(warning)
+  tab.click("Ana Ruiz handed over")
+  expect tab.count(css(".active .alert")) == 0
+}
+
+test "a ring warns too if one of its things is marked as bulky after it has started" {
+  tab = open_tab("/#things")
+  tab.click("Record player")
+  tab.click("Too bulky to send to another office")
+  tab.click("Save")
+  tab.click("Rings")
+  expect tab.texts(css(".active .alert"))
+    == ["Kofi’s Record player is too bulky to send from Glasgow to Leeds."]
+}
+
 // A test's clock starts on the first of March.
 test "each ring shows the day on which it started or ended" {
   tab = open_tab("/#rings")
