@@ -76,6 +76,12 @@ pub type Club {
     withdraw_item,
     leave,
   ] { identical(@rings, old @rings) }
+  claim every method except [start_ring] {
+    every id, _ in @rings { (old @rings).has(id) }
+  }
+  claim every method except [add_item] {
+    every id, _ in @items { (old @items).has(id) }
+  }
   // A no stands until its wish is entered afresh, and no wish appears in any other way.
   claim every method except [add_wish] {
     every wish in old @turned_down { @turned_down.has(wish) }

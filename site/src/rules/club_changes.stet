@@ -36,3 +36,36 @@ spec fn changes_only_wish(was: Club, now: Club, wish: Wish) -> Bool {
     and identical(now.rings, was.rings)
     and keeps_other_wishes(was, now, wish)
 }
+
+// This member has left or come back, and nothing else about anyone has changed.
+spec fn records_membership(was: Club, now: Club, id: MemberId, has_left: Bool) -> Bool {
+  identical(now.offices, was.offices)
+    and was.members.get(id) is some(member)
+    and now.members.get(id) == Member { ..member, has_left }
+    and every other: MemberId {
+      other == id or now.members.get(other) == was.members.get(other)
+    }
+}
+
+spec fn can_take_off_offer(club: Club, id: ItemId) -> Bool {
+  club.items.has(id) and every _, ring in club.rings {
+    if ring.holds_items() and ring.circle.has_item(id) { ring.can_call_off() }
+  }
+}
+
+// This item is withdrawn, any ring that held it is called off, and nothing else has changed.
+spec fn records_withdrawal(was: Club, now: Club, id: ItemId, cause: Cause, day: Date) -> Bool {
+  keeps_people(was, now)
+    and keeps_wishes(was, now)
+    and (every other, item in was.items {
+      now.items.get(other) == Item { ..item, is_withdrawn: item.is_withdrawn or other == id }
+    })
+    and every ring_id, ring in was.rings {
+      now.rings.get(ring_id) is some(after)
+        and if ring.holds_items() and ring.circle.has_item(id) {
+          records_calling_off(ring, after, cause, day)
+        } else {
+          identical(after, ring)
+        }
+    }
+}

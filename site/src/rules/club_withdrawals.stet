@@ -48,6 +48,11 @@ pub fn Club.decline(edit self, id: RingId, member: MemberId, today: Date) {
 
 pub fn Club.withdraw_item(edit self, id: ItemId, today: Date) {
   claim if succeeds { @items.get(id) is some(item) and item.is_withdrawn }
+  claim succeeds == can_take_off_offer(old self, id)
+  claim if fails { identical(self, old self) }
+  claim if succeeds {
+    records_withdrawal(old self, self, id, :withdrew_item(@items[id].owner), today)
+  }
 
   owner = (@items.get(id) else fail Refusal.not_found).owner
   @take_off_offer(id, :withdrew_item(owner), today)
@@ -65,37 +70,118 @@ pub fn Club.offer_again(edit self, id: ItemId, today: Date) {
 
 // Withdraws all that a member hasn't swapped, or nothing if one of their rings has to be finished.
 pub fn Club.leave(edit self, member: MemberId, today: Date) {
+  spec is_free_to_go = every _, ring in old @rings {
+    if is_under_way_for(ring, member) { ring.can_call_off() }
+  }
+
+  claim succeeds == ((old @members).has(member) and is_free_to_go)
+  claim if fails {
+    identical(self, old self)
+  } else {
+    records_membership(old self, self, member, true)
+  }
+
+  claim keeps_wishes(old self, self)
+  claim if succeeds {
+    every id, item in old @items {
+      @items.get(id)
+        == Item { ..item, is_withdrawn: item.is_withdrawn or still_owns(old self, member, id) }
+    }
+  }
+
+  claim if succeeds {
+    every id, ring in old @rings {
+      @rings.get(id) is some(now)
+        and if is_under_way_for(ring, member) {
+          records_calling_off(ring, now, :left_club(member), today)
+        } else {
+          identical(now, ring)
+        }
+    }
+  }
+
   if not @members.has(member) { fail Refusal.not_found }
 
-  theirs = @rings.values().filter(ring => ring.is_active() and ring.circle.has_member(member))
-  if not theirs.all(ring => ring.can_call_off()) { fail Refusal.handovers_begun }
+  if @rings.any((_, ring) => is_under_way_for(ring, member) and not ring.can_call_off()) {
+    fail Refusal.handovers_begun
+  }
 
   ids = @items.keys()
   for at, id in ids {
-    invariant every other, item in @items {
-      item.owner != member
-        or item.is_withdrawn
-        or was_swapped(other, @rings)
-        or ids[at..].has(other)
+    invariant keeps_people(old self, self) and keeps_wishes(old self, self)
+    invariant every other: ItemId { was_swapped(other, @rings) == was_swapped(other, old @rings) }
+    invariant every other, _ in @items { (old @items).has(other) }
+    invariant every ring_id, _ in @rings { (old @rings).has(ring_id) }
+    invariant every other, item in old @items {
+      @items.get(other) == Item {
+        ..item,
+        is_withdrawn: item.is_withdrawn
+          or (ids[..at].has(other) and still_owns(old self, member, other)),
+      }
+    }
+
+    invariant every ring_id, ring in old @rings {
+      @rings.get(ring_id) is some(now)
+        and (identical(now, ring)
+          or (is_under_way_for(ring, member)
+            and records_calling_off(ring, now, :left_club(member), today)))
     }
 
     if @item(id).owner == member and not @is_swapped(id) {
+      prove every _, ring in @rings {
+        if ring.holds_items() and ring.circle.has_item(id) { is_under_way_for(ring, member) }
+      }
+
+      prove can_take_off_offer(self, id)
       @take_off_offer(id, :left_club(member), today)
     }
   }
 
+  prove every id, item in @items {
+    item.owner != member or item.is_withdrawn or was_swapped(id, @rings)
+  }
+
+  prove every _, ring in @rings {
+    every trade in ring.circle.trades {
+      not (ring.is_active() and was_swapped(trade.gives, @rings))
+    }
+  }
+
+  prove every _, ring in @rings { not is_under_way_for(ring, member) }
   @members[member].has_left = true
 }
 
+fn is_under_way_for(ring: Ring, member: MemberId) -> Bool {
+  claim result
+    == (ring.stage is :agreeing | :final
+      and any trade in ring.circle.trades { trade.member == member })
+
+  ring.is_active() and ring.circle.has_member(member)
+}
+
+spec fn still_owns(club: Club, member: MemberId, id: ItemId) -> Bool {
+  club.items.get(id)?.owner == member and not was_swapped(id, club.rings)
+}
+
 pub fn Club.rejoin(edit self, id: MemberId) {
+  claim succeeds == (old @members).has(id)
+  claim if fails {
+    identical(self, old self)
+  } else {
+    records_membership(old self, self, id, false)
+  }
+
+  claim identical(@items, old @items) and keeps_wishes(old self, self)
+
   edit member = @members.get(id) else fail Refusal.not_found
   member.has_left = false
 }
 
 fn Club.take_off_offer(edit self, id: ItemId, cause: Cause, today: Date) {
-  claim every other: ItemId {
-    if was_swapped(other, old @rings) { was_swapped(other, @rings) }
-  }
+  claim succeeds == can_take_off_offer(old self, id)
+  claim if fails { identical(self, old self) }
+  claim if succeeds { records_withdrawal(old self, self, id, cause, today) }
+  claim every other: ItemId { was_swapped(other, @rings) == was_swapped(other, old @rings) }
 
   if @ring_holding(id) is some(ring) { @call_off(ring, cause, today) }
   prove every _, ring in @rings { not (ring.holds_items() and ring.circle.has_item(id)) }
@@ -107,4 +193,14 @@ fn Club.take_off_offer(edit self, id: ItemId, cause: Cause, today: Date) {
 fn Club.call_off(edit self, id: RingId, cause: Cause, today: Date) {
   edit ring = @rings.get(id) else fail Refusal.not_found
   ring.call_off(cause, today)
+}
+
+// Nobody is left waiting on a person who has gone, or on a trade that was turned down.
+pub proof fn nobody_waits_in_vain(club: Club, id: RingId, trade: Trade) {
+  require club.rings.get(id) is some(ring) and ring.circle.trades.has(trade)
+  require club.rings.get(id)?.stage is some(:agreeing | :final)
+  claim club.members.get(trade.member)?.has_left == false
+  claim not club.turned_down.has(Wish { gives: trade.gives, gets: trade.gets })
+
+  prove not was_swapped(trade.gives, club.rings)
 }
