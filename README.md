@@ -30,7 +30,7 @@ downloads and restores a backup.
 ## The rules
 
 These are proved, for every club that the code in site/src/rules can make. A saved club or a backup
-is checked against the first four as it's read, and is refused if it breaks one.
+is checked against the first six as it's read, and is refused if it breaks one.
 
 - A ring has two to four different people. Each gives one thing and gets one thing, and each thing
   that's given goes to exactly one other person.
@@ -39,16 +39,28 @@ is checked against the first four as it's read, and is refused if it breaks one.
 - No thing is in two active rings, and one that has been swapped is in no active ring.
 - An active ring is final exactly when everyone in it has agreed. Nothing is marked as handed over
   before that, or in a ring that has been called off.
-- A ring starts with no agreements, and its trades never change afterward.
+- A member who has left has nothing on offer and is in no active ring. A trade that was turned down
+  isn't also a wish.
+- No member, office or thing has a blank name, and no two members or offices share one.
+- A ring starts with no agreements, and its trades never change afterward. Once it's completed or
+  called off, nothing in it changes.
+- Agreeing, handing over, canceling, declining, withdrawing a thing and leaving change only what
+  they name, and the last two call off just the rings that depend on it. Each is accepted exactly
+  when its rings are at a step that allows it, and changes nothing if it's refused.
+- A no stands until its wish is entered afresh, and no member or thing is ever deleted.
 - Every proposal can be started, and no two share a thing. This is checked on every call, by a
   proved step that drops any ring from the search that doesn't qualify.
+
+The proofs stop at site/src/rules, and say nothing of a call that panics or never ends. Undo,
+restoring a backup and starting afresh replace the whole club, so they can take back a completed
+ring.
 
 These are only tested.
 
 - **Who is favored.** People take turns, the longest wait first. Each gets a direct swap if one can
   be had, or else a ring of three or four, so long as nobody ahead of them ends up worse off. Things
   that are left over then go into any rings that still fit. On small random clubs, the result is
-  compared with a model that tries every set of rings.
+  compared with a model that tries every set of rings, also after rings, swaps and withdrawals.
 - **Waits.** A wait begins with a person's oldest free thing, and begins again when they complete a
   swap. People who are already in an active ring go behind the rest, and a tie goes to whoever was
   added first. A ring that's called off costs the others nothing.
@@ -56,8 +68,7 @@ These are only tested.
   Among rings of one size, those with fewer trips between offices are tried first. The bulky rule
   stops once a ring has started. If someone then moves, or a thing is marked as bulky, the ring goes
   on, and its card and its message give a warning until that thing is handed over.
-- **Withdrawals.** Someone can turn a trade down, take their thing off offer or leave the club. A
-  trade that was turned down isn't proposed or suggested again, unless its wish is entered afresh.
+- **Questions.** A trade that was turned down isn't suggested again.
 - All that the page shows, that each control records the change that it names, Undo and saving.
 
 The search has a limit on its work. In a large or very tangled club it may miss a fairer set of
