@@ -50,6 +50,8 @@ is checked against the first six as it's read, and is refused if it breaks one.
 - A no stands until its wish is entered afresh, and no member or thing is ever deleted.
 - Every proposal can be started, and no two share a thing. This is checked on every call, by a
   proved step that drops any ring from the search that doesn't qualify.
+- No ring could be added to the proposals, so something is proposed whenever a ring can be started.
+  After the search, a plain, proved one adds any ring that still fits.
 
 The proofs stop at site/src/rules, and say nothing of a call that panics or never ends. Undo,
 restoring a backup and starting afresh replace the whole club, so they can take back a completed

@@ -5,6 +5,7 @@ import ./graph { Graph }
 import ./ids { ItemId, MemberId }
 import ./packing { Candidate }
 import ./queue { Place }
+import ./sweep
 
 // These keep the page quick when nearly everyone wants nearly everything.
 const max_rings_per_item = 300
@@ -27,8 +28,19 @@ pub fn propose(club: Club, steps: Int = max_steps) -> Plan {
   claim every circle in result.circles { club.can_start(circle) }
   claim are_apart(result.circles)
 
+  // No ring could be added, so something is proposed whenever a ring is possible.
+  claim every circle: Circle {
+    not club.can_start(circle) or any proposed in result.circles { circle.overlaps(proposed) }
+  }
+
   (preferred, is_best) = search(club, steps)
-  Plan { circles: keep_compatible(club, preferred), is_best }
+  var plan = Plan { circles: keep_compatible(club, preferred), is_best }
+  loop {
+    // This only finds a ring if there were too many for the search to list.
+    missed = sweep.find_missed(club, plan.circles) else return plan
+    plan.circles.push(missed)
+    plan.is_best = false
+  }
 }
 
 spec fn are_apart(circles: [Circle]) -> Bool {

@@ -23,8 +23,7 @@ pub view Proposals() {
       if state.proposal.circles.is_empty() { <FirstSteps/> }
       if not state.proposal.is_best {
         <p class="muted">
-          "There are too many combinations to compare them all, so a fairer set may exist. "
-          "More rings may appear once these have started."
+          "There are too many combinations to compare them all, so a fairer set may exist."
         </p>
       }
     </section>
