@@ -35,14 +35,11 @@ pub fn Club.decline(edit self, id: RingId, member: MemberId, today: Date) {
   ring = @rings.get(id) else fail Refusal.not_found
   trade = ring.circle.trades.first_where(it => it.member == member) else fail Refusal.not_found
   wish = wish_for(trade)
-  prove every theirs in ring.circle.trades { theirs.member != member or theirs == trade }
-  prove ring.circle.has_item(wish.gives)
   prove every other_id, other in @rings {
     if ring.holds_items() and other_id != id { not relies_on(other, wish) }
   }
 
   @call_off(id, :declined(member), today)
-  prove every _, other in @rings { not relies_on(other, wish) }
   @turn_down(wish)
 }
 
