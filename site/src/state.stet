@@ -29,7 +29,8 @@ var first_visit = example_saved()
 
 var history = History<Version>.new(max_steps: 50)
 
-// Undo would erase what another tab has saved, so that clears the history.
+// Undo would erase what another tab has saved, so that clears the history. A frozen tab doesn't
+// hear of such saves, so whatever replaces the whole club reads it again first.
 live store = storage.slot(storage_key, @first_visit, on.outside_change: @history.clear())
 
 pub live saved = @store.value
@@ -37,7 +38,6 @@ pub live club = @saved.club
 pub live places = queue.of(@club)
 pub live proposal = plan.propose(@club)
 pub live standings = standing.of_items(@club, @proposal)
-pub live has_work_to_lose = @store.found is not none and not @club.members.is_empty()
 pub live can_undo = @history.can_undo()
 
 // The newest comes first.
@@ -97,7 +97,13 @@ pub fn attempt_and_tell(news: Str, make_change: pure fn(edit Club, Date) fails R
   if attempt(news, make_change) { toasts.show(news, kind: :success) }
 }
 
+pub fn has_work_to_lose() -> Bool {
+  @store.read_again()
+  @store.found is not none and not @club.members.is_empty()
+}
+
 pub fn replace_all(replacement: Saved, news: Str) {
+  @store.read_again()
   @history.record(Version { saved: @saved, news })
   @store.set(replacement)
   forget_called_off()
@@ -105,8 +111,11 @@ pub fn replace_all(replacement: Saved, news: Str) {
 }
 
 pub fn undo() {
+  @store.read_again()
   var version = Version { saved: @saved, news: "" }
-  if not @history.undo(edit version) { return }
+  if not @history.undo(edit version) {
+    return toasts.show("Another tab has changed the club, so nothing was undone.", kind: :error)
+  }
 
   @store.set(version.saved)
   toasts.show("Undone: {version.news}")

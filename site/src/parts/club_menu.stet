@@ -99,7 +99,7 @@ action load_example() {
 }
 
 fn may_replace(question: Str) -> Bool {
-  if not state.has_work_to_lose { return true }
+  if not state.has_work_to_lose() { return true }
 
   detail = "It replaces all the members, things and rings that are here now."
   await dialog.confirm(question, detail: detail, accept: "Replace", is_destructive: true)
