@@ -90,3 +90,15 @@ test "a thing needs an owner and a name, and may have a picture of its own" {
   expect row(tab, "friend")[0] == "Old friend's guitar"
     and tab.texts(css("tbody .picture")) == ["🧸"]
 }
+
+test "a form that was left open doesn't take back another tab's bulky mark" {
+  (first, second) = (open_tab("/#things"), open_tab("/#things"))
+  for tab in [first, second] { tab.click("Film camera") }
+  second.click("Too bulky to send to another office")
+  second.click("Save")
+
+  first.type("Note (optional)", "No film")
+  first.click("Save")
+  expect row(second, "Espresso")
+    == ["Espresso machine", "📷 Elin’s Film camera (too bulky to send)", "Waiting"]
+}
