@@ -52,3 +52,47 @@ test "Undo brings back what was replaced, even if it was saved while the questio
   tab.click("Undo")
   expect tab.stored(:local, "swap-circle") == theirs and tab.is_disabled("Undo")
 }
+
+// Each is a dialog that's waiting to be accepted, and a change that's saved meanwhile.
+table Pending    | screen: Str | clicks: Str                                | was: Str                            | now: Str {
+  thing_renamed  | "things"    | "Film camera"                              | "Film camera"                       | "Tripod"
+  thing_noted    | "things"    | "Film camera"                              | "two lenses"                        | "no lens"
+  member_renamed | "people"    | "Actions for Ana Ruiz,Edit"                | "Ana Ruiz"                          | "Uma Shah"
+  member_moved   | "people"    | "Actions for Ana Ruiz,Edit"                | "Leeds"                             | "York"
+  office_renamed | "people"    | "Rename Leeds"                             | "Leeds"                             | "York"
+  leaver_renamed | "people"    | "Actions for Lena Fischer,Leaves the club" | "Lena Fischer"                      | "Uma Shah"
+  ring_agreed    | "things"    | "Actions for Cookbooks of Lena Fischer,Take off offer" | `"agreeing","agreed":[` | `"final","agreed":[26,`
+}
+
+fn open_dialog(pending: Pending) -> BrowserTab {
+  tab = open_tab("/#rings")
+  tab.click("Omar Aziz handed over")
+  tab.visit("/#{pending.screen}")
+  for target in pending.clicks.split(',') { tab.click(target) }
+  tab
+}
+
+fn save_elsewhere(tab: BrowserTab, was: Str, now: Str, is_heard: Bool) -> Text {
+  text = tab.stored(:local, "swap-circle") else panic("nothing has been saved")
+  expect text.contains(was)
+  tab.store(:local, "swap-circle", text.replace(was, now), is_heard: is_heard)
+  text.replace(was, now)
+}
+
+test "a dialog saves nothing, and says why, if another tab has changed what it's about" {
+  pending = each(Pending.all)
+  tab = open_dialog(pending)
+  theirs = save_elsewhere(tab, pending.was, pending.now, each(true, false))
+  tab.click(if tab.is_visible("Save") { "Save" } else { "Call off" })
+  expect tab.stored(:local, "swap-circle") == theirs
+  expect tab.has_text(css("body"), "Another tab has changed that")
+}
+
+test "a form is still saved if another tab has changed something else" {
+  tab = open_dialog(each(Pending.thing_renamed, Pending.member_renamed, Pending.office_renamed))
+  tab.type(css("dialog input[required][autocomplete=off]:not(#office)"), "Zed")
+  _ = save_elsewhere(tab, "Tom Becker", "Tom Baker", each(true, false))
+  tab.click("Save")
+  text = tab.stored(:local, "swap-circle") else ""
+  expect text.contains("Zed") and text.contains("Tom Baker")
+}
