@@ -5,7 +5,7 @@ import widgets/menus
 import widgets/toasts
 import ./form_dialog { FormDialog }
 import ./item_picker { ItemPicker }
-import ../rules/club { Listing }
+import ../rules/club { Item, Listing }
 import ../rules/ids { ItemId, MemberId }
 import ../rules/links { Links }
 import ../rules/pictures
@@ -24,13 +24,14 @@ data Draft {
 
 // With no `item`, this adds one.
 pub view ItemDialog(item: ItemId?, on.close) {
+  var opened = item.map(id => copy state.club.item(id))
   var initial = draft_of(item)
   var draft = draft_of(item)
   var problem: Text? = none
   live owner = @draft.owner.map(id => MemberId(id))
 
   fn submit() {
-    save(item, @initial, @draft) catch refusal {
+    save(item, @opened, @initial, @draft) catch refusal {
       @problem = refusal.message
       return
     }
@@ -135,7 +136,7 @@ fn draft_of(item: ItemId?) -> Draft {
   }
 }
 
-fn save(item: ItemId?, initial: Draft, draft: Draft) {
+fn save(item: ItemId?, opened: Item?, initial: Draft, draft: Draft) {
   (some(owner), some(offered_on)) = (draft.owner, draft.offered_on) else fail Refusal.incomplete
   picture = draft.shown_picture()
   listing = Listing {
@@ -148,7 +149,11 @@ fn save(item: ItemId?, initial: Draft, draft: Draft) {
 
   news = "{if item is none { "Added" } else { "Changed" }} {unicode.trim(draft.name)}."
   state.change(news, (edit club, today) => {
-    if item is some(id) { club.change_item(id, listing, today) }
+    if item is some(id) {
+      if club.items.get(id) != opened { fail Refusal.out_of_date }
+      club.change_item(id, listing, today)
+    }
+
     id = item else club.add_item(MemberId(owner), listing, today)
     links.change(edit club, id, initial.links, draft.links)
   })

@@ -3,20 +3,22 @@ import unicode
 import widgets/combobox
 import widgets/toasts
 import ./form_dialog { FormDialog }
+import ../rules/club { Club }
 import ../rules/ids { MemberId }
+import ../rules/refusal { Refusal }
 import ../state
 
 data Draft { name: Text = "", office: Text = "" }
 
 // With no `member`, this adds one.
 pub view MemberDialog(member: MemberId?, on.close) {
-  var initial = draft_of(member)
-  var draft = draft_of(member)
+  var initial = draft_of(state.club, member)
+  var draft = draft_of(state.club, member)
   var problem: Text? = none
   live offices = state.club.offices.values().filter(it => text_search.contains(it, @draft.office))
 
   fn submit() {
-    save(member, @draft) catch refusal {
+    save(member, @initial, @draft) catch refusal {
       @problem = refusal.message
       return
     }
@@ -54,16 +56,18 @@ pub view MemberDialog(member: MemberId?, on.close) {
   </FormDialog>
 }
 
-fn draft_of(member: MemberId?) -> Draft {
+fn draft_of(club: Club, member: MemberId?) -> Draft {
   id = member else return Draft {}
-  Draft { name: state.club.member(id).name, office: state.club.office_name(id) }
+  Draft { name: club.member(id).name, office: club.office_name(id) }
 }
 
-fn save(member: MemberId?, draft: Draft) {
+fn save(member: MemberId?, initial: Draft, draft: Draft) {
   news = "{if member is none { "Added" } else { "Changed" }} {unicode.trim(draft.name)}."
   state.change(news, (edit club, _) => {
     office = club.office_named(draft.office)
     if member is some(id) {
+      if not club.members.has(id) { fail Refusal.not_found }
+      if draft_of(club, id) != initial { fail Refusal.out_of_date }
       club.change_member(id, draft.name, office)
     } else {
       _ = club.add_member(draft.name, office)

@@ -4,6 +4,7 @@ import locale
 import ./clicks
 import ./form_dialog { FormDialog }
 import ../rules/ids { OfficeId }
+import ../rules/refusal { Refusal }
 import ../state
 
 pub view Offices() {
@@ -50,11 +51,12 @@ view OfficeRow(id: OfficeId, name: Str) {
 }
 
 view RenameDialog(id: OfficeId, name: Str, on.close) {
+  var initial: Text = name
   var typed: Text = name
   var problem: Text? = none
 
   fn submit() {
-    rename(id, name, @typed) catch refusal {
+    rename(id, @initial, @typed) catch refusal {
       @problem = refusal.message
       return
     }
@@ -65,7 +67,7 @@ view RenameDialog(id: OfficeId, name: Str, on.close) {
   <FormDialog
     title="Rename office"
     accept="Save"
-    is_edited={@typed != name}
+    is_edited={@typed != @initial}
     problem={@problem}
     on.submit={submit()}
     on.close={on.close()}
@@ -75,7 +77,10 @@ view RenameDialog(id: OfficeId, name: Str, on.close) {
 }
 
 fn rename(id: OfficeId, name: Str, typed: Str) {
-  state.change("Renamed {name}.", (edit club, _) => club.rename_office(id, typed))
+  state.change("Renamed {name}.", (edit club, _) => {
+    if club.offices.get(id) != name { fail Refusal.out_of_date }
+    club.rename_office(id, typed)
+  })
 }
 
 fn remove(id: OfficeId, name: Str) {

@@ -6,6 +6,7 @@ import widgets/dialog
 import widgets/toasts
 import ../rules/club { Club }
 import ../rules/ids { ItemId, MemberId }
+import ../rules/refusal { Refusal }
 import ../rules/standing
 import ../state
 import ../words
@@ -30,12 +31,13 @@ fn apply(edit club: Club, removal: Removal, today: Date) {
 action remove(removal: Removal, news: Text) {
   skip if running
 
-  var after = copy state.club
+  before = copy state.club
+  var after = copy before
   apply(edit after, removal, state.today) catch refusal {
     return toasts.show(refusal.message, kind: :error)
   }
 
-  rings = standing.called_off_between(state.club, after)
+  rings = standing.called_off_between(before, after)
   if not rings.is_empty() {
     detail = rings.map(
       id => "The ring of {words.people_in(after, after.ring(id).circle)} depends on this."
@@ -51,7 +53,12 @@ action remove(removal: Removal, news: Text) {
     }
   }
 
-  if state.attempt(news, (edit club, today) => apply(edit club, removal, today)) {
+  is_saved = state.attempt(news, (edit club, today) => {
+    if club != before { fail Refusal.out_of_date }
+    apply(edit club, removal, today)
+  })
+
+  if is_saved {
     toasts.show(news, kind: :success)
     if not rings.is_empty() { router.push("#rings") }
   }

@@ -1,6 +1,7 @@
 // The reasons for which a change to the club can be refused, in the words that the page shows.
 pub table Refusal   | message: Str {
   not_found         | "That's no longer in the register."
+  out_of_date       | "Another tab has changed that since you opened it. Open it again to see the latest."
   incomplete        | "Choose an owner and a date."
   blank_name        | "A name can't be left blank."
   member_name_taken | "Another member has that name. Add an initial or a nickname."
