@@ -6,6 +6,7 @@ import site
 import widgets/dialog
 import widgets/toasts
 import ./parts/club_menu { ClubMenu, Notices }
+import ./parts/form_dialog
 import ./screens/map { MapScreen }
 import ./screens/people { People }
 import ./screens/proposals { Proposals }
@@ -32,7 +33,15 @@ table icon_for(screen: Screen) -> icons.Drawing {
 }
 
 view Page() {
-  live show = Screen.from_name(router.fragment()) else :proposals
+  live addressed = Screen.from_name(router.fragment()) else :proposals
+  var show = @addressed
+
+  task follow_address {
+    run while not form_dialog.has_typing
+    restart on @addressed
+
+    @show = @addressed
+  }
 
   task start_at_top {
     restart on @show

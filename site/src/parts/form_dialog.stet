@@ -1,5 +1,12 @@
-// A form in a dialog, which doesn't let a stray click or Escape throw away what's been typed.
+// A form in a dialog, which asks before a stray click, Escape, Back or a reload throws away what's
+// been typed.
+import router
 import widgets/dialog
+
+const discard_question = "Discard what you’ve entered?"
+
+// While this is true, the screen that the form is on has to stay, whatever the address says.
+pub var has_typing = false
 
 pub view FormDialog(
   title: Str,
@@ -10,16 +17,34 @@ pub view FormDialog(
   on.submit,
   on.close,
 ) {
+  var screen = router.fragment()
+
+  task guard_typing {
+    run while is_edited
+
+    @has_typing = true
+    on_exit(() => @has_typing = false)
+    await router.ask_before_leaving(discard_question)
+  }
+
+  // The router doesn't ask when only the fragment changes.
+  task ask_at_back {
+    restart on router.fragment()
+
+    if router.fragment() == @screen { return }
+    await sleep(1ms)  // Any sooner, and this same Back would count as the answer.
+    close_with_care()
+  }
+
   action close_with_care() {
     skip if running
 
     if is_edited {
-      discards = await dialog.confirm(
-        "Discard what you’ve entered?",
-        accept: "Discard",
-        decline: "Keep editing",
-      )
-      if not discards { return }
+      discards = await dialog.confirm(discard_question, accept: "Discard", decline: "Keep editing")
+      if not discards {
+        if router.fragment() != @screen { router.step("#{@screen}") }
+        return
+      }
     }
 
     await on.close()
