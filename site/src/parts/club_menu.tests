@@ -64,3 +64,11 @@ test "a saved club that can't be read can still be rescued" {
   tab.click("Download it")
   expect tab.downloads().map(file => file.text()) == ["not a club"]
 }
+
+test "a club that can't be read can still be rescued after a click on the example" {
+  tab = open_tab("/")
+  tab.store(:local, "swap-circle", "not a club")
+  tab.click("Start ring for Hana and Ivan")
+  tab.click("Download it")
+  expect tab.downloads().map(file => file.text()) == ["not a club"]
+}
