@@ -72,3 +72,32 @@ test "a club that can't be read can still be rescued after a click on the exampl
   tab.click("Download it")
   expect tab.downloads().map(file => file.text()) == ["not a club"]
 }
+
+test "whatever is saved in its place, an unreadable club is offered until it's deleted" {
+  tab = open_tab("/")
+  backup = backup_of(tab)
+  tab.store(:local, "swap-circle", "not a club")
+  clicks = each(
+    "Marco said no to Fishing rod,Undo",
+    "Club,Start an empty club",
+    "Club,Load the example",
+    "",
+  )
+  if clicks.is_empty() {
+    restore_from(tab, backup)
+  } else {
+    for target in clicks.split(',') { tab.click(target) }
+  }
+
+  if each(false, true) { tab.reload() }
+  for answer in ["Cancel", "Delete"] {
+    tab.click("Download it")
+    tab.click("Delete it")
+    tab.click(answer)
+  }
+
+  expect tab.downloads().count(file => file.text() == "not a club") == 2
+  expect not tab.is_visible("Download it")
+  tab.reload()
+  expect not tab.is_visible("Download it")
+}
