@@ -15,6 +15,9 @@ import ./rules/standing
 
 const storage_key = "swap-circle"
 
+// The slot copies text that it can't read to here, before it saves over it.
+const set_aside_key = "swap-circle.unread"
+
 pub data Saved is Json { club: Club, is_example: Bool = false }
 
 // What was saved before a change, and what that change was.
@@ -38,6 +41,7 @@ pub live club = @saved.club
 pub live places = queue.of(@club)
 pub live proposal = plan.propose(@club)
 pub live standings = standing.of_items(@club, @proposal)
+pub live is_unreadable = @store.is_unreadable
 pub live can_undo = @history.can_undo()
 
 // The newest comes first.
@@ -48,9 +52,13 @@ pub live just_called_off =
   @latest_called_off.filter(id => { @club.rings.get(id) is some(ring) and ring.had_withdrawal() })
 
 task notice_damage {
-  restart on @store.is_unreadable
+  restart on @is_unreadable
 
-  @unreadable_text = if @store.is_unreadable { Storage.get(:local, storage_key) } else { none }
+  @unreadable_text = Storage.get(:local, if @is_unreadable { storage_key } else { set_aside_key })
+}
+
+pub fn delete_unreadable_text() {
+  if Storage.set(:local, set_aside_key, none) { @unreadable_text = none }
 }
 
 // The page may be left open overnight.

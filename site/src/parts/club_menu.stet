@@ -46,17 +46,36 @@ pub view Notices() {
   if state.unreadable_text is some(text) {
     <div class="notice problem" role="alert">
       <p>
-        "The club that was saved here can’t be read, so this is the example. Keep a copy before you go on."
+        if state.is_unreadable {
+          "The club that was saved here can’t be read, so it isn’t the one that you see. Keep a copy before you go on."
+        } else {
+          "A club that was saved here earlier couldn’t be read, and has been set aside."
+        }
       </p>
-      <button on.click={Files.download(File([text], "swap-circle-damaged.json"))}>
-        "Download it"
-      </button>
+      <div class="row">
+        <button on.click={Files.download(File([text], "swap-circle-damaged.json"))}>
+          "Download it"
+        </button>
+        if not state.is_unreadable {
+          <button on.click={delete_unreadable()}>"Delete it"</button>
+        }
+      </div>
     </div>
-  } else if state.saved.is_example {
+  }
+  if state.saved.is_example and not state.is_unreadable {
     <div class="notice example">
       <p>"This is an example club, so try anything you like."</p>
       <button class="small" on.click={start_empty()}>"Start your own"</button>
     </div>
+  }
+}
+
+action delete_unreadable() {
+  skip if running
+
+  question = "Delete the club that couldn’t be read?"
+  if await dialog.confirm(question, accept: "Delete", is_destructive: true) {
+    state.delete_unreadable_text()
   }
 }
 

@@ -75,12 +75,14 @@ test "a club that can't be read can still be rescued after a click on the exampl
 
 test "whatever is saved in its place, an unreadable club is offered until it's deleted" {
   tab = open_tab("/")
+  tab.click("Start ring for Hana and Ivan")
   backup = backup_of(tab)
   tab.store(:local, "swap-circle", "not a club")
+  tab.reload()
   clicks = each(
     "Marco said no to Fishing rod,Undo",
     "Club,Start an empty club",
-    "Club,Load the example",
+    "Club,Load the example,Marco said no to Fishing rod",
     "",
   )
   if clicks.is_empty() {
