@@ -103,3 +103,11 @@ test "whatever is saved in its place, an unreadable club is offered until it's d
   tab.reload()
   expect not tab.is_visible("Download it")
 }
+
+test "the browser asks before a reload loses an agreement that couldn't be saved" {
+  tab = open_tab("/#rings")
+  tab.set_storage_full(true)
+  tab.click("Lena Fischer agreed")
+  tab.reload()
+  expect tab.browser_messages() == ["Leave site?"]
+}
