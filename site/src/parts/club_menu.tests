@@ -111,3 +111,23 @@ test "the browser asks before a reload loses an agreement that couldn't be saved
   tab.reload()
   expect tab.browser_messages() == ["Leave site?"]
 }
+
+test "whichever change can't be saved, the page warns and offers a backup until one is" {
+  tab = open_tab("/")
+  tab.click("Start ring for Hana and Ivan")
+  tab.set_storage_full(true)
+  clicks = each("Marco said no to Fishing rod", "Undo", "Start your own,Replace")
+  for target in clicks.split(',') { tab.click(target) }
+
+  tab.click("Download these changes")
+  rescued = json.decode<Saved>(tab.downloads()[0].text())
+  expect rescued != json.decode<Saved>(tab.stored(:local, "swap-circle") else "")
+
+  is_still_full = each(true, false)
+  tab.set_storage_full(is_still_full)
+  if tab.is_enabled("Undo") { tab.click("Undo") }
+  tab.click("Start ring for Ana, Ben and Chloe")
+  expect tab.is_visible("Download these changes") == is_still_full
+  tab.reload()
+  expect tab.browser_messages().has("Leave site?") == is_still_full
+}
