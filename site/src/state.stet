@@ -1,6 +1,7 @@
 // The club as it's saved in this browser, and what follows from it. Every change goes through here.
 import json { Json }
 import locale
+import router
 import storage
 import time { Date }
 import extra/undo { History }
@@ -42,6 +43,7 @@ pub live places = queue.of(@club)
 pub live proposal = plan.propose(@club)
 pub live standings = standing.of_items(@club, @proposal)
 pub live is_unreadable = @store.is_unreadable
+pub live is_unsaved = @store.has_failed
 pub live can_undo = @history.can_undo()
 
 // The newest comes first.
@@ -59,6 +61,12 @@ task notice_damage {
 
 pub fn delete_unreadable_text() {
   if Storage.set(:local, set_aside_key, none) { @unreadable_text = none }
+}
+
+task guard_unsaved_changes {
+  run while @is_unsaved
+
+  await router.ask_before_leaving("Your latest changes aren’t saved. Leave anyway?")
 }
 
 // The page may be left open overnight.

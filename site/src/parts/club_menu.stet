@@ -43,6 +43,12 @@ pub view ClubMenu() {
 }
 
 pub view Notices() {
+  if state.is_unsaved {
+    <div class="notice problem">
+      <p>"This browser isn’t saving your changes, so they’ll be lost when the page is closed."</p>
+      <button on.click={download_backup()}>"Download these changes"</button>
+    </div>
+  }
   if state.unreadable_text is some(text) {
     <div class="notice problem" role="alert">
       <p>
