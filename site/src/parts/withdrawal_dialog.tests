@@ -1,4 +1,6 @@
-import test_tabs { css, open_tab, role }
+import json
+import test_tabs { BrowserTab, css, open_tab, role }
+import ../rules/helpers { circle_of, club_of }
 
 with test_tabs
 
@@ -73,4 +75,23 @@ test "a canceled ring goes back among the proposals" {
   expect tab.texts(css(".history li p"))[0] == "You canceled it."
   tab.click("Proposals")
   expect tab.texts(css(".proposal h3")).has("Jo, Kofi and Lena")
+}
+
+fn open_rings(club: Club) -> BrowserTab {
+  tab = open_tab("/#rings")
+  tab.store(:local, "swap-circle", json.encode(state.Saved { club }))
+  tab
+}
+
+test "the preview of someone's leaving shows their other ring too" {
+  offers = [("Ana", "bike", 9), ("Ana", "lamp", 9), ("Ben", "tent", 5), ("Cy", "wok", 1)]
+  var club = club_of(offers, "bike>tent tent>bike lamp>wok wok>lamp tent>wok wok>tent")
+  for items in ["bike tent", "lamp wok"] {
+    _ = club.start_ring(circle_of(club, items), helpers.today)
+  }
+
+  tab = open_rings(club)
+  tab.click(css(`[aria-label="Ana and Ben"] [aria-label="Ana withdraws"]`))
+  tab.click("Ana is leaving the club, and any other rings")
+  expect tab.texts(css(".preview li")).has("Cy’s wok: a new ring with Ben.")
 }
