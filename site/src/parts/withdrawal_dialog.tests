@@ -1,6 +1,7 @@
 import json
 import test_tabs { BrowserTab, css, open_tab, role }
 import ../rules/helpers { circle_of, club_of }
+import ../rules/random_clubs { act, random_club }
 
 with test_tabs
 
@@ -94,4 +95,18 @@ test "the preview of someone's leaving shows their other ring too" {
   tab.click(css(`[aria-label="Ana and Ben"] [aria-label="Ana withdraws"]`))
   tab.click("Ana is leaving the club, and any other rings")
   expect tab.texts(css(".preview li")).has("Cy’s wok: a new ring with Ben.")
+}
+
+test "whoever withdraws, and for whatever reason, what follows is just what was previewed" {
+  // Three people share these things, so they're in several rings each.
+  var club = random_club(u64(each(0..3)), 3, 9, 60)
+  act(edit club, :start, 0, helpers.today)
+  expect club.rings.size >= 2
+
+  tab = open_rings(club)
+  tab.click(css(".active:first-of-type .trade:nth-child({each(1, 2)}) button"))
+  tab.click(css("dialog label:nth-of-type({each(1, 2, 3)}) input"))
+  previewed = tab.texts(css(".preview li"))
+  tab.click("Record withdrawal")
+  expect tab.texts(css(".replacements .outlook li")) == previewed
 }
