@@ -71,7 +71,7 @@ pub view ActiveCard(id: RingId, ring: Ring) {
     </footer>
   </RingCard>
   if @withdrawing is some(trade) {
-    <WithdrawalDialog id={id} ring={ring} trade={trade} on.close={@withdrawing = none}/>
+    <WithdrawalDialog id={id} trade={trade} on.close={@withdrawing = none}/>
   }
 }
 

@@ -7,7 +7,7 @@ import ../rules/club { Club }
 import ../rules/ids { RingId }
 import ../rules/plan
 import ../rules/refusal { Refusal }
-import ../rules/ring { Ring }
+import ../rules/standing
 import ../state
 import ../words
 
@@ -33,7 +33,7 @@ fn preview(take club: Club, ring: RingId, trade: Trade, reason: Reason, today: D
   :possible(club)
 }
 
-pub view WithdrawalDialog(id: RingId, ring: Ring, trade: Trade, on.close) {
+pub view WithdrawalDialog(id: RingId, trade: Trade, on.close) {
   var reason = Reason.declines
   live name = words.short_name(state.club, trade.member)
   live outcome = preview(state.club, id, trade, @reason, state.today)
@@ -66,10 +66,7 @@ pub view WithdrawalDialog(id: RingId, ring: Ring, trade: Trade, on.close) {
       </fieldset>
       <div class="preview" role="status">
         match @outcome {
-          :possible(after) => {
-            <strong>"The ring will be called off, and then:"</strong>
-            <Outlook club={after} proposal={plan.propose(after)} circle={ring.circle}/>
-          }
+          :possible(after) => <Consequences after={after}/>
           :refused(refusal) => <p class="danger">{refusal.message}</p>
         }
       </div>
@@ -79,4 +76,16 @@ pub view WithdrawalDialog(id: RingId, ring: Ring, trade: Trade, on.close) {
       </footer>
     </form>
   </dialog.Dialog>
+}
+
+view Consequences(after: Club) {
+  live rings = standing.called_off_between(state.club, after)
+  live proposal = plan.propose(after)
+
+  subject = if @rings.size == 1 { "The ring" } else { "{@rings.size} rings" }
+
+  <strong>"{subject} will be called off, and then:"</strong>
+  for id in @rings {
+    <Outlook club={after} proposal={@proposal} circle={after.ring(id).circle}/>
+  }
 }
