@@ -75,3 +75,8 @@ test "a saved club that the page couldn't have made isn't read" {
   expect json.try_decode<Club>(saved) is not none and saved.contains(damage.sound)
   expect json.try_decode<Club>(saved.replace(damage.sound, damage.damaged)) is none
 }
+
+test "an extra space doesn't make a second Ana Ruiz" {
+  var club = club_of([("Ana Ruiz", "bike", 0)], "")
+  expect club.add_member("Ana  Ruiz", club.offices.keys()[0]) fails Refusal.member_name_taken
+}
