@@ -80,3 +80,24 @@ test "an extra space doesn't make a second Ana Ruiz" {
   var club = club_of([("Ana Ruiz", "bike", 0)], "")
   expect club.add_member("Ana  Ruiz", club.offices.keys()[0]) fails Refusal.member_name_taken
 }
+
+test "names that differ only in what can't be seen are one name, wherever they're entered" {
+  unseen = each("", " ", "\t", "\u{a0}", "\u{ad}", "\u{200b}", "\u{200e}", "\u{2060}")
+  disguised = "{unseen}NEW{unseen}{each(" ", "\u{a0}")}york{unseen}"
+  (first, second) = each(("New York", disguised[..]), (disguised[..], "New York"))
+
+  var club = club_of([("Ben", "tent", 0)], "")
+  (leeds, ben) = (club.offices.keys()[0], member_id(club, "Ben"))
+  office = club.add_office(first)
+  _ = club.add_member(first, leeds)
+  expect club.office_named(second) == office
+  expect club.add_office(second) fails Refusal.office_name_taken
+  expect club.rename_office(leeds, second) fails Refusal.office_name_taken
+  expect club.add_member(second, leeds) fails Refusal.member_name_taken
+  expect club.change_member(ben, second, leeds) fails Refusal.member_name_taken
+
+  expect club.add_office(unseen) fails Refusal.blank_name
+  expect club.add_member(unseen, leeds) fails Refusal.blank_name
+  expect club.add_item(ben, listing(unseen), today) fails Refusal.blank_name
+  for other in ["NewYork", "New Yörk"] { expect club.office_named(other) != office }
+}
