@@ -163,13 +163,25 @@ fn Club.take_id(edit self) -> Int {
 
 fn tidy_name(typed: Str) -> Text {
   name = unicode.trim(typed)
-  if name.is_empty() { fail Refusal.blank_name }
+  if name.is_empty() or as_seen(name).is_empty() { fail Refusal.blank_name }
   name
 }
 
 fn is_blank(name: Str) -> Bool { unicode.trim(name).is_empty() }
 
 fn are_same_name(a: Str, b: Str) -> Bool { unicode.name_key(a) == unicode.name_key(b) }
+
+// This is for a name that's being entered. A saved club only has to pass `are_same_name`, so one
+// that has lookalikes can still be read.
+fn look_alike(a: Str, b: Str) -> Bool {
+  are_same_name(a, b) or are_same_name(as_seen(a), as_seen(b))
+}
+
+// A page shows a run of spaces as one, and some characters not at all.
+fn as_seen(name: Str) -> Text {
+  visible = unicode.split_where(name, unicode.is_default_ignorable).join("")
+  unicode.words(visible).join(" ")
+}
 
 spec fn are_namesakes(a: MemberId, b: MemberId, members: Map<MemberId, Member>) -> Bool {
   (some(one), some(other)) = (members.get(a), members.get(b)) else return false

@@ -3,7 +3,7 @@ part of club
 
 pub fn Club.add_office(edit self, typed: Str) -> OfficeId {
   name = tidy_name(typed)
-  if @offices.any((_, other) => are_same_name(other, name)) { fail Refusal.office_name_taken }
+  if @offices.any((_, other) => look_alike(other, name)) { fail Refusal.office_name_taken }
 
   id = OfficeId(@take_id())
   @offices[id] = name
@@ -14,7 +14,7 @@ pub fn Club.add_office(edit self, typed: Str) -> OfficeId {
 pub fn Club.office_named(edit self, typed: Str) -> OfficeId {
   name = tidy_name(typed)
   for id, other in @offices {
-    if are_same_name(other, name) { return id }
+    if look_alike(other, name) { return id }
   }
 
   @add_office(name)
@@ -23,7 +23,7 @@ pub fn Club.office_named(edit self, typed: Str) -> OfficeId {
 pub fn Club.rename_office(edit self, id: OfficeId, typed: Str) {
   name = tidy_name(typed)
   if not @offices.has(id) { fail Refusal.not_found }
-  if @offices.any((other_id, other) => other_id != id and are_same_name(other, name)) {
+  if @offices.any((other_id, other) => other_id != id and look_alike(other, name)) {
     fail Refusal.office_name_taken
   }
 
@@ -56,7 +56,7 @@ pub fn Club.change_member(edit self, id: MemberId, typed: Str, office: OfficeId)
 // Two members can't share a name, or the volunteer couldn't tell whose agreement she's recording.
 fn Club.unused_member_name(self, typed: Str, renamed: MemberId?) -> Text {
   name = tidy_name(typed)
-  if @members.any((id, other) => renamed != id and are_same_name(other.name, name)) {
+  if @members.any((id, other) => renamed != id and look_alike(other.name, name)) {
     fail Refusal.member_name_taken
   }
 
