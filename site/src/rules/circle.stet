@@ -51,6 +51,10 @@ pub fn Circle.has_member(self, member: MemberId) -> Bool {
 pub fn Circle.has_item(self, item: ItemId) -> Bool { @trades.any(trade => trade.gives == item) }
 
 pub fn Circle.overlaps(self, other: Circle) -> Bool {
+  claim result == any mine in @trades {
+    any theirs in other.trades { mine.gives == theirs.gives }
+  }
+
   @trades.any(trade => other.has_item(trade.gives))
 }
 

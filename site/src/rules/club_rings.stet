@@ -38,7 +38,26 @@ pub fn Club.circle_through(self, items: [ItemId]) -> Circle? {
   Circle.of(items.map(id => (@item(id).owner, id)))
 }
 
+// These two say when a ring can start, without any of the code that decides it.
+spec fn is_free(club: Club, id: ItemId) -> Bool {
+  club.items.get(id)?.is_withdrawn == false and every _, ring in club.rings {
+    ring.stage is :called_off(_, _) or every trade in ring.circle.trades { trade.gives != id }
+  }
+}
+
+spec fn is_possible(club: Club, trade: Trade) -> Bool {
+  (some(given), some(gotten)) =
+    (club.items.get(trade.gives), club.items.get(trade.gets)) else return false
+  is_near = club.members.get(given.owner)?.office == club.members.get(gotten.owner)?.office
+  given.owner == trade.member
+    and club.wishes.has(Wish { gives: trade.gives, gets: trade.gets })
+    and (is_near or not gotten.listing.is_bulky)
+}
+
 pub fn Club.can_start(self, circle: Circle) -> Bool {
+  claim result
+    == every trade in circle.trades { is_free(self, trade.gives) and is_possible(self, trade) }
+
   circle.trades.all(trade => is_wanted(trade, @items, @wishes))
     and circle.trades.all(trade => @can_deliver(wish_for(trade)))
     and not @rings.any((_, ring) => ring.holds_items() and ring.circle.overlaps(circle))
