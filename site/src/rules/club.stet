@@ -89,6 +89,10 @@ pub type Club {
   claim every method except [add_wish] {
     every wish in @wishes { (old @wishes).has(wish) }
   }
+  // Only these can touch a wish, so editing the register never loses one.
+  claim every method except [add_wish, remove_wish, turn_down, decline] {
+    identical(@wishes, old @wishes) and identical(@turned_down, old @turned_down)
+  }
   // A member who has left has nothing on offer: each of their items is withdrawn or was swapped.
   // allow(slow-guard): the rings are only searched for what former members swapped.
   claim every id, item in @items {

@@ -27,7 +27,11 @@ fn tidy_listing(listing: Listing, today: Date) -> Listing {
 }
 
 pub fn Club.add_wish(edit self, wish: Wish) {
-  claim if succeeds { @wishes.has(wish) }
+  claim succeeds
+    == ((old @items).get(wish.gives) is some(mine)
+      and (old @items).get(wish.gets) is some(theirs)
+      and mine.owner != theirs.owner)
+  claim if fails { identical(self, old self) } else { @wishes.has(wish) }
   claim changes_only_wish(old self, self, wish)
   claim every other: Wish {
     other == wish or @wishes.has(other) == (old @wishes).has(other)
