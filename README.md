@@ -27,6 +27,12 @@ The first visit shows an example club. **Start your own** empties it.
 **Undo** takes back up to 50 changes, until the page is reloaded or another tab saves. **Club**
 downloads and restores a backup.
 
+- A form asks before Escape, Back or a reload loses what's typed. It isn't saved if another tab has
+  changed its record since it opened.
+- If the browser won't save a change, the page says so and offers a backup until a save succeeds.
+- A saved club that can't be read is offered as a download until you delete it, or another that
+  can't be read takes its place.
+
 ## The rules
 
 These are proved, for every club that the code in site/src/rules can make. A saved club or a backup
@@ -42,11 +48,15 @@ is checked against the first six as it's read, and is refused if it breaks one.
 - A member who has left has nothing on offer and is in no active ring. A trade that was turned down
   isn't also a wish.
 - No member, office or thing has a blank name, and no two members or offices share one.
+- A ring can be started exactly when each of its things is free, each owner has wished for what
+  they'd get, and no bulky thing would go to another office.
 - A ring starts with no agreements, and its trades never change afterward. Once it's completed or
-  called off, nothing in it changes.
+  called off, nothing in it changes. The names and details of its people and things still can.
 - Agreeing, handing over, canceling, declining, withdrawing a thing and leaving change only what
   they name, and the last two call off just the rings that depend on it. Each is accepted exactly
   when its rings are at a step that allows it, and changes nothing if it's refused.
+- A wish is accepted exactly when it's for someone else's thing, and stays until it's removed or
+  turned down.
 - A no stands until its wish is entered afresh, and no member or thing is ever deleted.
 - Every proposal can be started, and no two share a thing. This is checked on every call, by a
   proved step that drops any ring from the search that doesn't qualify.
@@ -66,22 +76,29 @@ These are only tested.
 - **Waits.** A wait begins with a person's oldest free thing, and begins again when they complete a
   swap. People who are already in an active ring go behind the rest, and a tie goes to whoever was
   added first. A ring that's called off costs the others nothing.
-- **Offices.** A thing that's marked as bulky is only proposed to people in its owner's office.
-  Among rings of one size, those with fewer trips between offices are tried first. The bulky rule
-  stops once a ring has started. If someone then moves, or a thing is marked as bulky, the ring goes
-  on, and its card and its message give a warning until that thing is handed over.
-- **Questions.** A trade that was turned down isn't suggested again.
+- **Offices.** Among rings of one size, those with fewer trips between offices are tried first. The
+  bulky rule stops once a ring has started. If someone then moves, or a thing is marked as bulky,
+  the ring goes on, and its card and its message give a warning until that thing is handed over.
+- **Questions.** A trade that was turned down isn't suggested again. A yes makes the ring that was
+  named possible, but a shorter or fairer one through the same wish may be proposed in its place.
+- **Lookalikes.** Extra spaces and invisible characters don't make an entered name a new one, or
+  keep it from being blank.
 - All that the page shows, that each control records the change that it names, Undo and saving.
 
-The search has a limit on its work. In a large or very tangled club it may miss a fairer set of
-rings, and the page then says so.
+Comparing sets of rings has a limit on its work, though finding the rings doesn't. In a large or
+very tangled club the search may miss a fairer set, and the page then says so.
 
 ## Where the brief was silent
 
-- **Does a direct swap or a long wait come first?** Here a direct swap is only given up for someone
-  who has waited longer. So a newcomer gets no ring if it would break up two older members' swap.
+- **Does a direct swap or a long wait come first?** Here a person only goes without a direct swap
+  for someone who is ahead of them. So a newcomer gets no ring if it would break up two older
+  members' swap, unless each of those has another direct swap.
 - **Can someone withdraw from a final ring?** Yes, until the first handover. After that the ring has
   to be finished, or the things returned and their boxes unticked.
+- **Does editing a thing cancel agreements to it?** No, so that a typo can be mended. But a thing in
+  a final ring can then be renamed to something that nobody agreed to.
+- **Does declining a thing rule it out altogether?** No, only in exchange for what was being given.
+  If the same person wished for it for another thing, that ring may be the replacement.
 - **Is anything deleted?** Members who leave and things that are withdrawn stay in the register, so
   that the history makes sense and they can come back.
 
