@@ -1,7 +1,7 @@
-import json
 import test_tabs { BrowserTab, css, open_tab, role }
-import ../rules/helpers { circle_of, club_of }
+import ../rules/helpers { circle_of, club_in_a_ring, club_of }
 import ../rules/random_clubs { act, random_club }
+import ../tabs { accepted_for, open_club, saved_in }
 
 with test_tabs
 
@@ -78,12 +78,6 @@ test "a canceled ring goes back among the proposals" {
   expect tab.texts(css(".proposal h3")).has("Jo, Kofi and Lena")
 }
 
-fn open_rings(club: Club) -> BrowserTab {
-  tab = open_tab("/#rings")
-  tab.store(:local, "swap-circle", json.encode(state.Saved { club }))
-  tab
-}
-
 test "the preview of someone's leaving shows their other ring too" {
   offers = [("Ana", "bike", 9), ("Ana", "lamp", 9), ("Ben", "tent", 5), ("Cy", "wok", 1)]
   var club = club_of(offers, "bike>tent tent>bike lamp>wok wok>lamp tent>wok wok>tent")
@@ -91,7 +85,7 @@ test "the preview of someone's leaving shows their other ring too" {
     _ = club.start_ring(circle_of(club, items), helpers.today)
   }
 
-  tab = open_rings(club)
+  tab = open_club(club, "rings")
   tab.click(css(`[aria-label="Ana and Ben"] [aria-label="Ana withdraws"]`))
   tab.click("Ana is leaving the club, and any other rings")
   expect tab.texts(css(".preview li")).has("Cy’s wok: a new ring with Ben.")
@@ -103,10 +97,63 @@ test "whoever withdraws, and for whatever reason, what follows is just what was 
   act(edit club, :start, 0, helpers.today)
   expect club.rings.size >= 2
 
-  tab = open_rings(club)
+  tab = open_club(club, "rings")
   tab.click(css(".active:first-of-type .trade:nth-child({each(1, 2)}) button"))
   tab.click(css("dialog label:nth-of-type({each(1, 2, 3)}) input"))
   previewed = tab.texts(css(".preview li"))
   tab.click("Record withdrawal")
   expect tab.texts(css(".replacements .outlook li")) == previewed
+}
+
+fn ana_declines(tab: BrowserTab) {
+  tab.click("Ana withdraws")
+  tab.click("Ana no longer wants Ben’s Tent")
+  tab.click("Record withdrawal")
+}
+
+test "a thing that Ana has refused isn't proposed for her other thing, until Undo" {
+  club = club_in_a_ring("Lamp>Tent")
+  tab = open_club(club, "rings")
+  tab.click("Ana withdraws")
+  expect tab.texts(css(".preview li"))
+    == ["Ana’s Bike", "Ben’s Tent", "Cy’s Guitar"].map(thing => "{thing}: back to waiting.")
+
+  tab.click("Record withdrawal")
+  tab.click("Proposals")
+  expect tab.texts(css("h1")) == ["No ring closes yet"]
+  expect accepted_for(tab, "Bike").is_empty() and accepted_for(tab, "Lamp").is_empty()
+  expect accepted_for(tab, "Tent") == ["📦 Cy’s Guitar"]
+  expect accepted_for(tab, "Guitar") == ["📦 Ana’s Bike", "📦 Ana’s Lamp"]
+
+  tab.click("Undo")
+  expect saved_in(tab) == club and tab.is_disabled("Undo")
+}
+
+test "Ana isn't asked about a thing that she has refused, and a new wish lifts only its own no" {
+  club = club_in_a_ring()
+  tab = open_club(club, "rings")
+  ana_declines(tab)
+  tab.click("Proposals")
+  for _ in 0..2 {
+    expect tab.texts(css(".question")) == ["Would Ana take Cy’s Guitar for their Bike?"]
+    tab.reload()
+  }
+
+  tab.click("Things")
+  tab.click("Lamp")
+  tab.type("Would accept for it", "tent")
+  tab.click(css("[role=option]"))
+  tab.click("Save")
+  expect accepted_for(tab, "Bike").is_empty()
+  expect saved_in(tab).turned_down.keys() == [helpers.wish(club, "Bike>Tent")]
+  tab.click("Proposals")
+  expect tab.texts(css(".proposal .gives"))
+    == ["gives Lamp to Cy", "gives Tent to Ana", "gives Guitar to Ben"]
+}
+
+test "a refusal leaves Ana's wishes for other things, and other people's for that one" {
+  tab = open_club(club_in_a_ring("Guitar>Tent Bike>Guitar"), "rings")
+  ana_declines(tab)
+  expect accepted_for(tab, "Bike") == ["📦 Cy’s Guitar"]
+  expect accepted_for(tab, "Guitar") == ["📦 Ana’s Bike", "📦 Ana’s Lamp", "📦 Ben’s Tent"]
 }

@@ -30,6 +30,14 @@ pub fn club_of(offers: [(Str, Str, Int)], wishes: Str) -> Club {
   club
 }
 
+// Ana's Bike, Ben's Tent and Cy's Guitar are in a ring. Cy would also take Ana's Lamp.
+pub fn club_in_a_ring(more_wishes: Str = "") -> Club {
+  offers = [("Ana", "Bike", 9), ("Ana", "Lamp", 9), ("Ben", "Tent", 5), ("Cy", "Guitar", 1)]
+  var club = club_of(offers, "Bike>Tent Tent>Guitar Guitar>Bike Guitar>Lamp {more_wishes}")
+  _ = club.start_ring(circle_of(club, "Bike Tent Guitar"), today)
+  club
+}
+
 pub fn member_id(club: Club, name: Str) -> MemberId {
   club.members.keys().first_where(id => club.member(id).name == name) else panic("no such member")
 }
