@@ -37,6 +37,19 @@ spec fn changes_only_wish(was: Club, now: Club, wish: Wish) -> Bool {
     and keeps_other_wishes(was, now, wish)
 }
 
+// This member has said no to an item in exchange for each of their own, and no other wish or no has
+// changed.
+spec fn records_refusal(was: Club, now: Club, member: MemberId, unwanted: ItemId) -> Bool {
+  every wish: Wish {
+    if wish.gets == unwanted and was.items.get(wish.gives)?.owner == member {
+      now.turned_down.has(wish) and not now.wishes.has(wish)
+    } else {
+      now.wishes.has(wish) == was.wishes.has(wish)
+        and now.turned_down.has(wish) == was.turned_down.has(wish)
+    }
+  }
+}
+
 // This member has left or come back, and nothing else about anyone has changed.
 spec fn records_membership(was: Club, now: Club, id: MemberId, has_left: Bool) -> Bool {
   identical(now.offices, was.offices)

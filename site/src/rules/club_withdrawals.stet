@@ -26,8 +26,17 @@ pub fn Club.decline(edit self, id: RingId, member: MemberId, today: Date) {
 
   claim if succeeds {
     every theirs in (old @rings)[id].circle.trades {
-      if theirs.member == member {
-        @turned_down.has(wish_for(theirs)) and keeps_other_wishes(old self, self, wish_for(theirs))
+      if theirs.member == member { records_refusal(old self, self, member, theirs.gets) }
+    }
+  }
+
+  // No ring could now bring them that item, whatever they'd give for it.
+  claim if succeeds {
+    every theirs in (old @rings)[id].circle.trades {
+      every later: Trade {
+        if theirs.member == member and later.member == member and later.gets == theirs.gets {
+          not is_possible(self, later)
+        }
       }
     }
   }

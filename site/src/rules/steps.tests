@@ -1,8 +1,9 @@
 // Runs a club through whatever a volunteer might do, and checks it after each step.
 import json
-import ./club { Club, wish_for }
+import ./club { Club, Wish, wish_for }
 import ./helpers { today }
 import ./plan
+import ./questions
 import ./random_clubs { Action, act, random_club }
 
 test "those who left or said no stay out of rings, and the club can always be read back" (
@@ -20,5 +21,32 @@ test "those who left or said no stay out of rings, and the club can always be re
     }
 
     expect json.try_decode<Club>(json.encode(club)) == club
+  }
+}
+
+test "a thing that someone withdrew over isn't proposed to them, or asked about, until they wish" (
+  seed: u64,
+  steps: List<(Action, u8)>,
+) {
+  var club = random_club(seed, 4, 9, 45), refused = Set<Wish>()
+  opening: List<(Action, u8)> = [(:start_one, u8.wrap(seed)), (:decline, 1)]
+  for (action, pick) in opening + steps {
+    before = copy club
+    act(edit club, action, Int(pick), today) catch _ {}
+
+    if action is :wish { refused.retain(wish => not club.wishes.has(wish)) }
+    for id, ring in club.rings {
+      if ring.stage is :called_off(_, :declined(member)) and before.ring(id).is_active() {
+        for trade in ring.circle.trades.filter(it => it.member == member) {
+          refused.extend(club.items_of(member).map(gives => Wish { gives, gets: trade.gets }))
+        }
+      }
+    }
+
+    proposal = plan.propose(club)
+    asked = questions.worth_asking(club, proposal, 9).map(question => question.circle)
+    for trade in (proposal.circles + asked).flat_map(circle => circle.trades) {
+      expect not refused.has(wish_for(trade))
+    }
   }
 }
