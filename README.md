@@ -57,7 +57,12 @@ is checked against the first six as it's read, and is refused if it breaks one.
   when its rings are at a step that allows it, and changes nothing if it's refused.
 - A wish is accepted exactly when it's for someone else's thing, and stays until it's removed or
   turned down.
-- A no stands until its wish is entered afresh, and no member or thing is ever deleted.
+- Withdrawing because one no longer wants a thing is a no to it in exchange for each thing that one
+  has in the register at that moment, on offer or not. Those wishes go, and no others. No ring can
+  then bring that person that thing, until a wish of theirs for it is entered afresh.
+- A no to a suggested question covers only the trade that was asked about.
+- A no stands until its wish is entered afresh, which lifts it for that one trade.
+- No member or thing is ever deleted.
 - Every proposal can be started, and no two share a thing. This is checked on every call, by a
   proved step that drops any ring from the search that doesn't qualify.
 - No ring could be added to the proposals, so something is proposed whenever a ring can be started.
@@ -79,8 +84,9 @@ These are only tested.
 - **Offices.** Among rings of one size, those with fewer trips between offices are tried first. The
   bulky rule stops once a ring has started. If someone then moves, or a thing is marked as bulky,
   the ring goes on, and its card and its message give a warning until that thing is handed over.
-- **Questions.** A trade that was turned down isn't suggested again. A yes makes the ring that was
-  named possible, but a shorter or fairer one through the same wish may be proposed in its place.
+- **Questions.** A trade that was turned down isn't suggested again, though the same thing may be
+  suggested for one that's added later. A yes makes the ring that was named possible, but a shorter
+  or fairer one through the same wish may be proposed in its place.
 - **Lookalikes.** Extra spaces and invisible characters don't make an entered name a new one, or
   keep it from being blank.
 - All that the page shows, that each control records the change that it names, Undo and saving.
@@ -97,8 +103,6 @@ very tangled club the search may miss a fairer set, and the page then says so.
   to be finished, or the things returned and their boxes unticked.
 - **Does editing a thing cancel agreements to it?** No, so that a typo can be mended. But a thing in
   a final ring can then be renamed to something that nobody agreed to.
-- **Does declining a thing rule it out altogether?** No, only in exchange for what was being given.
-  If the same person wished for it for another thing, that ring may be the replacement.
 - **Is anything deleted?** Members who leave and things that are withdrawn stay in the register, so
   that the history makes sense and they can come back.
 

@@ -135,7 +135,7 @@ test "Ana isn't asked about a thing that she has refused, and a new wish lifts o
   ana_declines(tab)
   tab.click("Proposals")
   for _ in 0..2 {
-    expect tab.texts(css(".question")) == ["Would Ana take Cy’s Guitar for their Bike?"]
+    expect tab.texts(css(".question")) == ["Would Cy take Ben’s Tent for their Guitar?"]
     tab.reload()
   }
 

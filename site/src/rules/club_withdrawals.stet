@@ -12,8 +12,8 @@ pub fn Club.cancel_ring(edit self, id: RingId, today: Date) {
   @call_off(id, :canceled, today)
 }
 
-// A member no longer wants what the ring would bring them. That wish goes, so that the same ring
-// isn't proposed again.
+// A member no longer wants what the ring would bring them. That's a no to it in exchange for each
+// item that they have in the register, so that no other ring brings it to them.
 pub fn Club.decline(edit self, id: RingId, member: MemberId, today: Date) {
   claim succeeds
     == ((old @rings).get(id) is some(was) and was.can_call_off() and was.circle.has_member(member))
@@ -43,13 +43,44 @@ pub fn Club.decline(edit self, id: RingId, member: MemberId, today: Date) {
 
   ring = @rings.get(id) else fail Refusal.not_found
   trade = ring.circle.trades.first_where(it => it.member == member) else fail Refusal.not_found
-  wish = wish_for(trade)
+  refused = @trades_for(member, trade.gets)
   prove every other_id, other in @rings {
-    if ring.holds_items() and other_id != id { not relies_on(other, wish) }
+    if ring.holds_items() and other.holds_items() and other_id != id {
+      every theirs in other.circle.trades { theirs.gets != trade.gets }
+    }
   }
 
   @call_off(id, :declined(member), today)
-  @turn_down(wish)
+  @wishes.remove_all(refused)
+  prove every wish: Wish {
+    @wishes.has(wish) == ((old @wishes).has(wish) and not refused.has(wish))
+  }
+
+  @turned_down.add_all(refused)
+  prove every wish: Wish {
+    @turned_down.has(wish) == ((old @turned_down).has(wish) or refused.has(wish))
+  }
+}
+
+// Returns each trade by which a member could get an item, whether or not they wish for it.
+fn Club.trades_for(self, member: MemberId, gets: ItemId) -> Set<Wish> {
+  claim every wish: Wish {
+    result.has(wish) == (wish.gets == gets and @items.get(wish.gives)?.owner == member)
+  }
+
+  var trades = Set<Wish>()
+  for gives, item in @items {
+    invariant every wish: Wish {
+      trades.has(wish)
+        == (wish.gets == gets
+          and @items.get(wish.gives)?.owner == member
+          and not _rest.has(wish.gives))
+    }
+
+    if item.owner == member { trades.add(Wish { gives, gets }) }
+  }
+
+  trades
 }
 
 pub fn Club.withdraw_item(edit self, id: ItemId, today: Date) {

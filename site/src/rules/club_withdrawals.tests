@@ -23,6 +23,30 @@ test "declining frees every item, and drops just the decliner's wish" {
   expect club.wishes.size == 4
 }
 
+test "declining is a no for each thing that's in the register then, on offer or not" {
+  var (club, ring, swap) = busy_club()
+  ana = member_id(club, "Ana")
+  drum = club.add_item(ana, listing("drum"), today)
+  for written in ["drum>tent", "lamp>tent", "wok>tent"] { club.add_wish(wish(club, written)) }
+  club.withdraw_item(drum, today)
+
+  club.decline(ring, ana, today)
+  club.offer_again(drum, today)
+  _ = club.add_item(ana, listing("kite"), today)
+  expect club.turned_down.keys()
+    == ["bike>tent", "lamp>tent", "drum>tent"].map(written => wish(club, written))
+  expect club.wishes.keys()
+    == ["tent>guitar", "guitar>bike", "lamp>wok", "wok>lamp", "wok>tent"].map(it => wish(club, it))
+  expect club.ring(swap).is_active()
+}
+
+test "a no to a question covers only the trade that was asked about" {
+  var (club, _, _) = busy_club()
+  club.add_wish(wish(club, "lamp>guitar"))
+  club.turn_down(wish(club, "bike>guitar"))
+  expect club.turned_down.size == 1 and club.wishes.has(wish(club, "lamp>guitar"))
+}
+
 test "a canceled ring can be started again, with no agreements" {
   var (club, ring, _) = busy_club()
   club.set_agreed(ring, member_id(club, "Ana"), true)
