@@ -1,4 +1,7 @@
+import json
 import test_tabs { BrowserTab, css, open_tab }
+import ../rules/helpers { club_in_a_ring }
+import ../tabs { open_club, saved_in }
 
 with test_tabs
 
@@ -101,4 +104,88 @@ test "a form that was left open doesn't take back another tab's bulky mark" {
   first.click("Save")
   expect row(second, "Espresso")
     == ["Espresso machine", "📷 Elin’s Film camera (too bulky to send)", "Waiting"]
+}
+
+const everyone = ["Ana", "Ben", "Cy"]
+
+fn tick(tab: BrowserTab, people: [Str], step: Str) {
+  tab.click("Rings")
+  for name in people { tab.click("{name} {step}") }
+}
+
+fn begin_renaming(tab: BrowserTab, name: Str, new_name: Str) {
+  tab.click("Things")
+  tab.click(name)
+  tab.type("What is it?", new_name)
+}
+
+fn expect_renamed(tab: BrowserTab, name: Str, new_name: Str) {
+  rings = saved_in(tab).rings
+  begin_renaming(tab, name, new_name)
+  tab.click("Save")
+  expect tab.texts(css("tbody .title")).has(new_name) and saved_in(tab).rings == rings
+}
+
+// Saves the open form, in which a thing has been renamed to Umbrella, and then closes it.
+fn expect_refusal(tab: BrowserTab, reason: Str) {
+  before = saved_in(tab)
+  tab.type("Note (optional)", "Folds up")
+  tab.click("Save")
+  expect saved_in(tab) == before and tab.has_text(css("dialog .alert"), reason)
+  expect tab.value("What is it?") == "Umbrella" and tab.value("Note (optional)") == "Folds up"
+  tab.click("Cancel")
+}
+
+test "a thing can be renamed until the person who would get it has agreed" {
+  tab = open_club(club_in_a_ring(), "rings")
+  tick(tab, ["Ben", "Cy"], "agreed")
+  expect_renamed(tab, "Tent", "Dome tent")
+}
+
+test "Ana's agreement holds the name of what she'd get, and not of her own, until it's unticked" {
+  tab = open_club(club_in_a_ring(), "rings")
+  tick(tab, ["Ana"], "agreed")
+  begin_renaming(tab, "Tent", "Umbrella")
+  expect_refusal(tab, "has agreed")
+  expect_renamed(tab, "Bike", "Road bike")
+
+  tick(tab, ["Ana"], "agreed")
+  expect_renamed(tab, "Tent", "Dome tent")
+}
+
+test "a thing in a final ring takes a note, but no new name unless the ring is called off" {
+  tab = open_club(club_in_a_ring(), "rings")
+  tick(tab, everyone, "agreed")
+  begin_renaming(tab, "Tent", "Umbrella")
+  expect_refusal(tab, "has agreed")
+
+  tab.click("Tent")
+  tab.type("Note (optional)", "No pegs")
+  tab.click("Save")
+  expect tab.is_visible("No pegs")
+  tab.click("Rings")
+  expect tab.is_visible("Final")
+
+  if each(true, false) {
+    tick(tab, everyone, "handed over")
+    begin_renaming(tab, "Tent", "Umbrella")
+    expect_refusal(tab, "has been swapped")
+  } else {
+    tab.click("Cancel ring for Ana, Ben and Cy")
+    expect_renamed(tab, "Tent", "Umbrella")
+  }
+}
+
+test "an agreement that's ticked in another tab holds the name against a form that was open" {
+  tab = open_club(club_in_a_ring(), "things")
+  begin_renaming(tab, "Tent", "Umbrella")
+  if each(true, false) {
+    tick(open_tab("/"), ["Ana"], "agreed")
+  } else {
+    var agreed = saved_in(tab)
+    agreed.set_agreed(agreed.rings.keys()[0], helpers.member_id(agreed, "Ana"), true)
+    tab.store(:local, "swap-circle", json.encode(state.Saved { club: agreed }), is_heard: false)
+  }
+
+  expect_refusal(tab, "has agreed")
 }
