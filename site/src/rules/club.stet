@@ -59,6 +59,12 @@ pub type Club {
         and (ring.stage is :agreeing | :final or identical(now, ring))
     }
   }
+  // An item keeps its name while someone's agreement to get it stands, and once it's swapped.
+  claim every method {
+    every id, item in old @items {
+      if is_promised(old self, id) { @items.get(id)?.listing.name == item.listing.name }
+    }
+  }
   // No member or item is ever deleted, and an item keeps its owner.
   claim every method {
     every id, _ in old @members { @members.has(id) }

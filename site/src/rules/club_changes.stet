@@ -60,6 +60,17 @@ spec fn records_membership(was: Club, now: Club, id: MemberId, has_left: Bool) -
     }
 }
 
+// Someone has agreed to get this item in a ring that's under way, or it has been swapped.
+spec fn is_promised(club: Club, id: ItemId) -> Bool {
+  any _, ring in club.rings {
+    any trade in ring.circle.trades {
+      trade.gets == id
+        and (ring.stage is :completed(_)
+          or (ring.stage is :agreeing | :final and ring.agreed.has(trade.member)))
+    }
+  }
+}
+
 spec fn can_take_off_offer(club: Club, id: ItemId) -> Bool {
   club.items.has(id) and every _, ring in club.rings {
     if ring.holds_items() and ring.circle.has_item(id) { ring.can_call_off() }
