@@ -51,7 +51,10 @@ is checked against the first six as it's read, and is refused if it breaks one.
 - A ring can be started exactly when each of its things is free, each owner has wished for what
   they'd get, and no bulky thing would go to another office.
 - A ring starts with no agreements, and its trades never change afterward. Once it's completed or
-  called off, nothing in it changes. The names and details of its people and things still can.
+  called off, nothing in it changes. Its people and the details of its things can still be edited.
+- A thing keeps its name while it's in an active ring and the person who would get it has agreed,
+  and for good once it has been swapped. To mend a typo, untick that person's agreement before the
+  ring is final.
 - Agreeing, handing over, canceling, declining, withdrawing a thing and leaving change only what
   they name, and the last two call off just the rings that depend on it. Each is accepted exactly
   when its rings are at a step that allows it, and changes nothing if it's refused.
@@ -101,8 +104,6 @@ very tangled club the search may miss a fairer set, and the page then says so.
   members' swap, unless each of those has another direct swap.
 - **Can someone withdraw from a final ring?** Yes, until the first handover. After that the ring has
   to be finished, or the things returned and their boxes unticked.
-- **Does editing a thing cancel agreements to it?** No, so that a typo can be mended. But a thing in
-  a final ring can then be renamed to something that nobody agreed to.
 - **Is anything deleted?** Members who leave and things that are withdrawn stay in the register, so
   that the history makes sense and they can come back.
 

@@ -12,9 +12,23 @@ pub fn Club.add_item(edit self, owner: MemberId, listing: Listing, today: Date) 
 }
 
 pub fn Club.change_item(edit self, id: ItemId, listing: Listing, today: Date) {
+  was = (@items.get(id) else fail Refusal.not_found).listing
   tidied = tidy_listing(listing, today)
-  edit item = @items.get(id) else fail Refusal.not_found
-  item.listing = tidied
+  if tidied.name != was.name and @is_agreed_to(id) {
+    fail if @is_swapped(id) { Refusal.name_swapped } else { Refusal.name_agreed }
+  }
+
+  @items[id].listing = tidied
+}
+
+// Everyone in a completed ring has agreed, so this is also true of an item that has been swapped.
+fn Club.is_agreed_to(self, id: ItemId) -> Bool {
+  claim result == is_promised(self, id)
+
+  @rings.any((_, ring) => {
+    ring.holds_items()
+      and ring.circle.trades.any(it => it.gets == id and ring.agreed.has(it.member))
+  })
 }
 
 pub fn Club.items_of(self, member: MemberId) -> List<ItemId> {
