@@ -1,4 +1,8 @@
+import json
 import test_tabs { BrowserTab, css, open_tab, role }
+import ../rules/club { Club, Listing }
+import ../rules/helpers { club_in_a_ring, item_id, listing, member_id, today }
+import ../tabs { open_club, saved_in }
 
 with test_tabs
 
@@ -83,4 +87,60 @@ test "someone who owes a handover can't leave" {
   tab.click("Actions for Omar Aziz")
   tab.click("Leaves the club")
   expect tab.has_text(css(".toast"), "Handovers have begun") and tab.is_disabled("Undo")
+}
+
+// Ana, Ben and Cy are in the second of two New Yorks, and could swap a bulky tent. The page no
+// longer takes lookalikes, so they're put into the saved text.
+fn older_club() -> Club {
+  var club = club_in_a_ring()
+  club.cancel_ring(club.rings.keys()[0], today)
+  club.change_item(item_id(club, "Tent"), Listing { ..listing("Tent"), is_bulky: true }, today)
+  (first, second) = (club.add_office("New York"), club.add_office("Newark"))
+  for name in ["Ana", "Ben", "Cy"] { club.change_member(member_id(club, name), name, second) }
+  for name in ["Ana Ruiz", "Ana Silva"] { _ = club.add_member(name, first) }
+
+  text = json.encode(club).replace("Newark", "New  York").replace("Ana Silva", "Ana  Ruiz")
+  json.try_decode<Club>(text) else panic("an older club can still be read")
+}
+
+fn begin_editing(tab: BrowserTab, name: Str) {
+  tab.click(css("[aria-label='Actions for {name}']"))
+  tab.click("Edit")
+}
+
+test "a member who is saved unchanged, or renamed, stays in the second of two lookalike offices" {
+  tab = open_club(older_club(), "people")
+  begin_editing(tab, "Ana")
+  tab.click("Save")
+  expect saved_in(tab) == older_club()
+
+  begin_editing(tab, "Ben")
+  tab.type(css("dialog input[maxlength='60']"), "Benjamin")
+  tab.click("Save")
+  saved = saved_in(tab)
+  expect saved.office_name(member_id(saved, "Benjamin")) == "New  York"
+  tab.click("Proposals")
+  expect tab.count(css(".proposal")) == 1
+}
+
+test "a member with a lookalike twin can be moved without being renamed" {
+  tab = open_club(older_club(), "people")
+  begin_editing(tab, "Ana  Ruiz")
+  tab.type(css("#office"), "Leeds")
+  tab.press("enter")
+  saved = saved_in(tab)
+  expect saved.office_name(member_id(saved, "Ana  Ruiz")) == "Leeds"
+  expect saved.office_name(member_id(saved, "Ana Ruiz")) == "New York"
+}
+
+test "either of two lookalike offices can be picked from the list" {
+  tab = open_club(older_club(), "people")
+  tab.click("Add a member")
+  tab.type(css("dialog input[maxlength='60']"), "Di")
+  tab.type(css("#office"), "York")
+  position = each(0, 1)
+  tab.click(css("[role=option]:nth-child({position + 1})"))
+  tab.click("Save")
+  saved = saved_in(tab)
+  expect saved.office_name(member_id(saved, "Di")) == ["New York", "New  York"][position]
 }
