@@ -1,4 +1,8 @@
+import json
 import test_tabs { BrowserTab, css, open_tab, role }
+import ../rules/club { Club, Listing }
+import ../rules/helpers { club_in_a_ring, item_id, listing, member_id, today }
+import ../tabs { open_club, saved_in }
 
 with test_tabs
 
@@ -57,4 +61,68 @@ test "Back leaves a form that's untouched or saved at once" {
 
   tab.back()
   expect tab.is_visible("2 rings under way") and tab.count(role(:dialog)) == 0
+}
+
+// Ana, her office, her Bike and its note all have this text, which the page would now tidy or
+// refuse. An earlier office and another member are called New York, and Cy has agreed to the Bike.
+fn club_with(odd: Str) -> Club {
+  var club = club_in_a_ring()
+  office = club.add_office("New York")
+  _ = club.add_member("New York", office)
+  club.change_member(member_id(club, "Ana"), "ODD", club.add_office("ODD"))
+  club.change_item(item_id(club, "Bike"), Listing { ..listing("ODD"), note: "ODD" }, today)
+  club.set_agreed(club.rings.keys()[0], member_id(club, "Cy"), true)
+  json.try_decode<Club>(json.encode(club).replace(`"ODD"`, json.quote(odd)))
+    else panic("an older club can still be read")
+}
+
+const long_name = "Longer than a field allows, since it came from a backup that was edited"
+
+table Edit     | screen: Str | opener: Str {
+  same_member  | "people"    | "Actions for"
+  member_name  | "people"    | "Actions for"
+  member_moved | "people"    | "Actions for"
+  same_office  | "people"    | "Rename"
+  same_thing   | "things"    | "Actions for"
+  thing_note   | "things"    | "Actions for"
+  thing_bulk   | "things"    | "Actions for"
+}
+
+test "saving a form changes only what was changed in it, however odd the rest is" {
+  odd = each("New  York", "New \u{200b}York", " Hull ", "\u{200b}", "Hu\nll", long_name)
+  change = each(Edit.all)
+  club = club_with(odd)
+  var members = copy club.members, items = copy club.items
+  (ana, bike) = (member_id(club, odd), item_id(club, odd))
+
+  tab = open_club(club, change.screen)
+  label = "{change.opener} {if change.screen == "things" { "{odd} of {odd}" } else { odd }}"
+  tab.click(css("[aria-label='{label.replace("\n", `\a `)}']"))
+  if change is not :same_office { tab.click("Edit") }
+  match change {
+    :member_name => {
+      tab.type(css(name_field), "Zed")
+      members[ana].name = "Zed"
+    }
+    :member_moved => {
+      tab.type(css("#office"), "Leeds")
+      tab.click(role(:option))
+      members[ana].office = club.offices.keys()[0]
+    }
+    :thing_note => {
+      tab.type("Note (optional)", "Red")
+      items[bike].listing.note = "Red"
+    }
+    :thing_bulk => {
+      tab.click("Too bulky to send to another office")
+      items[bike].listing.is_bulky = true
+    }
+    :same_member | :same_office | :same_thing => {}
+  }
+
+  tab.click("Save")
+  expect tab.count(role(:dialog)) == 0
+  saved = saved_in(tab)
+  expect saved.offices == club.offices and saved.members == members and saved.items == items
+  expect saved.wishes == club.wishes and saved.rings == club.rings
 }

@@ -172,9 +172,13 @@ fn Club.take_id(edit self) -> Int {
 }
 
 fn tidy_name(typed: Str) -> Text {
+  if not is_name(typed) { fail Refusal.blank_name }
+  unicode.trim(typed)
+}
+
+fn is_name(typed: Str) -> Bool {
   name = unicode.trim(typed)
-  if name.is_empty() or as_seen(name).is_empty() { fail Refusal.blank_name }
-  name
+  not name.is_empty() and not as_seen(name).is_empty()
 }
 
 fn is_blank(name: Str) -> Bool { unicode.trim(name).is_empty() }

@@ -60,6 +60,17 @@ spec fn records_membership(was: Club, now: Club, id: MemberId, has_left: Bool) -
     }
 }
 
+// A field that wasn't touched is exactly as it was, and any other has what was typed, trimmed.
+spec fn records_typing(was: Str, typed: Str, now: Str) -> Bool {
+  if typed == was { now == was } else { now == unicode.trim(typed) }
+}
+
+spec fn records_listing(was: Item, typed: Listing, now: Item) -> Bool {
+  records_typing(was.listing.name, typed.name, now.listing.name)
+    and records_typing(was.listing.note, typed.note, now.listing.note)
+    and now == Item { ..was, listing: Listing { ..typed, name: now.listing.name, note: now.listing.note } }
+}
+
 // Someone has agreed to get this item in a ring that's under way, or it has been swapped.
 spec fn is_promised(club: Club, id: ItemId) -> Bool {
   any _, ring in club.rings {

@@ -12,6 +12,17 @@ pub fn Club.add_item(edit self, owner: MemberId, listing: Listing, today: Date) 
 }
 
 pub fn Club.change_item(edit self, id: ItemId, listing: Listing, today: Date) {
+  claim if (old @items).get(id) is some(item) and listing.offered_on <= today {
+    if listing.name == item.listing.name or (not is_promised(old self, id) and is_name(listing.name)) {
+      succeeds
+    }
+  }
+
+  claim if fails { identical(self, old self) }
+  claim if succeeds { records_listing((old @items)[id], listing, @items[id]) }
+  claim identical(self, Club { ..old self, items: @items })
+  claim every other: ItemId { other == id or @items.get(other) == (old @items).get(other) }
+
   was = (@items.get(id) else fail Refusal.not_found).listing
   tidied = tidy_listing(listing, today)
   if tidied.name != was.name and @is_agreed_to(id) {

@@ -12,6 +12,10 @@ pub fn Club.add_office(edit self, typed: Str) -> OfficeId {
 
 // Returns the office that has this name, which is added if there's none.
 pub fn Club.office_named(edit self, typed: Str) -> OfficeId {
+  claim every id, name in old @offices {
+    if name == typed { succeeds and result == id and identical(self, old self) }
+  }
+
   name = tidy_name(typed)
   for id, other in @offices {
     if look_alike(other, name) { return id }
@@ -21,6 +25,10 @@ pub fn Club.office_named(edit self, typed: Str) -> OfficeId {
 }
 
 pub fn Club.rename_office(edit self, id: OfficeId, typed: Str) {
+  claim if (old @offices).get(id) == typed { succeeds and @offices.get(id) == typed }
+  claim identical(self, Club { ..old self, offices: @offices })
+  claim every other: OfficeId { other == id or @offices.get(other) == (old @offices).get(other) }
+
   name = tidy_name(typed)
   if not @offices.has(id) { fail Refusal.not_found }
   if @offices.any((other_id, other) => other_id != id and look_alike(other, name)) {
@@ -45,6 +53,19 @@ pub fn Club.add_member(edit self, typed: Str, office: OfficeId) -> MemberId {
 }
 
 pub fn Club.change_member(edit self, id: MemberId, typed: Str, office: OfficeId) {
+  claim if (old @members).get(id)?.name == typed and @offices.has(office) { succeeds }
+  claim if fails { identical(self, old self) }
+  claim if succeeds {
+    (old @members).get(id) is some(was)
+      and @members.get(id) is some(now)
+      and records_typing(was.name, typed, now.name)
+      and now.office == office
+      and now.has_left == was.has_left
+  }
+
+  claim identical(self, Club { ..old self, members: @members })
+  claim every other: MemberId { other == id or @members.get(other) == (old @members).get(other) }
+
   name = @unused_member_name(typed, id)
   if not @offices.has(office) { fail Refusal.not_found }
 
