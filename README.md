@@ -66,6 +66,9 @@ is checked against the first six as it's read, and is refused if it breaks one.
 - A no to a suggested question covers only the trade that was asked about.
 - A no stands until its wish is entered afresh, which lifts it for that one trade.
 - No member or thing is ever deleted.
+- Editing a member, a thing or an office changes no other record. A name or a note that's given back
+  as it was stays exactly so, and is never the reason for a refusal. An office's exact name always
+  finds that office.
 - Every proposal can be started, and no two share a thing. This is checked on every call, by a
   proved step that drops any ring from the search that doesn't qualify.
 - No ring could be added to the proposals, so something is proposed whenever a ring can be started.
@@ -91,7 +94,9 @@ These are only tested.
   suggested for one that's added later. A yes makes the ring that was named possible, but a shorter
   or fairer one through the same wish may be proposed in its place.
 - **Lookalikes.** Extra spaces and invisible characters don't make an entered name a new one, or
-  keep it from being blank.
+  keep it from being blank. An older club may have lookalikes already, and they stay as they are.
+- **Forms.** Saving a form changes only what was changed in it. If it's refused, it stays open with
+  what was typed, and nothing in it is saved.
 - All that the page shows, that each control records the change that it names, Undo and saving.
 
 Comparing sets of rings has a limit on its work, though finding the rings doesn't. In a large or

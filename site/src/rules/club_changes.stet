@@ -68,7 +68,10 @@ spec fn records_typing(was: Str, typed: Str, now: Str) -> Bool {
 spec fn records_listing(was: Item, typed: Listing, now: Item) -> Bool {
   records_typing(was.listing.name, typed.name, now.listing.name)
     and records_typing(was.listing.note, typed.note, now.listing.note)
-    and now == Item { ..was, listing: Listing { ..typed, name: now.listing.name, note: now.listing.note } }
+    and now == Item {
+      ..was,
+      listing: Listing { ..typed, name: now.listing.name, note: now.listing.note },
+    }
 }
 
 // Someone has agreed to get this item in a ring that's under way, or it has been swapped.

@@ -2,7 +2,7 @@
 part of club
 
 pub fn Club.add_item(edit self, owner: MemberId, listing: Listing, today: Date) -> ItemId {
-  tidied = tidy_listing(listing, today)
+  tidied = tidy_listing(listing, none, today)
   member = @members.get(owner) else fail Refusal.not_found
   if member.has_left { fail Refusal.member_has_left }
 
@@ -13,7 +13,8 @@ pub fn Club.add_item(edit self, owner: MemberId, listing: Listing, today: Date) 
 
 pub fn Club.change_item(edit self, id: ItemId, listing: Listing, today: Date) {
   claim if (old @items).get(id) is some(item) and listing.offered_on <= today {
-    if listing.name == item.listing.name or (not is_promised(old self, id) and is_name(listing.name)) {
+    if listing.name == item.listing.name
+        or (not is_promised(old self, id) and is_name(listing.name)) {
       succeeds
     }
   }
@@ -24,7 +25,7 @@ pub fn Club.change_item(edit self, id: ItemId, listing: Listing, today: Date) {
   claim every other: ItemId { other == id or @items.get(other) == (old @items).get(other) }
 
   was = (@items.get(id) else fail Refusal.not_found).listing
-  tidied = tidy_listing(listing, today)
+  tidied = tidy_listing(listing, was, today)
   if tidied.name != was.name and @is_agreed_to(id) {
     fail if @is_swapped(id) { Refusal.name_swapped } else { Refusal.name_agreed }
   }
@@ -46,9 +47,12 @@ pub fn Club.items_of(self, member: MemberId) -> List<ItemId> {
   @items.keys().filter(id => @item(id).owner == member)
 }
 
-fn tidy_listing(listing: Listing, today: Date) -> Listing {
+// Text that's the same as it was stays as it is, even if it wouldn't be accepted today.
+fn tidy_listing(take listing: Listing, was: Listing?, today: Date) -> Listing {
   if listing.offered_on > today { fail Refusal.future_date }
-  Listing { ..listing, name: tidy_name(listing.name), note: unicode.trim(listing.note) }
+  if was?.name != listing.name { listing.name = tidy_name(listing.name) }
+  if was?.note != listing.note { listing.note = unicode.trim(listing.note) }
+  listing
 }
 
 pub fn Club.add_wish(edit self, wish: Wish) {

@@ -16,6 +16,13 @@ pub fn Club.office_named(edit self, typed: Str) -> OfficeId {
     if name == typed { succeeds and result == id and identical(self, old self) }
   }
 
+  // An older club may have lookalike offices, so one that has this very name comes first.
+  for id, other in @offices {
+    invariant every earlier, its_name in @offices { _rest.has(earlier) or its_name != typed }
+
+    if are_same_name(other, typed) { return id }
+  }
+
   name = tidy_name(typed)
   for id, other in @offices {
     if look_alike(other, name) { return id }
@@ -27,7 +34,11 @@ pub fn Club.office_named(edit self, typed: Str) -> OfficeId {
 pub fn Club.rename_office(edit self, id: OfficeId, typed: Str) {
   claim if (old @offices).get(id) == typed { succeeds and @offices.get(id) == typed }
   claim identical(self, Club { ..old self, offices: @offices })
-  claim every other: OfficeId { other == id or @offices.get(other) == (old @offices).get(other) }
+  claim every other: OfficeId {
+    other == id or @offices.get(other) == (old @offices).get(other)
+  }
+
+  if @offices.get(id) == typed { return }
 
   name = tidy_name(typed)
   if not @offices.has(id) { fail Refusal.not_found }
@@ -64,9 +75,12 @@ pub fn Club.change_member(edit self, id: MemberId, typed: Str, office: OfficeId)
   }
 
   claim identical(self, Club { ..old self, members: @members })
-  claim every other: MemberId { other == id or @members.get(other) == (old @members).get(other) }
+  claim every other: MemberId {
+    other == id or @members.get(other) == (old @members).get(other)
+  }
 
-  name = @unused_member_name(typed, id)
+  is_untouched = @members.get(id)?.name == typed
+  name: Text = if is_untouched { typed } else { @unused_member_name(typed, id) }
   if not @offices.has(office) { fail Refusal.not_found }
 
   edit member = @members.get(id) else fail Refusal.not_found
