@@ -1,4 +1,6 @@
 import test_tabs { BrowserTab, css, open_tab }
+import ../rules/helpers { club_in_a_ring }
+import ../tabs { open_club, saved_in }
 
 with test_tabs
 
@@ -40,6 +42,28 @@ test "a file that breaks a rule is refused" {
   restore_from(tab, damaged)
   expect tab.is_visible("That file isn’t a backup, or it has been damaged.")
     and tab.is_disabled("Undo")
+}
+
+test "a club with no list of rings, or a wish for one's own thing, isn't restored or loaded" {
+  club = club_in_a_ring()
+  tab = open_club(club, "rings")
+  backup = backup_of(tab)
+  (some(rings), some(next)) =
+    (backup.find_bytes(`"rings"`), backup.find_bytes(`"next_id"`)) else panic("a backup has these")
+  no_rings = backup[..rings] + backup[next..]
+  lamp_for_bike = backup.replace(`"wishes":[`, `"wishes":[{"gives":3,"gets":4},`)
+  expect ["Bike", "Lamp"].map(name => Int(helpers.item_id(club, name))) == [3, 4]
+  damaged = each(no_rings, lamp_for_bike)
+  _ = json.parse(damaged)
+
+  restore_from(tab, damaged)
+  expect tab.is_visible("That file isn’t a backup, or it has been damaged.")
+  expect saved_in(tab) == club
+
+  tab.store(:local, "swap-circle", damaged)
+  tab.reload()
+  tab.click("Download it")
+  expect tab.downloads().last()?.text() == damaged
 }
 
 test "work is only replaced after a yes, and Undo brings it back" {
