@@ -30,6 +30,8 @@ downloads and restores a backup.
 - A form asks before Escape, Back or a reload loses what's typed. It isn't saved if another tab has
   changed its record since it opened.
 - If the browser won't save a change, the page says so and offers a backup until a save succeeds.
+- A saved club or a backup can't be read if it lacks its list of offices, members, things, wishes,
+  noes or rings, or if it breaks one of the first six rules below.
 - A saved club that can't be read is offered as a download until you delete it, or another that
   can't be read takes its place.
 
@@ -45,8 +47,8 @@ is checked against the first six as it's read, and is refused if it breaks one.
 - No thing is in two active rings, and one that has been swapped is in no active ring.
 - An active ring is final exactly when everyone in it has agreed. Nothing is marked as handed over
   before that, or in a ring that has been called off.
-- A member who has left has nothing on offer and is in no active ring. A trade that was turned down
-  isn't also a wish.
+- A member who has left has nothing on offer and is in no active ring. Nobody wishes for a thing of
+  their own, and a trade that was turned down isn't also a wish.
 - No member, office or thing has a blank name, and no two members or offices share one.
 - A ring can be started exactly when each of its things is free, each owner has wished for what
   they'd get, and no bulky thing would go to another office.

@@ -1,5 +1,5 @@
 // The club as it's saved in this browser, and what follows from it. Every change goes through here.
-import json { Json }
+import json { Json, RawJson }
 import locale
 import router
 import storage
@@ -21,6 +21,25 @@ const set_aside_key = "swap-circle.unread"
 
 pub data Saved is Json { club: Club, is_example: Bool = false }
 
+// The page always saves these lists. A Club would take a missing one for empty, and Stet only lets
+// a saved type lose its defaults by giving up its old data, so they're checked apart from it.
+data Lists is Json {
+  offices: List<RawJson>,
+  members: List<RawJson>,
+  items: List<RawJson>,
+  wishes: List<RawJson>,
+  turned_down: List<RawJson>,
+  rings: List<RawJson>,
+}
+
+data Outline is Json { club: Lists }
+
+// Reads a saved club or a backup. It's none if the club lacks a list, or breaks one of its claims.
+pub fn read_saved(text: Str) -> Saved? {
+  if json.try_decode<Outline>(text) is none { return none }
+  json.try_decode<Saved>(text)
+}
+
 // What was saved before a change, and what that change was.
 data Version { saved: Saved, news: Text }
 
@@ -35,7 +54,12 @@ var history = History<Version>.new(max_steps: 50)
 
 // Undo would erase what another tab has saved, so that clears the history. A frozen tab doesn't
 // hear of such saves, so whatever replaces the whole club reads it again first.
-live store = storage.slot(storage_key, @first_visit, on.outside_change: @history.clear())
+live store = storage.slot(
+  storage_key,
+  @first_visit,
+  from_text: read_saved,
+  on.outside_change: @history.clear(),
+)
 
 pub live saved = @store.value
 pub live club = @saved.club

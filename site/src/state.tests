@@ -1,5 +1,6 @@
 import test_tabs { BrowserTab, css, open_tab }
-import ./rules/helpers { club_of }
+import ./rules/helpers { circle_of, club_of }
+import ./rules/random_clubs { club_with_a_past }
 
 with test_tabs
 
@@ -95,4 +96,42 @@ test "a form is still saved if another tab has changed something else" {
   tab.click("Save")
   text = tab.stored(:local, "swap-circle") else ""
   expect text.contains("Zed") and text.contains("Tom Baker")
+}
+
+test "a club that lacks any of its lists isn't read, even if that list would be empty" {
+  whole = Saved { club: each(Club(), club_with_a_past(1)) }
+  list = each("offices", "members", "items", "wishes", "turned_down", "rings")
+  var tree = json.decode<json.Tree>(json.encode(whole))
+  expect read_saved(tree.json()) == whole
+
+  expect tree.remove_at(["club", list]) is not none
+  if each(false, true) { expect tree.put_at(["club", list], :null) }
+  expect read_saved(tree.json()) is none
+}
+
+// An earlier release saved this after Ana declined the Tent, when that was a no for her Bike alone.
+const earlier_save = [
+  `{"club":{"offices":[[1,"Leeds"]],`,
+  `"members":[[2,{"name":"Ana","office":1,"has_left":false}],[5,{"name":"Ben","office":1,"has_left":false}],`,
+  `[7,{"name":"Cy","office":1,"has_left":false}]],`,
+  `"items":[[3,{"owner":2,"listing":{"name":"Bike","picture":"📦","offered_on":"2026-12-30",`,
+  `"note":"","is_bulky":false},"is_withdrawn":false}],`,
+  `[4,{"owner":2,"listing":{"name":"Lamp","picture":"📦","offered_on":"2026-12-30",`,
+  `"note":"","is_bulky":false},"is_withdrawn":false}],`,
+  `[6,{"owner":5,"listing":{"name":"Tent","picture":"📦","offered_on":"2027-01-03",`,
+  `"note":"","is_bulky":false},"is_withdrawn":false}],`,
+  `[8,{"owner":7,"listing":{"name":"Guitar","picture":"📦","offered_on":"2027-01-07",`,
+  `"note":"","is_bulky":false},"is_withdrawn":false}]],`,
+  `"wishes":[{"gives":8,"gets":4},{"gives":4,"gets":6},{"gives":6,"gets":8},{"gives":8,"gets":3}],`,
+  `"turned_down":[{"gives":3,"gets":6}],`,
+  `"rings":[[9,{"circle":{"trades":[{"member":2,"gives":3,"gets":6},{"member":5,"gives":6,"gets":8},`,
+  `{"member":7,"gives":8,"gets":3}]},`,
+  `"started_on":"2027-01-08","stage":{"called_off":["2027-01-08",{"declined":2}]},`,
+  `"agreed":[],"handed_over":[]}]],"next_id":10},"is_example":false}`,
+]
+
+test "a club that an earlier release saved is read just as it was" {
+  earlier = read_saved(earlier_save.join("")) else panic("this club is sound")
+  expect json.encode(earlier) == earlier_save.join("")
+  expect earlier.club.can_start(circle_of(earlier.club, "Lamp Tent Guitar"))
 }

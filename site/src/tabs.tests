@@ -11,7 +11,7 @@ pub fn open_club(club: Club, screen: Str) -> BrowserTab {
 }
 
 pub fn saved_in(tab: BrowserTab) -> Club {
-  saved = json.try_decode<Saved>(tab.stored(:local, "swap-circle") else "")
+  saved = state.read_saved(tab.stored(:local, "swap-circle") else "")
   (saved else panic("no club has been saved")).club
 }
 

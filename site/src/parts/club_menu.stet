@@ -89,13 +89,12 @@ fn download_backup() {
   Files.download(File([json.encode(state.saved)], "swap-circle-{state.today}.json"))
 }
 
-// Reading a club checks all of its claims, so a file that breaks a rule is refused.
 action restore(file: File) {
   skip if running
 
   text = await Files.read_text(file)
   menus.close_popover()
-  backup = json.try_decode<Saved>(text else "")
+  backup = state.read_saved(text else "")
     else return toasts.show("That file isn’t a backup, or it has been damaged.", kind: :error)
 
   members = backup.club.members.size.with_noun("member", "members")

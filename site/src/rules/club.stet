@@ -104,6 +104,10 @@ pub type Club {
   claim every id, item in @items {
     if @members.get(item.owner)?.has_left == true { item.is_withdrawn or was_swapped(id, @rings) }
   }
+  // Nobody wishes for an item of their own.
+  claim every wish in @wishes {
+    @items.get(wish.gives)?.owner != @items.get(wish.gets)?.owner
+  }
   // A trade that was turned down isn't also a wish.
   claim every wish in @turned_down { not @wishes.has(wish) }
   // Nothing has a blank name, and no two members or offices share one.

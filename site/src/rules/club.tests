@@ -77,17 +77,6 @@ test "a saved club that the page couldn't have made isn't read" {
   expect json.try_decode<Club>(saved.replace(damage.sound, damage.damaged)) is none
 }
 
-test "a club that lacks any of its lists isn't read, even if that list would be empty" {
-  club = each(Club(), club_with_a_past(1))
-  list = each("offices", "members", "items", "wishes", "turned_down", "rings")
-  var saved = json.decode<json.Tree>(json.encode(club))
-  expect json.try_decode<Club>(saved.json()) == club
-
-  expect saved.remove(list) is not none
-  if each(false, true) { _ = saved.put(list, :null) }
-  expect json.try_decode<Club>(saved.json()) is none
-}
-
 test "a saved wish is read just when it's for someone else's thing" (seed: u64, picks: (u8, u8)) {
   club = club_with_a_past(seed)
   items = club.items.keys()
@@ -101,33 +90,6 @@ test "a saved wish is read just when it's for someone else's thing" (seed: u64, 
 
   is_own = club.item(gives).owner == club.item(gets).owner
   expect (json.try_decode<Club>(saved.json()) is none) == is_own
-}
-
-// An earlier release saved this after Ana declined the Tent, when that was a no for her Bike alone.
-const earlier_save = [
-  `{"offices":[[1,"Leeds"]],`,
-  `"members":[[2,{"name":"Ana","office":1,"has_left":false}],[5,{"name":"Ben","office":1,"has_left":false}],`,
-  `[7,{"name":"Cy","office":1,"has_left":false}]],`,
-  `"items":[[3,{"owner":2,"listing":{"name":"Bike","picture":"📦","offered_on":"2026-12-30",`,
-  `"note":"","is_bulky":false},"is_withdrawn":false}],`,
-  `[4,{"owner":2,"listing":{"name":"Lamp","picture":"📦","offered_on":"2026-12-30",`,
-  `"note":"","is_bulky":false},"is_withdrawn":false}],`,
-  `[6,{"owner":5,"listing":{"name":"Tent","picture":"📦","offered_on":"2027-01-03",`,
-  `"note":"","is_bulky":false},"is_withdrawn":false}],`,
-  `[8,{"owner":7,"listing":{"name":"Guitar","picture":"📦","offered_on":"2027-01-07",`,
-  `"note":"","is_bulky":false},"is_withdrawn":false}]],`,
-  `"wishes":[{"gives":8,"gets":4},{"gives":4,"gets":6},{"gives":6,"gets":8},{"gives":8,"gets":3}],`,
-  `"turned_down":[{"gives":3,"gets":6}],`,
-  `"rings":[[9,{"circle":{"trades":[{"member":2,"gives":3,"gets":6},{"member":5,"gives":6,"gets":8},`,
-  `{"member":7,"gives":8,"gets":3}]},`,
-  `"started_on":"2027-01-08","stage":{"called_off":["2027-01-08",{"declined":2}]},`,
-  `"agreed":[],"handed_over":[]}]],"next_id":10}`,
-]
-
-test "a club that an earlier release saved is read just as it was" {
-  club = json.decode<Club>(earlier_save.join(""))
-  expect json.encode(club) == earlier_save.join("")
-  expect club.can_start(circle_of(club, "Lamp Tent Guitar"))
 }
 
 test "an extra space doesn't make a second Ana Ruiz" {
