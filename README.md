@@ -27,8 +27,12 @@ The first visit shows an example club. **Start your own** empties it.
 **Undo** takes back up to 50 changes, until the page is reloaded or another tab saves. **Club**
 downloads and restores a backup.
 
+**Download a backup regularly,** such as after each day's changes. The club is kept only in this
+browser's storage. Clearing the browser's data erases it, and a browser that's killed can lose the
+last minute of changes.
+
 - A form asks before Escape, Back or a reload loses what's typed. It isn't saved if another tab has
-  changed its record since it opened.
+  changed its record since it opened, whichever field that was.
 - If the browser won't save a change, the page says so and offers a backup until a save succeeds.
 - A saved club or a backup can't be read if it lacks its list of offices, members, things, wishes,
   noes or rings, or if it breaks one of the first six rules below.
@@ -78,7 +82,7 @@ is checked against the first six as it's read, and is refused if it breaks one.
 
 The proofs stop at site/src/rules, and say nothing of a call that panics or never ends. Undo,
 restoring a backup and starting afresh replace the whole club, so they can take back a completed
-ring.
+ring, an agreement or a no.
 
 These are only tested.
 
@@ -99,20 +103,27 @@ These are only tested.
   keep it from being blank. An older club may have lookalikes already, and they stay as they are.
 - **Forms.** Saving a form changes only what was changed in it. If it's refused, it stays open with
   what was typed, and nothing in it is saved.
-- All that the page shows, that each control records the change that it names, Undo and saving.
+- All that the page shows, that each control records the change that it names, Undo, saving, and
+  the check for a missing list.
 
 Comparing sets of rings has a limit on its work, though finding the rings doesn't. In a large or
 very tangled club the search may miss a fairer set, and the page then says so.
 
-## Where the brief was silent
+## Rules that the owner has settled
 
-- **Does a direct swap or a long wait come first?** Here a person only goes without a direct swap
-  for someone who is ahead of them. So a newcomer gets no ring if it would break up two older
-  members' swap, unless each of those has another direct swap.
-- **Can someone withdraw from a final ring?** Yes, until the first handover. After that the ring has
-  to be finished, or the things returned and their boxes unticked.
-- **Is anything deleted?** Members who leave and things that are withdrawn stay in the register, so
-  that the history makes sense and they can come back.
+- **Direct swaps.** A person only goes without a direct swap for someone who is ahead of them. So a
+  newcomer gets no ring if it would break up two older members' swap, unless each of those has
+  another direct swap.
+- **Waits restart** when a person completes a swap. A thing's own wait restarts when it's put back
+  on offer. A ring that's called off restarts nobody's.
+- **Someone can leave a final ring until its first handover.** After that the ring has to be
+  finished, or the things returned and their boxes unticked.
+- **A started ring goes on if a bulky thing would now cross offices,** with a warning.
+- **Nothing is deleted.** Members who leave, things that are withdrawn and rings that have ended all
+  stay, so that the history makes sense and people can come back. Only a wish or an empty office can
+  be removed.
+- **A completed ring stays closed,** except by Undo or a restore.
+- **A yes to a question sometimes brings a different ring** from the one that was named.
 
 ## The code
 
