@@ -89,6 +89,7 @@ table Edit     | screen: Str | opener: Str {
 }
 
 test "saving a form changes only what was changed in it, however odd the rest is" {
+  set_time_limit(2m)
   odd = each("New  York", "New \u{200b}York", " Hull ", "\u{200b}", "Hu\nll", long_name)
   change = each(Edit.all)
   club = club_with(odd)
