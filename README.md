@@ -109,6 +109,37 @@ These are only tested.
 Comparing sets of rings has a limit on its work, though finding the rings doesn't. In a large or
 very tangled club the search may miss a fairer set, and the page then says so.
 
+## Kinds and requests
+
+Someone who'd like a tent, any tent, makes a request for that kind of thing.
+
+- **Kinds.** A thing can have one kind, which is never guessed from its name. Capitals, extra spaces
+  and invisible characters don't make a new kind, so it keeps its first spelling for as long as it's
+  in use. A thing's kind can't be set, changed or cleared while it's in an active ring, or once it's
+  swapped.
+- **Requests.** A request names a member, a kind, and one or more of their own things that they'd
+  give. A second open request for the same kind is refused. An open one can be changed or removed,
+  unless that would leave its member in an active ring with neither a wish nor a request for what
+  they'd get. A wish for a trade in a ring still can't be removed, even if a request covers it too.
+- **What a request covers.** It counts as a wish, from each thing that it lists, for everyone else's
+  things of that kind, including those added later. It doesn't cover a trade that was turned down,
+  and never covers a thing that its member has withdrawn over. A wish that names that thing brings
+  it back for that one trade.
+- **One at a time.** While a request is open, the proposals bring its member at most one thing of
+  that kind, whether by the request or by name. While an active ring is bringing them one, no other
+  such ring is proposed or can be started. Rings that have already started go on. No question is
+  suggested for a trade that a request covers, or for a ring that this limit would bar beside the
+  proposals.
+- **Met.** A request is met when a ring that brings its member a thing of that kind is completed,
+  even by a named wish. It then covers nothing, and stays on record unchanged. Their named wishes
+  stay, and they can make a new request. A ring that's called off leaves the request open.
+- **A trade that rests on a request alone** says so in the proposal, the ring and its message, and
+  gives the thing's note.
+- **The Wanted list** gives each kind that has an open request, who is asking, and how many things
+  of that kind are free, which is on offer and in no started ring. Kinds with none come first, and
+  each group is alphabetical. A member who has left is left out, and their requests count again if
+  they rejoin.
+
 ## Rules that the owner has settled
 
 - **Direct swaps.** A person only goes without a direct swap for someone who is ahead of them. So a
