@@ -5,6 +5,7 @@ import widgets/menus
 import widgets/toasts
 import ./form_dialog { FormDialog }
 import ./item_picker { ItemPicker }
+import ./kind_field { KindField }
 import ../rules/club { Item, Listing }
 import ../rules/ids { ItemId, MemberId }
 import ../rules/links { Links }
@@ -17,6 +18,7 @@ data Draft {
   owner: Int? = none,
   name: Text = "",
   picture: Text? = none,  // Until one is chosen, it's guessed from the name.
+  kind: Text = "",
   note: Text = "",
   is_bulky: Bool = false,
   links: Links = Links {},
@@ -68,6 +70,7 @@ pub view ItemDialog(item: ItemId?, on.close) {
       </label>
       <PicturePicker current={@draft.shown_picture()} on.pick={@draft.picture = value}/>
     </div>
+    <KindField label="Kind (optional)" is_required={false} kind={edit @draft.kind}/>
     <label>
       "Note (optional)" <input maxlength="140" autocomplete="off" value={edit @draft.note}/>
     </label>
@@ -130,6 +133,7 @@ fn draft_of(item: ItemId?) -> Draft {
     owner: Int(state.club.item(id).owner),
     name: listing.name,
     picture: listing.picture,
+    kind: listing.kind else "",
     note: listing.note,
     is_bulky: listing.is_bulky,
     links: links.of(state.club, id),
@@ -145,6 +149,7 @@ fn save(item: ItemId?, opened: Item?, initial: Draft, draft: Draft) {
     offered_on,
     note: draft.note,
     is_bulky: draft.is_bulky,
+    kind: draft.kind,
   }
 
   news = "{if item is none { "Added" } else { "Changed" }} {unicode.trim(draft.name)}."

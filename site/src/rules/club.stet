@@ -1,6 +1,6 @@
 // The club is everything that the volunteer records. Its fields can only be changed in this module
 // and its parts, so the claims below hold whatever the page does.
-part club_people, club_items, club_rings, club_withdrawals, club_changes
+part club_people, club_items, club_kinds, club_rings, club_withdrawals, club_changes
 
 import json { Json }
 import time { Date }
@@ -19,6 +19,7 @@ pub data Listing {
   offered_on: Date,
   note: Text = "",
   is_bulky: Bool = false,  // A bulky item can only go to someone in its owner's office.
+  kind: Text? = none,      // Each kind has one spelling in a club, so kinds are compared exactly.
 }
 
 pub data Item { owner: MemberId, listing: Listing, is_withdrawn: Bool = false }
@@ -63,6 +64,12 @@ pub type Club {
   claim every method {
     every id, item in old @items {
       if is_promised(old self, id) { @items.get(id)?.listing.name == item.listing.name }
+    }
+  }
+  // An item keeps its kind while it's in an active ring, and once it's swapped.
+  claim every method {
+    every id, item in old @items {
+      if is_held(old self, id) { @items.get(id)?.listing.kind == item.listing.kind }
     }
   }
   // No member or item is ever deleted, and an item keeps its owner.

@@ -65,12 +65,23 @@ spec fn records_typing(was: Str, typed: Str, now: Str) -> Bool {
   if typed == was { now == was } else { now == unicode.trim(typed) }
 }
 
-spec fn records_listing(was: Item, typed: Listing, now: Item) -> Bool {
+// The same goes for a kind, which takes the club's spelling.
+spec fn tidies_kind(club: Club, was: Text?, typed: Text?, now: Text?) -> Bool {
+  if typed == was { now == was } else { now == club.kind_named(typed else "") }
+}
+
+spec fn records_listing(club: Club, was: Item, typed: Listing, now: Item) -> Bool {
   records_typing(was.listing.name, typed.name, now.listing.name)
     and records_typing(was.listing.note, typed.note, now.listing.note)
+    and tidies_kind(club, was.listing.kind, typed.kind, now.listing.kind)
     and now == Item {
       ..was,
-      listing: Listing { ..typed, name: now.listing.name, note: now.listing.note },
+      listing: Listing {
+        ..typed,
+        name: now.listing.name,
+        note: now.listing.note,
+        kind: now.listing.kind,
+      },
     }
 }
 
@@ -82,6 +93,13 @@ spec fn is_promised(club: Club, id: ItemId) -> Bool {
         and (ring.stage is :completed(_)
           or (ring.stage is :agreeing | :final and ring.agreed.has(trade.member)))
     }
+  }
+}
+
+// This item is in a ring that's under way, or it has been swapped.
+spec fn is_held(club: Club, id: ItemId) -> Bool {
+  any _, ring in club.rings {
+    ring.stage is not :called_off(_, _) and any trade in ring.circle.trades { trade.gives == id }
   }
 }
 

@@ -2,7 +2,7 @@
 part of club
 
 pub fn Club.add_item(edit self, owner: MemberId, listing: Listing, today: Date) -> ItemId {
-  tidied = tidy_listing(listing, none, today)
+  tidied = @tidy_listing(listing, none, today)
   member = @members.get(owner) else fail Refusal.not_found
   if member.has_left { fail Refusal.member_has_left }
 
@@ -13,21 +13,30 @@ pub fn Club.add_item(edit self, owner: MemberId, listing: Listing, today: Date) 
 
 pub fn Club.change_item(edit self, id: ItemId, listing: Listing, today: Date) {
   claim if (old @items).get(id) is some(item) and listing.offered_on <= today {
-    if listing.name == item.listing.name
-        or (not is_promised(old self, id) and is_name(listing.name)) {
+    spec may_rename = not is_promised(old self, id) and is_name(listing.name)
+    spec keeps_kind = tidies_kind(old self, item.listing.kind, listing.kind, item.listing.kind)
+    if (listing.name == item.listing.name or may_rename)
+        and (keeps_kind or not is_held(old self, id)) {
       succeeds
     }
   }
 
   claim if fails { identical(self, old self) }
-  claim if succeeds { records_listing((old @items)[id], listing, @items[id]) }
+  claim if succeeds {
+    records_listing(old self, (old @items)[id], listing, @items[id])
+  }
+
   claim identical(self, Club { ..old self, items: @items })
   claim every other: ItemId { other == id or @items.get(other) == (old @items).get(other) }
 
   was = (@items.get(id) else fail Refusal.not_found).listing
-  tidied = tidy_listing(listing, was, today)
+  tidied = @tidy_listing(listing, was, today)
   if tidied.name != was.name and @is_agreed_to(id) {
     fail if @is_swapped(id) { Refusal.name_swapped } else { Refusal.name_agreed }
+  }
+
+  if tidied.kind != was.kind and @ring_holding(id) is not none {
+    fail if @is_swapped(id) { Refusal.kind_swapped } else { Refusal.kind_in_ring }
   }
 
   @items[id].listing = tidied
@@ -48,10 +57,11 @@ pub fn Club.items_of(self, member: MemberId) -> List<ItemId> {
 }
 
 // Text that's the same as it was stays as it is, even if it wouldn't be accepted today.
-fn tidy_listing(take listing: Listing, was: Listing?, today: Date) -> Listing {
+fn Club.tidy_listing(self, take listing: Listing, was: Listing?, today: Date) -> Listing {
   if listing.offered_on > today { fail Refusal.future_date }
   if was?.name != listing.name { listing.name = tidy_name(listing.name) }
   if was?.note != listing.note { listing.note = unicode.trim(listing.note) }
+  if was?.kind != listing.kind { listing.kind = @kind_named(listing.kind else "") }
   listing
 }
 

@@ -61,3 +61,8 @@ pub fn circle_of(club: Club, items: Str) -> Circle {
 pub fn item_names(club: Club, circle: Circle) -> Text {
   circle.trades.map(trade => club.item(trade.gives).listing.name).join(" ")
 }
+
+pub fn set_kind(edit club: Club, item: Str, kind: Str) {
+  id = item_id(club, item)
+  club.change_item(id, Listing { ..club.item(id).listing, kind: some(kind) }, today)
+}

@@ -10,6 +10,8 @@ pub table Refusal   | message: Str {
   member_has_left   | "That member has left the club."
   name_agreed       | "The person who would get this thing has agreed to it, so its name can't change. Until the ring is final, you can untick their agreement to mend a typo."
   name_swapped      | "This thing has been swapped, so its name can't change."
+  kind_in_ring      | "This thing is in a ring that's under way, so its kind can't change."
+  kind_swapped      | "This thing has been swapped, so its kind can't change."
   future_date       | "The date can't be in the future."
   own_item          | "People can't swap with themselves."
   wish_in_ring      | "A ring depends on that wish. Record a withdrawal from the ring instead."

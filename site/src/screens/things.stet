@@ -15,6 +15,7 @@ import ../words
 data ThingRow {
   id: Int,
   name: Text,
+  kind: Text,
   owner: Text,
   office: Text,
   wanted_by: Int?,
@@ -31,7 +32,8 @@ pub view Things() {
   live has_members = state.club.members.any((_, member) => not member.has_left)
   live standings = Standing.all.map(it => FilterOption { value: it.name, label: it.label })
   live columns = [
-    data_table.column("name", "Thing"),
+    data_table.column("name", "Thing", also_shows: ["kind"]),
+    data_table.column("kind", "Kind", hidden: true),
     data_table.column("owner", "Owner", also_shows: ["office"]),
     data_table.column("office", "Office", filter: true, hidden: true),
     data_table.column("accepts", "Would accept", has_data: false),
@@ -92,6 +94,7 @@ fn row_for(id: ItemId) -> ThingRow {
   ThingRow {
     id: Int(id),
     name: item.listing.name,
+    kind: item.listing.kind else "",
     owner: state.club.member(item.owner).name,
     office: state.club.office_name(item.owner),
     wanted_by: if standing.is_gone() { none } else { admirers.size },
@@ -107,6 +110,7 @@ view Title(id: ItemId, on.edit) {
     <span class="stacked">
       <span>
         <button class="plain title" on.click={on.edit()}>{listing.name}</button>
+        if listing.kind is some(kind) { " " <span class="badge kind">{kind}</span> }
         if listing.is_bulky { " " <span class="badge">"Bulky"</span> }
       </span>
       if not listing.note.is_empty() { <small>{listing.note}</small> }

@@ -189,3 +189,23 @@ test "an agreement that's ticked in another tab holds the name against a form th
 
   expect_refusal(tab, "has agreed")
 }
+
+test "a kind is typed or picked from those in use, and is found by the search" {
+  tab = open_club(
+    helpers.club_of([("Ana", "Dome", 1), ("Ben", "Tipi", 1), ("Cy", "Wok", 1)], ""),
+    "things",
+  )
+  tab.click("Dome")
+  tab.type("Kind (optional)", "Tent")
+  tab.click("Save")
+  tab.click("Tipi")
+  pick(tab, "Kind (optional)", "te")
+  tab.click("Save")
+  expect row(tab, "tent").filter(text => text is "Dome" | "Tipi" | "Wok") == ["Dome", "Tipi"]
+  expect tab.texts(css("tbody .kind")) == ["Tent", "Tent"]
+
+  tab.click("Tipi")
+  tab.type("Kind (optional)", "")
+  tab.click("Save")
+  expect tab.texts(css("tbody .title")) == ["Dome"]
+}
