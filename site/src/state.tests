@@ -100,7 +100,16 @@ test "a form is still saved if another tab has changed something else" {
 
 test "a club that lacks any of its lists isn't read, even if that list would be empty" {
   whole = Saved { club: each(Club(), club_with_a_past(1)) }
-  list = each("offices", "members", "items", "wishes", "turned_down", "rings")
+  list = each(
+    "offices",
+    "members",
+    "items",
+    "wishes",
+    "turned_down",
+    "rings",
+    "requests",
+    "met_requests",
+  )
   var tree = json.decode<json.Tree>(json.encode(whole))
   expect read_saved(tree.json()) == whole
 
@@ -132,6 +141,7 @@ const earlier_save = [
 
 test "a club that an earlier release saved is read just as it was" {
   earlier = read_saved(earlier_save.join("")) else panic("this club is sound")
-  expect json.encode(earlier) == earlier_save.join("")
+  no_requests = `"requests":[],"met_requests":[],"next_id"`
+  expect json.encode(earlier) == earlier_save.join("").replace(`"next_id"`, no_requests)
   expect earlier.club.can_start(circle_of(earlier.club, "Lamp Tent Guitar"))
 }

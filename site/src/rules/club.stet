@@ -1,6 +1,6 @@
 // The club is everything that the volunteer records. Its fields can only be changed in this module
 // and its parts, so the claims below hold whatever the page does.
-part club_people, club_items, club_kinds, club_rings, club_withdrawals, club_changes
+part club_people, club_items, club_kinds, club_requests, club_rings, club_withdrawals, club_changes
 
 import json { Json }
 import time { Date }
@@ -27,6 +27,11 @@ pub data Item { owner: MemberId, listing: Listing, is_withdrawn: Bool = false }
 // The owner of `gives` would accept `gets` for it.
 pub data Wish { gives: ItemId, gets: ItemId }
 
+// This member would like any item of this kind.
+pub data Request { member: MemberId, kind: Text }
+
+pub data MetRequest { request: Request, gives: Set<ItemId> }
+
 pub type Club {
   pub readonly offices: Map<OfficeId, Text> = Map(),
   pub readonly members: Map<MemberId, Member> = Map(),
@@ -34,6 +39,9 @@ pub type Club {
   pub readonly wishes: Set<Wish> = Set(),
   pub readonly turned_down: Set<Wish> = Set(),  // People said no to these, and aren't asked again.
   pub readonly rings: Map<RingId, Ring> = Map(),
+  // Each open request has the items that its member would give, so there's at most one to a kind.
+  pub readonly requests: Map<Request, Set<ItemId>> = Map(),
+  pub readonly met_requests: Map<ItemId, MetRequest> = Map(),  // By the item that met each.
   next_id: Int = 1,
 }
   // Everyone in a ring gives an item of their own, and gets one that they said they'd accept for
@@ -106,6 +114,13 @@ pub type Club {
   claim every method except [add_wish, remove_wish, turn_down, decline] {
     identical(@wishes, old @wishes) and identical(@turned_down, old @turned_down)
   }
+  // Only these can touch a request.
+  claim every method except [add_request, change_request, remove_request] {
+    identical(@requests, old @requests)
+  }
+  // A request lists one or more items, which are all its member's own.
+  claim every request, gives in @requests { is_offer_by(request.member, gives, @items) }
+  claim every _, met in @met_requests { is_offer_by(met.request.member, met.gives, @items) }
   // A member who has left has nothing on offer: each of their items is withdrawn or was swapped.
   // allow(slow-guard): the rings are only searched for what former members swapped.
   claim every id, item in @items {

@@ -125,3 +125,39 @@ spec fn records_withdrawal(was: Club, now: Club, id: ItemId, cause: Cause, day: 
         }
     }
 }
+
+// A request has a kind and items of its member's own, and isn't their second for that kind.
+spec fn can_record_request(
+  club: Club,
+  member: MemberId,
+  typed: Str,
+  gives: Set<ItemId>,
+  replaced: Request?,
+) -> Bool {
+  kind = club.kind_named(typed) else return false
+  request = Request { member, kind }
+  not gives.is_empty()
+    and (every id in gives { club.items.get(id)?.owner == member })
+    and (replaced == request or not club.requests.has(request))
+}
+
+// This request is open, any that it replaced is gone, and no other has changed.
+spec fn records_request(
+  was: Club,
+  now: Club,
+  member: MemberId,
+  typed: Str,
+  gives: Set<ItemId>,
+  replaced: Request?,
+) -> Bool {
+  kind = was.kind_named(typed) else return false
+  every request: Request {
+    if request == Request { member, kind } {
+      identical(now.requests.get(request), some(gives))
+    } else if replaced == request {
+      not now.requests.has(request)
+    } else {
+      identical(now.requests.get(request), was.requests.get(request))
+    }
+  }
+}

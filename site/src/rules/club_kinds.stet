@@ -2,7 +2,8 @@
 part of club
 
 pub fn Club.kinds(self) -> List<Text> {
-  Set.of(@items.filter_map((_, item) => item.listing.kind)).keys()
+  offered = @items.filter_map((_, item) => item.listing.kind)
+  Set.of(offered + @requests.map((request, _) => request.kind)).keys()
 }
 
 // Returns the club's spelling of the kind that was typed, or none if that's blank.

@@ -1,7 +1,7 @@
 // Builds small clubs for tests from a few words.
 import time { Date }
 import ./circle { Circle }
-import ./club { Club, Listing, Wish }
+import ./club { Club, Listing, Request, Wish }
 import ./ids { ItemId, MemberId }
 
 pub const today = Date.of(2027, 1, 8) else panic("this is a date")
@@ -65,4 +65,35 @@ pub fn item_names(club: Club, circle: Circle) -> Text {
 pub fn set_kind(edit club: Club, item: Str, kind: Str) {
   id = item_id(club, item)
   club.change_item(id, Listing { ..club.item(id).listing, kind: some(kind) }, today)
+}
+
+pub fn item_ids(club: Club, names: Str) -> Set<ItemId> {
+  Set.of(names.words().list().map(name => item_id(club, name)))
+}
+
+pub fn add_request(edit club: Club, member: Str, kind: Str, gives: Str) {
+  club.add_request(member_id(club, member), kind, item_ids(club, gives))
+}
+
+pub fn request(club: Club, member: Str, kind: Str) -> Request {
+  Request { member: member_id(club, member), kind }
+}
+
+// Ben's Dome and Dev's Tipi are tents. Ana could get the Tipi for her Lamp in a direct swap, or the
+// Dome for her Bike in a ring of three, but she hasn't asked for either.
+pub fn tent_club(more_wishes: Str = "") -> Club {
+  offers = [
+    ("Ana", "Bike", 30), ("Ana", "Lamp", 30), ("Ben", "Dome", 20), ("Cy", "Guitar", 10),
+    ("Dev", "Tipi", 5),
+  ]
+  var club = club_of(offers, "Dome>Guitar Guitar>Bike Tipi>Lamp {more_wishes}")
+  for tent in ["Dome", "Tipi"] { set_kind(edit club, tent, "Tent") }
+  club
+}
+
+// The same, once Ana has asked for any Tent, for her Bike or her Lamp.
+pub fn club_with_a_request(more_wishes: Str = "") -> Club {
+  var club = tent_club(more_wishes)
+  add_request(edit club, "Ana", "Tent", "Bike Lamp")
+  club
 }

@@ -15,6 +15,9 @@ pub table Refusal   | message: Str {
   future_date       | "The date can't be in the future."
   own_item          | "People can't swap with themselves."
   wish_in_ring      | "A ring depends on that wish. Record a withdrawal from the ring instead."
+  blank_kind        | "Say what kind of thing they'd like."
+  nothing_to_give   | "Choose one or more of their own things that they'd give for it."
+  request_taken     | "That member already has an open request for that kind. Change that one instead."
   ring_unavailable  | "That ring can't be started any more."
   ring_has_moved_on | "That ring isn't at this step any more."
   handovers_begun   | "Handovers have begun in that ring, so someone would be left with nothing. Finish it, or have the things returned first."

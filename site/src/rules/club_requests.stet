@@ -1,0 +1,60 @@
+// Requests for any item of a kind.
+part of club
+
+fn is_offer_by(member: MemberId, gives: Set<ItemId>, items: Map<ItemId, Item>) -> Bool {
+  not gives.is_empty() and gives.all(id => items.get(id)?.owner == member)
+}
+
+pub fn Club.add_request(edit self, member: MemberId, kind: Str, gives: Set<ItemId>) {
+  claim succeeds
+    == ((old @members).get(member)?.has_left == false
+      and can_record_request(old self, member, kind, gives, none))
+  claim if fails { identical(self, old self) }
+  claim if succeeds { records_request(old self, self, member, kind, gives, none) }
+  claim identical(self, Club { ..old self, requests: @requests })
+
+  asker = @members.get(member) else fail Refusal.not_found
+  if asker.has_left { fail Refusal.member_has_left }
+
+  request = @tidy_request(member, kind, gives)
+  if @requests.has(request) { fail Refusal.request_taken }
+  @requests[request] = gives
+}
+
+pub fn Club.change_request(edit self, was: Request, kind: Str, gives: Set<ItemId>) {
+  claim succeeds
+    == ((old @requests).has(was) and can_record_request(old self, was.member, kind, gives, was))
+  claim if fails { identical(self, old self) }
+  claim if succeeds {
+    records_request(old self, self, was.member, kind, gives, was)
+  }
+
+  claim identical(self, Club { ..old self, requests: @requests })
+
+  if not @requests.has(was) { fail Refusal.not_found }
+  request = @tidy_request(was.member, kind, gives)
+  if request != was {
+    if @requests.has(request) { fail Refusal.request_taken }
+    @requests.swap_remove(was)
+  }
+
+  @requests[request] = gives
+}
+
+pub fn Club.remove_request(edit self, request: Request) {
+  claim succeeds == (old @requests).has(request)
+  claim if fails { identical(self, old self) } else { not @requests.has(request) }
+  claim identical(self, Club { ..old self, requests: @requests })
+  claim every other: Request {
+    other == request or identical(@requests.get(other), (old @requests).get(other))
+  }
+
+  if not @requests.has(request) { fail Refusal.not_found }
+  @requests.swap_remove(request)
+}
+
+fn Club.tidy_request(self, member: MemberId, typed: Str, gives: Set<ItemId>) -> Request {
+  kind = @kind_named(typed) else fail Refusal.blank_kind
+  if not is_offer_by(member, gives, @items) { fail Refusal.nothing_to_give }
+  Request { member, kind }
+}
