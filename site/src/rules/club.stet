@@ -1,6 +1,13 @@
 // The club is everything that the volunteer records. Its fields can only be changed in this module
 // and its parts, so the claims below hold whatever the page does.
-part club_people, club_items, club_kinds, club_requests, club_rings, club_withdrawals, club_changes
+part club_people
+part club_items
+part club_kinds
+part club_requests
+part club_cover
+part club_rings
+part club_withdrawals
+part club_changes
 
 import json { Json }
 import time { Date }
@@ -45,10 +52,37 @@ pub type Club {
   next_id: Int = 1,
 }
   // Everyone in a ring gives an item of their own, and gets one that they said they'd accept for
-  // it.
+  // it. That's by name, or else by a request that's open, or that was met when they got it.
   claim every _, ring in @rings {
     if ring.holds_items() {
-      every trade in ring.circle.trades { is_wanted(trade, @items, @wishes) }
+      every trade in ring.circle.trades {
+        is_offered(trade, @items) and not @turned_down.has(wish_for(trade))
+      }
+    }
+  }
+  claim every _, ring in @rings {
+    if ring.is_active() {
+      every trade in ring.circle.trades {
+        @wishes.has(wish_for(trade)) or is_requested(trade, @items, @requests)
+      }
+    }
+  }
+  claim every _, ring in @rings {
+    if ring.stage is :completed(_) {
+      every trade in ring.circle.trades {
+        @wishes.has(wish_for(trade)) or was_requested(trade, @items, @met_requests)
+      }
+    }
+  }
+  // Two items of a kind are only ever on their way to someone who has named them both.
+  // allow(slow-guard): a club has some tens of rings under way.
+  claim every id, ring in @rings {
+    if ring.is_active() {
+      every other_id, other in @rings {
+        if id != other_id and other.is_active() {
+          names_any_second(ring.circle, other.circle, @items, @wishes)
+        }
+      }
     }
   }
   // No item is in two active rings, and none that has been swapped is in another.
@@ -114,13 +148,16 @@ pub type Club {
   claim every method except [add_wish, remove_wish, turn_down, decline] {
     identical(@wishes, old @wishes) and identical(@turned_down, old @turned_down)
   }
-  // Only these can touch a request.
-  claim every method except [add_request, change_request, remove_request] {
+  // Only these can touch a request, and one that has been met stays as it is.
+  claim every method except [add_request, change_request, remove_request, set_handed_over] {
     identical(@requests, old @requests)
   }
+  claim every method except [set_handed_over] { identical(@met_requests, old @met_requests) }
   // A request lists one or more items, which are all its member's own.
   claim every request, gives in @requests { is_offer_by(request.member, gives, @items) }
-  claim every _, met in @met_requests { is_offer_by(met.request.member, met.gives, @items) }
+  claim every id, met in @met_requests {
+    is_offer_by(met.request.member, met.gives, @items) and @items.has(id)
+  }
   // A member who has left has nothing on offer: each of their items is withdrawn or was swapped.
   // allow(slow-guard): the rings are only searched for what former members swapped.
   claim every id, item in @items {
@@ -160,9 +197,9 @@ pub type Club {
 
 pub Club is Json
 
-fn is_wanted(trade: Trade, items: Map<ItemId, Item>, wishes: Set<Wish>) -> Bool {
+fn is_offered(trade: Trade, items: Map<ItemId, Item>) -> Bool {
   item = items.get(trade.gives) else return false
-  item.owner == trade.member and not item.is_withdrawn and wishes.has(wish_for(trade))
+  item.owner == trade.member and not item.is_withdrawn
 }
 
 fn compete(a: Ring, b: Ring) -> Bool {

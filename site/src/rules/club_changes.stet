@@ -161,3 +161,15 @@ spec fn records_request(
     }
   }
 }
+
+// In an active ring, a request's member gives this item for one of that kind that they didn't name.
+spec fn rests_on(club: Club, request: Request, gives: ItemId) -> Bool {
+  any _, ring in club.rings {
+    ring.stage is :agreeing | :final and any trade in ring.circle.trades {
+      trade.member == request.member
+        and trade.gives == gives
+        and kind_of(club, trade.gets) == request.kind
+        and not club.wishes.has(Wish { gives, gets: trade.gets })
+    }
+  }
+}

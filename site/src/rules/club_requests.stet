@@ -22,8 +22,14 @@ pub fn Club.add_request(edit self, member: MemberId, kind: Str, gives: Set<ItemI
 }
 
 pub fn Club.change_request(edit self, was: Request, kind: Str, gives: Set<ItemId>) {
+  spec keeps_kind = (old self).kind_named(kind) == was.kind
   claim succeeds
-    == ((old @requests).has(was) and can_record_request(old self, was.member, kind, gives, was))
+    == ((old @requests).has(was)
+      and can_record_request(old self, was.member, kind, gives, was)
+      and every id: ItemId {
+        if rests_on(old self, was, id) { keeps_kind and gives.has(id) }
+      })
+
   claim if fails { identical(self, old self) }
   claim if succeeds {
     records_request(old self, self, was.member, kind, gives, was)
@@ -33,16 +39,16 @@ pub fn Club.change_request(edit self, was: Request, kind: Str, gives: Set<ItemId
 
   if not @requests.has(was) { fail Refusal.not_found }
   request = @tidy_request(was.member, kind, gives)
-  if request != was {
-    if @requests.has(request) { fail Refusal.request_taken }
-    @requests.swap_remove(was)
-  }
+  if request != was and @requests.has(request) { fail Refusal.request_taken }
+  if @is_needed(was, id => request == was and gives.has(id)) { fail Refusal.request_in_ring }
 
+  if request != was { @requests.swap_remove(was) }
   @requests[request] = gives
 }
 
 pub fn Club.remove_request(edit self, request: Request) {
-  claim succeeds == (old @requests).has(request)
+  claim succeeds
+    == ((old @requests).has(request) and every id: ItemId { not rests_on(old self, request, id) })
   claim if fails { identical(self, old self) } else { not @requests.has(request) }
   claim identical(self, Club { ..old self, requests: @requests })
   claim every other: Request {
@@ -50,7 +56,19 @@ pub fn Club.remove_request(edit self, request: Request) {
   }
 
   if not @requests.has(request) { fail Refusal.not_found }
+  if @is_needed(request, _ => false) { fail Refusal.request_in_ring }
   @requests.swap_remove(request)
+}
+
+// Whether an active ring rests on this request alone, for an item that wouldn't be listed any more.
+fn Club.is_needed(self, request: Request, stays_listed: pure fn(ItemId) -> Bool) -> Bool {
+  @rings.any((_, ring) => {
+    ring.is_active() and ring.circle.trades.any(trade => {
+      request_for(trade.member, trade.gets, @items) == request
+        and not @wishes.has(wish_for(trade))
+        and not stays_listed(trade.gives)
+    })
+  })
 }
 
 fn Club.tidy_request(self, member: MemberId, typed: Str, gives: Set<ItemId>) -> Request {

@@ -38,7 +38,7 @@ pub fn Club.circle_through(self, items: [ItemId]) -> Circle? {
   Circle.of(items.map(id => (@item(id).owner, id)))
 }
 
-// These two say when a ring can start, without any of the code that decides it.
+// These three say when a ring can start, without any of the code that decides it.
 spec fn is_free(club: Club, id: ItemId) -> Bool {
   club.items.get(id)?.is_withdrawn == false and every _, ring in club.rings {
     ring.stage is :called_off(_, _) or every trade in ring.circle.trades { trade.gives != id }
@@ -48,19 +48,29 @@ spec fn is_free(club: Club, id: ItemId) -> Bool {
 spec fn is_possible(club: Club, trade: Trade) -> Bool {
   (some(given), some(gotten)) =
     (club.items.get(trade.gives), club.items.get(trade.gets)) else return false
+  wish = Wish { gives: trade.gives, gets: trade.gets }
   is_near = club.members.get(given.owner)?.office == club.members.get(gotten.owner)?.office
   given.owner == trade.member
-    and club.wishes.has(Wish { gives: trade.gives, gets: trade.gets })
+    and (club.wishes.has(wish) or is_covered(club, wish))
     and (is_near or not gotten.listing.is_bulky)
 }
 
-pub fn Club.can_start(self, circle: Circle) -> Bool {
-  claim result
-    == every trade in circle.trades { is_free(self, trade.gives) and is_possible(self, trade) }
+spec fn is_barred(club: Club, trade: Trade) -> Bool {
+  any _, ring in club.rings {
+    ring.stage is :agreeing | :final
+      and any other in ring.circle.trades { is_second(club, trade, other) }
+  }
+}
 
-  circle.trades.all(trade => is_wanted(trade, @items, @wishes))
+pub fn Club.can_start(self, circle: Circle) -> Bool {
+  claim result == every trade in circle.trades {
+    is_free(self, trade.gives) and is_possible(self, trade) and not is_barred(self, trade)
+  }
+
+  circle.trades.all(trade => is_offered(trade, @items) and @accepts(wish_for(trade)))
     and circle.trades.all(trade => @can_deliver(wish_for(trade)))
     and not @rings.any((_, ring) => ring.holds_items() and ring.circle.overlaps(circle))
+    and not @rings.any((_, ring) => ring.is_active() and @serve_one_request(circle, ring.circle))
 }
 
 pub fn Club.start_ring(edit self, circle: Circle, today: Date) -> RingId {
@@ -70,6 +80,18 @@ pub fn Club.start_ring(edit self, circle: Circle, today: Date) -> RingId {
   claim if succeeds { @rings.get(result) is some(ring) and ring.agreed.is_empty() }
   claim if succeeds {
     not (old @rings).has(result) and changes_only_ring(old self, self, result)
+  }
+
+  // While someone's request is open, no new ring puts a second item of that kind on its way to
+  // them.
+  claim if succeeds {
+    every request, _ in @requests {
+      every id, ring in @rings {
+        if id != result and ring.is_active() and brings(self, ring.circle, request) {
+          not brings(self, circle, request)
+        }
+      }
+    }
   }
 
   if not @can_start(circle) { fail Refusal.ring_unavailable }
@@ -107,8 +129,39 @@ pub fn Club.set_handed_over(
     records_handover((old @rings)[id], @rings[id], member, is_handed_over, today)
   }
 
+  // Completing a ring meets just the requests for the kinds that it brings, and nothing else does.
+  claim every request: Request {
+    if succeeds and @rings[id].stage is :completed(_) and brings(self, @rings[id].circle, request) {
+      not @requests.has(request)
+    } else {
+      identical(@requests.get(request), (old @requests).get(request))
+    }
+  }
+
   edit ring = @rings.get(id) else fail Refusal.not_found
   ring.set_handed_over(member, is_handed_over, today)
+  if ring.stage is :completed(_) {
+    meet(ring.circle, @items, edit @requests, edit @met_requests)
+  }
+}
+
+fn meet(
+  circle: Circle,
+  items: Map<ItemId, Item>,
+  edit requests: Map<Request, Set<ItemId>>,
+  edit met: Map<ItemId, MetRequest>,
+) {
+  for trade in circle.trades {
+    request = request_for(trade.member, trade.gets, items) else continue
+    gives = requests.swap_remove(request) else continue
+    met[trade.gets] = MetRequest { request, gives }
+  }
+}
+
+spec fn brings(club: Club, circle: Circle, request: Request) -> Bool {
+  any trade in circle.trades {
+    trade.member == request.member and kind_of(club, trade.gets) == request.kind
+  }
 }
 
 // Nobody is promised an item that someone else is promised too, or has already been given.
@@ -132,4 +185,12 @@ pub proof fn nobody_gets_a_surprise(club: Club, id: RingId, trade: Trade) {
   require club.rings.get(id)?.stage is not some(:called_off(_, _))
   claim club.items.get(trade.gives)?.owner == trade.member
   claim club.wishes.has(Wish { gives: trade.gives, gets: trade.gets })
+    or (kind_of(club, trade.gets) is some(kind)
+      and if club.rings[id].stage is :completed(_) {
+        club.met_requests.get(trade.gets) is some(met)
+          and met.request == Request { member: trade.member, kind }
+          and met.gives.has(trade.gives)
+      } else {
+        club.requests.get(Request { member: trade.member, kind })?.has(trade.gives) == true
+      })
 }

@@ -2,7 +2,7 @@
 import time { Date }
 import ./circle { Circle }
 import ./club { Club, Listing, Request, Wish }
-import ./ids { ItemId, MemberId }
+import ./ids { ItemId, MemberId, RingId }
 
 pub const today = Date.of(2027, 1, 8) else panic("this is a date")
 
@@ -96,4 +96,10 @@ pub fn club_with_a_request(more_wishes: Str = "") -> Club {
   var club = tent_club(more_wishes)
   add_request(edit club, "Ana", "Tent", "Bike Lamp")
   club
+}
+
+pub fn complete_ring(edit club: Club, id: RingId) {
+  members = club.ring(id).circle.trades.map(trade => trade.member)
+  for member in members { club.set_agreed(id, member, true) }
+  for member in members { club.set_handed_over(id, member, true, today) }
 }

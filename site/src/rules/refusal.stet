@@ -18,6 +18,7 @@ pub table Refusal   | message: Str {
   blank_kind        | "Say what kind of thing they'd like."
   nothing_to_give   | "Choose one or more of their own things that they'd give for it."
   request_taken     | "That member already has an open request for that kind. Change that one instead."
+  request_in_ring   | "A ring depends on that request. Record a withdrawal from the ring instead."
   ring_unavailable  | "That ring can't be started any more."
   ring_has_moved_on | "That ring isn't at this step any more."
   handovers_begun   | "Handovers have begun in that ring, so someone would be left with nothing. Finish it, or have the things returned first."

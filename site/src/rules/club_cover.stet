@@ -1,0 +1,114 @@
+// What requests mean for rings: the trades that they cover, and their limit of one at a time.
+part of club
+
+// Returns the request that this item would answer for a member, whether or not they've made it.
+fn request_for(member: MemberId, gets: ItemId, items: Map<ItemId, Item>) -> Request? {
+  item = try items.get(gets)
+  Request { member, kind: try item.listing.kind }
+}
+
+fn is_requested(
+  trade: Trade,
+  items: Map<ItemId, Item>,
+  requests: Map<Request, Set<ItemId>>,
+) -> Bool {
+  request = request_for(trade.member, trade.gets, items) else return false
+  requests.get(request) is some(gives) and gives.has(trade.gives)
+}
+
+fn was_requested(trade: Trade, items: Map<ItemId, Item>, met: Map<ItemId, MetRequest>) -> Bool {
+  was = met.get(trade.gets) else return false
+  request_for(trade.member, trade.gets, items) == was.request and was.gives.has(trade.gives)
+}
+
+// Whoever gets an item of one kind in both of these circles has a wish for the one in the first.
+fn names_any_second(a: Circle, b: Circle, items: Map<ItemId, Item>, wishes: Set<Wish>) -> Bool {
+  a.trades.all(mine => {
+    not b.trades.any(theirs => are_alike(mine, theirs, items)) or wishes.has(wish_for(mine))
+  })
+}
+
+// Whether two trades bring one person the same kind of item.
+fn are_alike(a: Trade, b: Trade, items: Map<ItemId, Item>) -> Bool {
+  a.member == b.member
+    and request_for(a.member, a.gets, items) is some(request)
+    and request_for(b.member, b.gets, items) == request
+}
+
+// Returns the open request that a member's getting this item would meet.
+pub fn Club.request_served(self, member: MemberId, gets: ItemId) -> Request? {
+  request = try request_for(member, gets, @items)
+  if @requests.has(request) { request } else { none }
+}
+
+// Whether an open request counts as this wish.
+pub fn Club.covers(self, wish: Wish) -> Bool {
+  claim result == is_covered(self, wish)
+
+  member = (@items.get(wish.gives) else return false).owner
+  is_requested(Trade { member, gives: wish.gives, gets: wish.gets }, @items, @requests)
+    and @item(wish.gets).owner != member
+    and not @turned_down.has(wish)
+    and not @withdrawn_over(wish.gets).has(member)
+}
+
+// Whether the owner of one item would take another for it, by name or by kind.
+pub fn Club.accepts(self, wish: Wish) -> Bool { @wishes.has(wish) or @covers(wish) }
+
+// Returns the members who have withdrawn from a ring because they no longer wanted this item.
+fn Club.withdrawn_over(self, item: ItemId) -> Set<MemberId> {
+  claim every member: MemberId { result.has(member) == withdrew_over(self, member, item) }
+
+  var members = Set<MemberId>()
+  for _, ring in @rings {
+    :called_off(_, :declined(member)) = ring.stage else continue
+    if ring.circle.trades.any(it => it.member == member and it.gets == item) { members.add(member) }
+  }
+
+  members
+}
+
+// Whether these circles would each bring someone an item for the same open request.
+pub fn Club.serve_one_request(self, a: Circle, b: Circle) -> Bool {
+  claim result == any mine in a.trades {
+    any theirs in b.trades { is_second(self, mine, theirs) }
+  }
+
+  a.trades.any(mine => {
+    b.trades.any(theirs => are_alike(mine, theirs, @items))
+      and @request_served(mine.member, mine.gets) is not none
+  })
+}
+
+// Whether starting one of these circles would rule out the other.
+pub fn Club.clash(self, a: Circle, b: Circle) -> Bool { a.overlaps(b) or @serve_one_request(a, b) }
+
+// The rest say the same for claims, without any of the code above.
+spec fn kind_of(club: Club, id: ItemId) -> Text? { (try club.items.get(id)).listing.kind }
+
+spec fn is_covered(club: Club, wish: Wish) -> Bool {
+  (some(given), some(gotten)) =
+    (club.items.get(wish.gives), club.items.get(wish.gets)) else return false
+  kind = gotten.listing.kind else return false
+  listed = club.requests.get(Request { member: given.owner, kind }) else return false
+  listed.has(wish.gives)
+    and gotten.owner != given.owner
+    and not club.turned_down.has(wish)
+    and not withdrew_over(club, given.owner, wish.gets)
+}
+
+spec fn withdrew_over(club: Club, member: MemberId, item: ItemId) -> Bool {
+  any _, ring in club.rings {
+    ring.stage is :called_off(_, :declined(who))
+      and who == member
+      and any trade in ring.circle.trades { trade.member == member and trade.gets == item }
+  }
+}
+
+// These trades bring one person two items of a kind for which they have an open request.
+pub spec fn is_second(club: Club, a: Trade, b: Trade) -> Bool {
+  kind = kind_of(club, a.gets) else return false
+  a.member == b.member
+    and kind_of(club, b.gets) == kind
+    and club.requests.has(Request { member: a.member, kind })
+}
