@@ -55,6 +55,34 @@ pub fn Club.covers(self, wish: Wish) -> Bool {
 // Whether the owner of one item would take another for it, by name or by kind.
 pub fn Club.accepts(self, wish: Wish) -> Bool { @wishes.has(wish) or @covers(wish) }
 
+// Returns the wishes, and then the other trades that requests cover.
+pub fn Club.accepted_trades(self) -> List<Wish> {
+  claim every wish: Wish { result.has(wish) == @accepts(wish) }
+
+  @wishes.keys() + @items.keys().flat_map(gets => @requested_trades(gets))
+}
+
+// Returns the trades for this item that rest on a request alone.
+pub fn Club.requested_trades(self, gets: ItemId) -> List<Wish> {
+  claim every wish: Wish {
+    result.has(wish) == (wish.gets == gets and is_covered(self, wish) and not @wishes.has(wish))
+  }
+
+  item = @items.get(gets) else return []
+  kind = item.listing.kind else return []
+  refusers = @withdrawn_over(gets)
+  var trades = List<Wish>()
+  for request, listed in @requests {
+    if request.kind != kind or request.member == item.owner or refusers.has(request.member) { continue }
+    for gives in listed {
+      wish = Wish { gives, gets }
+      if not @wishes.has(wish) and not @turned_down.has(wish) { trades.push(wish) }
+    }
+  }
+
+  trades
+}
+
 // Returns the members who have withdrawn from a ring because they no longer wanted this item.
 fn Club.withdrawn_over(self, item: ItemId) -> Set<MemberId> {
   claim every member: MemberId { result.has(member) == withdrew_over(self, member, item) }
@@ -82,6 +110,27 @@ pub fn Club.serve_one_request(self, a: Circle, b: Circle) -> Bool {
 
 // Whether starting one of these circles would rule out the other.
 pub fn Club.clash(self, a: Circle, b: Circle) -> Bool { a.overlaps(b) or @serve_one_request(a, b) }
+
+// Returns the open requests that an active ring or one of these proposals would meet.
+pub fn Club.requests_in_hand(self, proposed: [Circle]) -> Set<Request> {
+  var requests = Set<Request>()
+  for _, ring in @rings {
+    if ring.is_active() { requests.extend(@requests_met_by(ring.circle)) }
+  }
+
+  for circle in proposed { requests.extend(@requests_met_by(circle)) }
+  requests
+}
+
+fn Club.requests_met_by(self, circle: Circle) -> List<Request> {
+  circle.trades.filter_map(trade => @request_served(trade.member, trade.gets))
+}
+
+// Whether a trade could go into a new ring, if it's accepted and its items are free.
+pub fn Club.allows(self, wish: Wish, in_hand: Set<Request>) -> Bool {
+  request = request_for(@item(wish.gives).owner, wish.gets, @items)
+  @can_deliver(wish) and not (request is some(it) and in_hand.has(it))
+}
 
 // The rest say the same for claims, without any of the code above.
 spec fn kind_of(club: Club, id: ItemId) -> Text? { (try club.items.get(id)).listing.kind }

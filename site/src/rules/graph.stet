@@ -1,6 +1,6 @@
-// The wishes among the free items, as a graph in which each loop is a possible ring.
+// The accepted trades among the free items, as a graph in which each loop is a possible ring.
 import ./circle { Circle, max_people }
-import ./club { Club, Wish }
+import ./club { Club, Request }
 import ./ids { ItemId }
 import ./queue { Place }
 
@@ -10,17 +10,18 @@ pub data Node { item: ItemId, person: Size, wants: List<Size> = [], wanted_by: L
 // The nodes are in the order of their owners in the queue.
 pub type Graph { pub readonly nodes: List<Node> }
 
-// Each item has to be free, so that its owner is in the queue.
-pub fn Graph.new(club: Club, places: [Place], items: [ItemId]) -> Graph {
+// Each item has to be free, so that its owner is in the queue. The graph leaves out the trades
+// that would bring a second item for a request that's in hand.
+pub fn Graph.new(club: Club, places: [Place], items: [ItemId], in_hand: Set<Request>) -> Graph {
   people = positions_of(places.map(place => place.member))
   var nodes = items.map(item => Node { item, person: people[club.item(item).owner] })
   nodes.sort_by(node => (node.person, club.item(node.item).listing.offered_on))
 
   positions = positions_of(nodes.map(node => node.item))
-  for wish in club.wishes {
+  for wish in club.accepted_trades() {
     from = positions.get(wish.gives) else continue
     to = positions.get(wish.gets) else continue
-    if club.can_deliver(wish) {
+    if club.allows(wish, in_hand) {
       nodes[from].wants.push(to)
       nodes[to].wanted_by.push(from)
     }
@@ -86,7 +87,7 @@ pub fn Graph.circle(self, club: Club, path: [Size]) -> Circle {
 
 // Returns up to `limit` rings that could be started with this item, shortest first.
 pub fn circles_with(club: Club, item: ItemId, limit: Size) -> List<Circle> {
-  graph = Graph(club, queue.of(club), club.free_items())
+  graph = Graph(club, queue.of(club), club.free_items(), club.requests_in_hand([]))
   start = graph.nodes.find_where(node => node.item == item) else return []
   graph.loops_from(start, 0, limit).map(path => graph.circle(club, path))
 }

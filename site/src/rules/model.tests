@@ -1,12 +1,13 @@
 // Compares the proposals with a slow model, which tries every set of rings. The model is written
 // from the rules in README.md, and shares no code with the search or the queue.
 import random
-import ./club { Club, Wish }
+import ./club { Club, Request, Wish }
 import ./graph
 import ./ids { ItemId, MemberId }
 import ./plan { Plan }
+import ./questions
 import ./queue
-import ./random_clubs { club_with_a_past, random_club }
+import ./random_clubs { club_with_a_past, club_with_requests, random_club }
 
 fn is_free(club: Club, id: ItemId) -> Bool {
   rings = club.rings.values().filter(ring => ring.circle.trades.any(trade => trade.gives == id))
@@ -32,10 +33,47 @@ fn turns(club: Club) -> List<MemberId> {
   waiting.sorted_by(it => (it.0, it.1)).map(it => it.2)
 }
 
+fn open_request(club: Club, gives: ItemId, gets: ItemId) -> Request? {
+  club.requests.keys().first_where(request => {
+    request.member == club.item(gives).owner and club.item(gets).listing.kind == request.kind
+  })
+}
+
+fn is_requested(club: Club, gives: ItemId, gets: ItemId) -> Bool {
+  request = open_request(club, gives, gets) else return false
+  withdrew = club.rings.any((_, ring) => {
+    ring.stage is :called_off(_, :declined(member))
+      and member == request.member
+      and ring.circle.trades.any(trade => trade.member == member and trade.gets == gets)
+  })
+
+  club.requests[request].has(gives)
+    and club.item(gets).owner != request.member
+    and not club.turned_down.has(Wish { gives, gets })
+    and not withdrew
+}
+
+// Returns the open requests for which a ring brings something.
+fn requests_of(club: Club, ring: [ItemId]) -> List<Request> {
+  List
+    .filled_by(ring.size, i => i)
+    .filter_map(i => open_request(club, ring[i], ring[(i + 1) % ring.size]))
+}
+
+fn fit_together(club: Club, a: [ItemId], b: [ItemId]) -> Bool {
+  not a.any(id => b.has(id)) and not requests_of(club, a).any(it => requests_of(club, b).has(it))
+}
+
+fn active_rings(club: Club) -> List<List<ItemId>> {
+  active = club.rings.values().filter(ring => ring.stage is :agreeing | :final)
+  active.map(ring => ring.circle.trades.map(trade => trade.gives))
+}
+
 fn would_take(club: Club, gives: ItemId, gets: ItemId) -> Bool {
   if not is_free(club, gives) or not is_free(club, gets) { return false }
   is_near = club.owner(gives).office == club.owner(gets).office
-  club.wishes.has(Wish { gives, gets }) and (is_near or not club.item(gets).listing.is_bulky)
+  (club.wishes.has(Wish { gives, gets }) or is_requested(club, gives, gets))
+    and (is_near or not club.item(gets).listing.is_bulky)
 }
 
 // Returns the rings that begin with `path`, and whose first item is their oldest record.
@@ -69,13 +107,14 @@ fn best_scores(
   rest: [List<ItemId>],
 ) -> List<Int> {
   ring = rest.first() else return scores(club, people, chosen)
-  fitting = rest[1..].filter(other => not other.any(id => ring.has(id)))
+  fitting = rest[1..].filter(other => fit_together(club, ring, other))
   with_it = best_scores(club, people, chosen + [ring], fitting)
   max(with_it, best_scores(club, people, chosen, rest[1..]))
 }
 
 fn every_ring(club: Club) -> List<List<ItemId>> {
-  club.items.keys().flat_map(id => rings_after(club, [id]))
+  rings = club.items.keys().flat_map(id => rings_after(club, [id]))
+  rings.filter(ring => active_rings(club).all(other => fit_together(club, ring, other)))
 }
 
 fn items_in(proposal: Plan) -> List<List<ItemId>> {
@@ -90,7 +129,7 @@ fn expect_fairest(club: Club, proposal: Plan) {
 
 fn expect_no_room(club: Club, proposal: Plan) {
   proposed = items_in(proposal)
-  expect every_ring(club).all(ring => proposed.any(other => other.any(id => ring.has(id))))
+  expect every_ring(club).all(ring => proposed.any(other => not fit_together(club, ring, other)))
 }
 
 fn expect_best_proposals(club: Club) {
@@ -135,8 +174,50 @@ test "however few steps the search has, it's fairest unless it says otherwise" (
   }
 }
 
+test "the same holds with requests, within their limit of one at a time" (seed: u64) {
+  club = club_with_requests(seed)
+  expect_best_proposals(club)
+  expect_no_room(club, plan.propose(club, steps: 0))
+
+  proposed = items_in(plan.propose(club))
+  for i, ring in proposed {
+    expect (active_rings(club) + proposed[..i]).all(other => fit_together(club, ring, other))
+  }
+}
+
+test "many clubs with requests have met some, withdrawn, and have rings that the limit bars" {
+  clubs = List.filled_by(200, seed => club_with_requests(u64(seed)))
+  for club in clubs { expect_best_proposals(club) }
+
+  expect clubs.count(club => not club.met_requests.is_empty()) >= 10
+  expect clubs.count(club => club.rings.any((_, it) => it.stage is :called_off(_, :declined(_))))
+    >= 10
+  expect clubs.count(club => {
+    every_ring(club).size < club.items.keys().sum(id => rings_after(club, [id]).size)
+  }) >= 10
+
+  expect clubs.count(club => {
+    used = items_in(plan.propose(club)).flat_map(ring => ring)
+    every_ring(club).any(ring => not ring.any(id => used.has(id)))
+  }) >= 10
+}
+
+test "no question is about a trade that's covered, or a ring that the limit bars" (seed: u64) {
+  club = club_with_requests(seed)
+  proposal = plan.propose(club)
+  for question in questions.worth_asking(club, proposal, 9) {
+    ring = question.circle.trades.map(trade => trade.gives)
+    expect not is_requested(club, question.wish.gives, question.wish.gets)
+    expect (active_rings(club) + items_in(proposal)).all(other => fit_together(club, ring, other))
+
+    var answered = copy club
+    answered.add_wish(question.wish)
+    expect answered.can_start(question.circle)
+  }
+}
+
 test "the map offers every ring that an item could go into, and no other" (seed: u64) {
-  club = club_with_a_past(seed)
+  club = each(club_with_a_past(seed), club_with_requests(seed))
   rings = every_ring(club)
   for id, _ in club.items {
     expected = rings.filter_map(ring => ring.find(id).map(at => ring[at..] + ring[..at]))

@@ -7,8 +7,9 @@
 // A step is the work of looking at one candidate, and trying one takes about this many.
 const steps_per_try = 20
 
-// A possible ring. Its items and people are numbered from 0, and the people in queue order.
-pub data Candidate { items: List<Size>, people: List<Size> }
+// A possible ring. Its needs are whatever only one ring can have: its items, and the open requests
+// that it would meet. Needs and people are numbered from 0, and the people in queue order.
+pub data Candidate { needs: List<Size>, people: List<Size> }
 
 // `is_best` is false if the search ran out of steps for someone, who may have been passed over.
 pub data Packing { chosen: List<Size>, is_best: Bool }
@@ -19,8 +20,8 @@ type Search {
   candidates: [Candidate],
   options: List<List<Size>>,  // Each person's candidates, in the order in which to try them.
   promises: List<Promise>,
-  holders: List<Size?>,   // The chosen candidate that each item is in.
-  is_pinned: List<Bool>,  // The items of the rings that the current attempt is built on.
+  holders: List<Size?>,   // The chosen candidate that has each need.
+  is_pinned: List<Bool>,  // The needs of the rings that the current attempt is built on.
   rings_held: List<Int>,  // How many chosen rings each person is in.
   swaps_held: List<Int>,  // How many of those are direct swaps.
   steps_left: Int = 0,
@@ -29,8 +30,8 @@ type Search {
 }
 
 // Of two candidates that would both do, the earlier one is tried first.
-pub fn pack(candidates: [Candidate], people: Size, items: Size, steps_each: Int) -> Packing {
-  var search = Search(candidates, people, items)
+pub fn pack(candidates: [Candidate], people: Size, needs: Size, steps_each: Int) -> Packing {
+  var search = Search(candidates, people, needs)
   for person in 0..people {
     if not search.promise(person, :direct_swap, steps_each) {
       _ = search.promise(person, :any_ring, steps_each)
@@ -40,7 +41,7 @@ pub fn pack(candidates: [Candidate], people: Size, items: Size, steps_each: Int)
   Packing { chosen: Set.of(search.holders.filter_map(it => it)).keys(), is_best: search.is_best }
 }
 
-fn Search.new(candidates: [Candidate], people: Size, items: Size) -> Search {
+fn Search.new(candidates: [Candidate], people: Size, needs: Size) -> Search {
   var options = List.filled(people, List<Size>())
   for index, candidate in candidates {
     for person in candidate.people { options[person].push(index) }
@@ -50,8 +51,8 @@ fn Search.new(candidates: [Candidate], people: Size, items: Size) -> Search {
     candidates,
     options,
     promises: List.filled(people, Promise.nothing),
-    holders: List<Size?>.filled(items, none),
-    is_pinned: List.filled(items, false),
+    holders: List<Size?>.filled(needs, none),
+    is_pinned: List.filled(needs, false),
     rings_held: List.filled(people, 0),
     swaps_held: List.filled(people, 0),
   }
@@ -99,8 +100,8 @@ fn Search.satisfy(edit self, people: [Size], depth: Int) -> Bool {
 fn Search.try_with(edit self, index: Size, waiting: [Size], depth: Int) -> Bool {
   @steps_left -= steps_per_try
   var displaced = List<Size>()
-  for item in @candidates[index].items {
-    if @holders[item] is some(other) {
+  for need in @candidates[index].needs {
+    if @holders[need] is some(other) {
       displaced.push(other)
       @set_chosen(other, false)
     }
@@ -123,9 +124,9 @@ fn Search.try_with(edit self, index: Size, waiting: [Size], depth: Int) -> Bool 
 // Returns the candidates that would keep a person's promise, and that leave the pinned rings alone.
 fn Search.open_options(self, person: Size) -> List<Size> {
   @options[person].filter(index => {
-    items = @candidates[index].items
-    is_kept = @promises[person] is :any_ring or items.size == 2
-    is_kept and not items.any(item => @is_pinned[item])
+    candidate = @candidates[index]
+    is_kept = @promises[person] is :any_ring or candidate.people.size == 2
+    is_kept and not candidate.needs.any(need => @is_pinned[need])
   })
 }
 
@@ -139,17 +140,17 @@ fn Search.is_satisfied(self, person: Size) -> Bool {
 
 fn Search.set_chosen(edit self, index: Size, is_chosen: Bool) {
   candidate = @candidates[index]
-  for item in candidate.items {
-    @holders[item] = if is_chosen { index } else { none }
+  for need in candidate.needs {
+    @holders[need] = if is_chosen { index } else { none }
   }
 
   change = if is_chosen { 1 } else { -1 }
   for person in candidate.people {
     @rings_held[person] += change
-    if candidate.items.size == 2 { @swaps_held[person] += change }
+    if candidate.people.size == 2 { @swaps_held[person] += change }
   }
 }
 
 fn Search.set_pinned(edit self, index: Size, is_pinned: Bool) {
-  for item in @candidates[index].items { @is_pinned[item] = is_pinned }
+  for need in @candidates[index].needs { @is_pinned[need] = is_pinned }
 }

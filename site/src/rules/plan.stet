@@ -1,6 +1,6 @@
 // The set of rings that the page proposes.
 import ./circle { Circle }
-import ./club { Club }
+import ./club { Club, is_second }
 import ./graph { Graph }
 import ./ids { ItemId, MemberId }
 import ./packing { Candidate }
@@ -27,10 +27,11 @@ pub fn Plan.circle_with(self, item: ItemId) -> read Circle? {
 pub fn propose(club: Club, steps: Int = max_steps) -> Plan {
   claim every circle in result.circles { club.can_start(circle) }
   claim are_apart(result.circles)
+  claim are_one_at_a_time(club, result.circles)
 
   // No ring could be added, so something is proposed whenever a ring is possible.
   claim every circle: Circle {
-    not club.can_start(circle) or any proposed in result.circles { circle.overlaps(proposed) }
+    not club.can_start(circle) or any proposed in result.circles { club.clash(circle, proposed) }
   }
 
   (preferred, is_best) = search(club, steps)
@@ -53,19 +54,31 @@ spec fn are_apart(circles: [Circle]) -> Bool {
   }
 }
 
+// No two of these bring someone a kind of item for which they have an open request.
+spec fn are_one_at_a_time(club: Club, circles: [Circle]) -> Bool {
+  every i in 0..circles.size {
+    every j in 0..i {
+      every a in circles[i].trades {
+        every b in circles[j].trades { not is_second(club, a, b) }
+      }
+    }
+  }
+}
+
 // The search is only tested, so this proved step has the last word on what's proposed.
 fn keep_compatible(club: Club, preferred: [Circle]) -> List<Circle> {
   claim every circle in result { club.can_start(circle) }
   claim are_apart(result)
+  claim are_one_at_a_time(club, result)
 
-  // A ring is only dropped if it can't be started, or an earlier one has one of its items.
+  // A ring is only dropped if it can't be started, or it clashes with an earlier one.
   claim every circle in preferred {
-    not club.can_start(circle) or any kept in result { circle.overlaps(kept) }
+    not club.can_start(circle) or any kept in result { club.clash(circle, kept) }
   }
 
   var kept = List<Circle>()
   for circle in preferred {
-    if not kept.any(other => circle.overlaps(other)) and club.can_start(circle) {
+    if not kept.any(other => club.clash(circle, other)) and club.can_start(circle) {
       kept.push(circle)
     }
   }
@@ -75,13 +88,14 @@ fn keep_compatible(club: Club, preferred: [Circle]) -> List<Circle> {
 
 fn search(club: Club, steps: Int) -> (List<Circle>, Bool) {
   places = queue.of(club)
-  graph = Graph(club, places, club.free_items())
+  graph = Graph(club, places, club.free_items(), club.requests_in_hand([]))
   (candidates, found_all) = find_candidates(club, graph)
 
   steps_each = steps / max(1, places.size)
-  packed = packing.pack(candidates, places.size, graph.nodes.size, steps_each)
+  packed = packing.pack(candidates, places.size, graph.nodes.size + club.requests.size, steps_each)
   chosen = with_leftovers(packed.chosen.map(index => candidates[index]), candidates)
-  circles = chosen.sorted_by(it => it.items[0]).map(it => graph.circle(club, it.items))
+  paths = chosen.map(it => it.needs[..it.people.size])
+  circles = paths.sorted_by(path => path[0]).map(path => graph.circle(club, path))
   (circles, found_all and packed.is_best)
 }
 
@@ -98,10 +112,26 @@ fn find_candidates(club: Club, graph: Graph) -> (List<Candidate>, Bool) {
   offices = graph.nodes.map(node => club.owner(node.item).office)
   paths.sort_by(path => (path.size, count_changes(path.map(node => Int(offices[node])))))
   candidates = paths.map(path => {
-    Candidate { items: path, people: path.map(node => graph.nodes[node].person) }
+    Candidate {
+      needs: needs_of(club, graph, path),
+      people: path.map(node => graph.nodes[node].person),
+    }
   })
 
   (candidates, found_all)
+}
+
+// A ring needs its nodes, and then the requests that it would meet, which are numbered after them.
+fn needs_of(club: Club, graph: Graph, path: [Size]) -> List<Size> {
+  var needs: List<Size> = path
+  for i, node in path {
+    (gives, gets) = (graph.nodes[node].item, graph.nodes[path[(i + 1) % path.size]].item)
+    request = club.request_served(club.item(gives).owner, gets) else continue
+    position = club.requests.position(request) else panic("this request is open")
+    needs.push(graph.nodes.size + position)
+  }
+
+  needs
 }
 
 // Counts the neighbors that differ, going all the way round.
@@ -116,10 +146,10 @@ fn count_changes(around: [Int]) -> Int {
 
 // Once everyone has had a turn, their other items go into any rings that still fit.
 fn with_leftovers(take chosen: List<Candidate>, candidates: [Candidate]) -> List<Candidate> {
-  var taken = Set.of(chosen.flat_map(candidate => candidate.items))
+  var taken = Set.of(chosen.flat_map(candidate => candidate.needs))
   for candidate in candidates {
-    if candidate.items.any(item => taken.has(item)) { continue }
-    taken.extend(candidate.items)
+    if candidate.needs.any(need => taken.has(need)) { continue }
+    taken.extend(candidate.needs)
     chosen.push(candidate)
   }
 

@@ -74,3 +74,10 @@ test "a search that has steps to spare says so too if it couldn't list every rin
   expect propose(club_with_swaps(299)).is_best
   expect not propose(club_with_swaps(301)).is_best
 }
+
+test "a request brings one tent, though two could be had by name" {
+  var club = helpers.tent_club("Bike>Dome Lamp>Tipi")
+  expect proposed(club) == ["Bike Dome Guitar", "Lamp Tipi"]
+  helpers.add_request(edit club, "Ana", "Tent", "Bike")
+  expect proposed(club) == ["Lamp Tipi"]
+}

@@ -1,6 +1,6 @@
 // Finds rings that lack a single wish, so that the volunteer knows whom to ask about what.
 import ./circle { Circle, max_people }
-import ./club { Club, Wish }
+import ./club { Club, Request, Wish }
 import ./graph { Graph }
 import ./ids { MemberId }
 import ./plan { Plan }
@@ -11,21 +11,22 @@ import ./queue
 pub data Question { key wish: Wish, circle: Circle }
 
 // Returns questions that would help people who have no proposal, the longest wait first. They use
-// only items that the proposals leave over, and no two questions share an item.
+// only the items and requests that the proposals leave over, and no two questions share an item.
 pub fn worth_asking(club: Club, plan: Plan, limit: Size) -> List<Question> {
   places = queue.of(club)
   var spare = club.free_items().filter(item => plan.circle_with(item) is none)
   var unserved = Set.of(places.map(place => place.member).filter(it => not plan.serves(it)))
-  var graph = Graph(club, places, spare), questions = List<Question>()
+  in_hand = club.requests_in_hand(plan.circles)
+  var graph = Graph(club, places, spare, in_hand), questions = List<Question>()
 
   for person, place in places {
     if questions.size == limit { break }
     if not unserved.has(place.member) { continue }
-    question = best_question(club, graph, person, unserved) else continue
+    question = best_question(club, graph, person, unserved, in_hand) else continue
 
     unserved.retain(member => not question.circle.has_member(member))
     spare.retain(item => not question.circle.has_item(item))
-    graph = Graph(club, places, spare)
+    graph = Graph(club, places, spare, in_hand)
     questions.push(question)
   }
 
@@ -33,7 +34,13 @@ pub fn worth_asking(club: Club, plan: Plan, limit: Size) -> List<Question> {
 }
 
 // The best question helps the most people, and then makes the shortest ring.
-fn best_question(club: Club, graph: Graph, person: Size, unserved: Set<MemberId>) -> Question? {
+fn best_question(
+  club: Club,
+  graph: Graph,
+  person: Size,
+  unserved: Set<MemberId>,
+  in_hand: Set<Request>,
+) -> Question? {
   var best: Question? = none, most_helped = 0
   for size in 2..=max_people {
     for start, node in graph.nodes {
@@ -41,7 +48,7 @@ fn best_question(club: Club, graph: Graph, person: Size, unserved: Set<MemberId>
       graph.visit_paths(start, size, 0, path => {
         wish = Wish { gives: graph.nodes[path[size - 1]].item, gets: node.item }
         helped = path.count(each => unserved.has(club.item(graph.nodes[each].item).owner))
-        if helped > most_helped and is_open(club, wish) {
+        if helped > most_helped and is_open(club, wish, in_hand) {
           (best, most_helped) = (Question { wish, circle: graph.circle(club, path) }, helped)
         }
 
@@ -53,6 +60,6 @@ fn best_question(club: Club, graph: Graph, person: Size, unserved: Set<MemberId>
   best
 }
 
-fn is_open(club: Club, wish: Wish) -> Bool {
-  club.can_deliver(wish) and not club.wishes.has(wish) and not club.turned_down.has(wish)
+fn is_open(club: Club, wish: Wish, in_hand: Set<Request>) -> Bool {
+  club.allows(wish, in_hand) and not club.accepts(wish) and not club.turned_down.has(wish)
 }

@@ -97,3 +97,45 @@ fn act_on_ring(edit club: Club, action: Action, ring: RingId, pick: Size, day: D
     else => club.cancel_ring(ring, day)
   }
 }
+
+const kinds = ["Tent", "Bike", "Lamp"]
+
+// Makes a small club with few wishes, in which most things have a kind. It has been run for a
+// while, with requests coming and going among the other actions.
+pub fn club_with_requests(seed: u64) -> Club {
+  var rng = random.new(seed)
+  items = 7 + rng.below(6)
+  var club = random_club(seed, 3 + rng.below(4), items, items * (1 + rng.below(2)))
+  for change in [RequestAction.set_kind, :add] {
+    for _ in 0..items { act_on_requests(edit club, change, rng.below(10_000)) catch _ {} }
+  }
+
+  progress: List<Action> = [:start_one, :start_one, :agree, :hand_over, :decline]
+  actions = Action.all.filter(action => action is not :start) + progress + progress
+  for step in 0..rng.below(25) {
+    act(edit club, actions[rng.below(actions.size)], rng.below(1000), days_ago(-step / 4)) catch _ {}
+    change = RequestAction.all[rng.below(RequestAction.all.size)]
+    act_on_requests(edit club, change, rng.below(10_000)) catch _ {}
+  }
+
+  club
+}
+
+pub type RequestAction = set_kind | add | change | remove | add_item
+
+pub fn act_on_requests(edit club: Club, action: RequestAction, pick: Size) {
+  items = club.items.keys()
+  (item, kind) = (items[pick % items.size], kinds[pick / items.size % kinds.size])
+  owner = club.item(item).owner
+  gives = Set.of(club.items_of(owner).filter(id => id == item or (pick / 100 + Int(id)) % 3 != 0))
+  request = club.requests.keys().first_where(it => it.member == owner)
+  match action {
+    :set_kind => club.change_item(item, Listing { ..club.item(item).listing, kind: some(kind) }, today)
+    :add => club.add_request(owner, kind, gives)
+    :change => if request is some(was) { club.change_request(was, kind, gives) }
+    :remove => if request is some(was) { club.remove_request(was) }
+    :add_item => if items.size < 14 {
+      _ = club.add_item(owner, Listing { ..listing("Item {items.size}"), kind: some(kind) }, today)
+    }
+  }
+}

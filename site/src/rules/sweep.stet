@@ -25,7 +25,7 @@ pub fn find_missed(club: Club, chosen: [Circle]) -> Circle? {
 }
 
 pub fn fits(club: Club, chosen: [Circle], circle: Circle) -> Bool {
-  not chosen.any(other => circle.overlaps(other)) and club.can_start(circle)
+  not chosen.any(other => club.clash(circle, other)) and club.can_start(circle)
 }
 
 spec fn lists(wants: Wants, gives: ItemId, gets: ItemId) -> Bool {
@@ -48,18 +48,16 @@ fn spare_wants(club: Club, chosen: [Circle]) -> Wants {
   claim lists_all(club, chosen, result)
 
   spare = spare_items(club, chosen)
+  (trades, in_hand) = (club.accepted_trades(), club.requests_in_hand(chosen))
   var wants = Map<ItemId, List<ItemId>>()
-  for wish in club.wishes {
-    invariant every done in club.wishes {
-      if not _rest.has(done)
-          and spare.has(done.gives)
-          and spare.has(done.gets)
-          and club.can_deliver(done) {
+  for at, wish in trades {
+    invariant every done in trades[..at] {
+      if spare.has(done.gives) and spare.has(done.gets) and club.allows(done, in_hand) {
         lists(wants, done.gives, done.gets)
       }
     }
 
-    if spare.has(wish.gives) and spare.has(wish.gets) and club.can_deliver(wish) {
+    if spare.has(wish.gives) and spare.has(wish.gets) and club.allows(wish, in_hand) {
       wants.get_or_insert(wish.gives, []).push(wish.gets)
     }
   }
