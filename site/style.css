@@ -97,7 +97,7 @@ main [tabindex="-1"] { outline: none }
 .picture { display: grid; flex: none; place-items: center; width: 2.4rem; height: 2.4rem; border-radius: 50%; background: var(--paper-shade); font-size: 1.3rem }
 .stacked { display: inline-grid }
 .stacked small { font-weight: 400; color: var(--muted-foreground) }
-.things td { white-space: normal }
+.things td, .requests td { white-space: normal }
 .things .title { display: inline; width: auto; font-weight: 600; text-align: start }
 .things .title:hover { text-decoration: underline }
 .wishes { display: flex; flex-wrap: wrap; gap: 0.25rem }

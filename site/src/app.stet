@@ -12,6 +12,7 @@ import ./screens/people { People }
 import ./screens/proposals { Proposals }
 import ./screens/rings { Rings }
 import ./screens/things { Things }
+import ./screens/wanted { Wanted }
 import ./state
 
 const config = site.Config { base: "./" }
@@ -20,6 +21,7 @@ table Screen | label: Str {
   proposals  | "Proposals"
   rings      | "Rings"
   things     | "Things"
+  wanted     | "Wanted"
   people     | "People"
   map        | "Map"
 }
@@ -28,6 +30,7 @@ table icon_for(screen: Screen) -> icons.Drawing {
   :proposals => icons.sparkles
   :rings     => icons.handshake
   :things    => icons.package
+  :wanted    => icons.megaphone
   :people    => icons.users
   :map       => icons.waypoints
 }
@@ -57,6 +60,7 @@ view Page() {
         :proposals => <Proposals/>
         :rings => <Rings/>
         :things => <Things/>
+        :wanted => <Wanted/>
         :people => <People/>
         :map => <MapScreen/>
       }

@@ -22,3 +22,25 @@ pub fn accepted_for(tab: BrowserTab, thing: Str) -> List<Text> {
   expect tab.texts(css("tbody .title")) == [thing]
   tab.texts(css("tbody .wishes li"))
 }
+
+// Chooses the one option that a picker offers for what's typed.
+pub fn pick_in(tab: BrowserTab, field: Str, typed: Str) {
+  tab.type(field, typed)
+  tab.click(css("[role=option]"))
+}
+
+pub fn enter_request(tab: BrowserTab, member: Str, kind: Str, gives: Str) {
+  tab.click("Wanted")
+  tab.click("Add a request")
+  tab.type("Member", member)
+  tab.type("Kind of thing wanted", kind)
+  for thing in gives.words() { pick_in(tab, "Would give for it", thing) }
+  tab.click("Save")
+}
+
+// Chooses Edit or Remove for Ana's request for any Tent.
+pub fn act_on_request(tab: BrowserTab, choice: Str) {
+  tab.click("Wanted")
+  tab.click("Actions for any Tent for Ana")
+  tab.click(choice)
+}

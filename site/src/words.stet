@@ -1,7 +1,7 @@
 // The phrases that several screens share.
 import time { Date }
 import ./rules/circle { Circle }
-import ./rules/club { Club }
+import ./rules/club { Club, Request }
 import ./rules/ids { ItemId, MemberId }
 import ./rules/queue
 import ./rules/ring { Ring }
@@ -20,6 +20,10 @@ pub fn item_name(club: Club, id: ItemId) -> Str { club.item(id).listing.name }
 // This gives "Ben's Tent", since two people may each offer a tent.
 pub fn owned_item(club: Club, id: ItemId) -> Text {
   "{short_name(club, club.item(id).owner)}’s {item_name(club, id)}"
+}
+
+pub fn request_name(club: Club, request: Request) -> Text {
+  "{short_name(club, request.member)}’s request for any {request.kind}"
 }
 
 // This gives "Ana, Ben and Chloe".

@@ -118,7 +118,7 @@ view PicturePicker(current: Str, on.pick: Text) {
 
 fn Draft.shown_picture(self) -> Text { @picture else pictures.guess(@name) }
 
-fn possible_owners(current: MemberId?) -> List<MemberId> {
+pub fn possible_owners(current: MemberId?) -> List<MemberId> {
   var ids =
     state.club.members.keys().filter(id => current == id or not state.club.member(id).has_left)
   locale.sort_by(edit ids, id => state.club.member(id).name)

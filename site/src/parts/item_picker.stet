@@ -1,4 +1,4 @@
-// A field for choosing several of other people's items by typing.
+// A field for choosing several items by typing. They're other people's, unless it `is_own`.
 import text_search
 import widgets/combobox { MultiSelect, Option }
 import ../rules/ids { ItemId, MemberId }
@@ -11,10 +11,11 @@ pub view ItemPicker(
   hint: Str,
   owner: MemberId?,
   edit chosen: List<ItemId>,
+  is_own: Bool = false,
 ) {
   var search = ""
   live offered = state.club.items.keys().filter(item => {
-    not state.standings[item].is_gone() and owner != state.club.item(item).owner
+    not state.standings[item].is_gone() and (owner == state.club.item(item).owner) == is_own
   })
 
   live matches = options_for(@offered).filter(it => matches_words(it.label, @search))

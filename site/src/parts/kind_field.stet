@@ -15,6 +15,7 @@ pub view KindField(label: Str, is_required: Bool, edit kind: Text) {
       maxlength="40"
       text={@kind}
       options={@matches}
+      no_options={if @kind.is_blank() { none } else { "This will be a new kind." }}
       on.input={@kind = value}
       on.pick={@kind = value}
     >

@@ -1,0 +1,87 @@
+import widgets/toasts
+import ./form_dialog { FormDialog }
+import ./item_dialog { possible_owners }
+import ./item_picker { ItemPicker }
+import ./kind_field { KindField }
+import ../rules/club { Request }
+import ../rules/ids { ItemId, MemberId }
+import ../rules/refusal { Refusal }
+import ../state
+import ../words
+
+data Draft { member: Int? = none, kind: Text = "", gives: List<ItemId> = [] }
+
+// With no `request`, this adds one.
+pub view RequestDialog(request: Request?, on.close) {
+  var initial = draft_of(request)
+  var draft = draft_of(request)
+  var problem: Text? = none
+  live member = @draft.member.map(id => MemberId(id))
+
+  fn submit() {
+    save(request, @initial, @draft) catch refusal {
+      @problem = refusal.message
+      return
+    }
+
+    on.close()
+  }
+
+  <FormDialog
+    title={if request is none { "New request" } else { "Edit request" }}
+    accept="Save"
+    is_edited={@draft != @initial}
+    problem={@problem}
+    on.submit={submit()}
+    on.close={on.close()}
+  >
+    <label>
+      "Member"
+      <select
+        required
+        disabled={request is not none}
+        value={@draft.member}
+        on.change={@draft = Draft { member: value, kind: @draft.kind }}
+      >
+        <option value="">"Choose a member"</option>
+        for id in possible_owners(@member) {
+          <option value="{Int(id)}">{state.club.member(id).name}</option>
+        }
+      </select>
+    </label>
+    <KindField label="Kind of thing wanted" is_required={true} kind={edit @draft.kind}/>
+    <ItemPicker
+      id="gives"
+      label="Would give for it"
+      hint="They’d give any one of these things of their own."
+      owner={@member}
+      is_own={true}
+      chosen={edit @draft.gives}
+    />
+  </FormDialog>
+}
+
+fn draft_of(request: Request?) -> Draft {
+  opened = request else return Draft {}
+  gives = state.club.requests.get(opened)?.keys() else []
+  Draft { member: Int(opened.member), kind: opened.kind, gives }
+}
+
+fn save(request: Request?, initial: Draft, draft: Draft) {
+  member = MemberId(draft.member else fail Refusal.not_found)
+  if not state.club.members.has(member) { fail Refusal.out_of_date }
+
+  kind = state.club.kind_named(draft.kind) else fail Refusal.blank_kind
+  name = words.request_name(state.club, Request { member, kind })
+  news = "{if request is none { "Added" } else { "Changed" }} {name}."
+  state.change(news, (edit club, _) => {
+    if request is some(was) {
+      if club.requests.get(was) != Set.of(initial.gives) { fail Refusal.out_of_date }
+      club.change_request(was, draft.kind, Set.of(draft.gives))
+    } else {
+      club.add_request(member, draft.kind, Set.of(draft.gives))
+    }
+  })
+
+  toasts.show(news, kind: :success)
+}
