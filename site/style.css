@@ -108,6 +108,10 @@ main [tabindex="-1"] { outline: none }
 .badge[data-standing="proposed"] { background: var(--selected); color: var(--primary-text) }
 .badge[data-standing="in_ring"] { background: var(--primary); color: var(--primary-foreground) }
 
+/* The Wanted list */
+.wanted li { display: flex; gap: 0.75rem; align-items: start; justify-content: space-between; padding-block: 0.5rem; border-top: 1px solid var(--border) }
+.wanted .badge { flex: none }
+
 /* Questions to ask */
 .questions { border-color: var(--thread) }
 .questions li { display: grid; gap: 0.4rem }

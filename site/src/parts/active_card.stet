@@ -3,6 +3,7 @@ import icons { Icon }
 import locale
 import widgets/toasts
 import ./clicks
+import ./clipboard
 import ./ring_card { RingCard, TradeRow }
 import ./ring_diagram { RingDiagram }
 import ./withdrawal_dialog { WithdrawalDialog }
@@ -64,7 +65,7 @@ pub view ActiveCard(id: RingId, ring: Ring) {
           "Cancel ring"
         </button>
       }
-      <button aria-label="Copy message for {@people}" on.click={await copy_message(ring)}>
+      <button aria-label="Copy message for {@people}" on.click={await clipboard.copy_to_send(message(ring), "message")}>
         <Icon name={icons.copy_icon}/>
         "Copy message"
       </button>
@@ -151,14 +152,6 @@ fn bulky_warnings(ring: Ring) -> List<Text> {
     to = state.club.office_name(trade.member)
     "{words.owned_item(state.club, trade.gets)} is too bulky to send from {from} to {to}."
   })
-}
-
-fn copy_message(ring: Ring) {
-  if await Clipboard.write(message(ring)) {
-    toasts.show("Copied. Paste it into an email or a chat.")
-  } else {
-    toasts.show("This browser wouldn’t copy the message.", kind: :error)
-  }
 }
 
 fn message(ring: Ring) -> Text {

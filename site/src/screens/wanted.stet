@@ -4,6 +4,7 @@ import icons { Icon }
 import extra/data_table { FilterOption }
 import widgets/menus
 import ../parts/request_dialog { RequestDialog }
+import ../parts/wanted_list { WantedList }
 import ../rules/club { Request }
 import ../rules/ids { ItemId, MemberId }
 import ../state
@@ -82,6 +83,7 @@ pub view Wanted() {
         }
       </data_table.DataTable>
     </section>
+    <aside><WantedList/></aside>
   </div>
   match @editing {
     :nothing => {}
