@@ -102,6 +102,7 @@ main [tabindex="-1"] { outline: none }
 .things .title:hover { text-decoration: underline }
 .wishes { display: flex; flex-wrap: wrap; gap: 0.25rem }
 .wishes li { padding: 0.1rem 0.55rem; border: 1px solid var(--border); border-radius: 1rem; font-size: 0.87rem }
+.wishes .any { border-color: var(--thread) }
 .wishes .too-far { border-style: dashed; color: var(--muted-foreground) }
 
 .badge[data-standing="waiting"] { background: var(--warning-soft); color: var(--warning) }

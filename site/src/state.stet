@@ -72,6 +72,12 @@ pub live club = @saved.club
 pub live places = queue.of(@club)
 pub live proposal = plan.propose(@club)
 pub live standings = standing.of_items(@club, @proposal)
+
+// These are the trades that people would accept, by name or by kind, among the things on offer.
+pub live trades = @club.accepted_trades().filter(wish => {
+  not @standings[wish.gives].is_gone() and not @standings[wish.gets].is_gone()
+})
+
 pub live is_unreadable = @store.is_unreadable
 pub live is_unsaved = @store.has_failed
 pub live can_undo = @history.can_undo()

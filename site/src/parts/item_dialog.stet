@@ -81,7 +81,7 @@ pub view ItemDialog(item: ItemId?, on.close) {
     <ItemPicker
       id="accepts"
       label="Would accept for it"
-      hint="Any one of these would do."
+      hint={accepts_hint(item)}
       owner={@owner}
       chosen={edit @draft.links.accepts}
     />
@@ -93,6 +93,13 @@ pub view ItemDialog(item: ItemId?, on.close) {
       chosen={edit @draft.links.takers}
     />
   </FormDialog>
+}
+
+// Requests aren't edited here, but they're part of what would be accepted.
+fn accepts_hint(item: ItemId?) -> Text {
+  kinds = item.map(id => links.kinds_accepted(state.club, id)) else []
+  if kinds.is_empty() { return "Any one of these would do." }
+  "Any one of these would do, and so would any {kinds.join(" or any ")}, by request."
 }
 
 view PicturePicker(current: Str, on.pick: Text) {

@@ -1,4 +1,4 @@
-// Draws every item on offer round one large circle, with an arrow for each wish.
+// Draws every item on offer round one large circle, with an arrow for each accepted trade.
 import ./geometry { Point }
 import ../rules/club { Wish, wish_for }
 import ../rules/ids { ItemId }
@@ -25,7 +25,7 @@ pub view WishMap(selected: ItemId?, on.select: ItemId) {
     class.has-selection={selected is not none}
     viewBox="{-half_width} {-half_height} {2.0 * half_width} {2.0 * half_height}"
   >
-    for wish in state.club.wishes key wish {
+    for wish in state.trades key wish {
       from = @turns.get(wish.gives) else continue
       to = @turns.get(wish.gets) else continue
       <Arrow

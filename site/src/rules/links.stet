@@ -16,6 +16,11 @@ pub fn of(club: Club, id: ItemId) -> Links {
   found
 }
 
+// Returns the kinds for which an open request lists this item.
+pub fn kinds_accepted(club: Club, id: ItemId) -> List<Text> {
+  club.requests.filter_map((request, gives) => if gives.has(id) { some(request.kind) } else { none })
+}
+
 fn is_around(club: Club, id: ItemId) -> Bool {
   not club.item(id).is_withdrawn and not club.is_swapped(id)
 }

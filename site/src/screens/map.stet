@@ -16,12 +16,11 @@ const max_rings_shown = 8
 pub view MapScreen() {
   var clicked: ItemId? = none
   live selected = if @clicked is some(id) and is_shown(id) { id } else { none }
-  live wish_count = state.club.wishes.count(wish => is_shown(wish.gives) and is_shown(wish.gets))
 
   <title>"Map · Staff Swap Circle"</title>
   <header class="screen-title">
     <hgroup>
-      <h1>"{@wish_count.with_noun("wish", "wishes")} on the map"</h1>
+      <h1>"{state.trades.size.with_noun("wish", "wishes")} on the map"</h1>
       <p>"Each arrow points from a thing to something that its owner would accept for it."</p>
     </hgroup>
     <select
@@ -74,7 +73,8 @@ fn sorted_items() -> List<ItemId> {
 }
 
 view Details(id: ItemId) {
-  live linked = links.of(state.club, id)
+  live accepts = links.of(state.club, id).accepts
+  live takers = state.trades.filter(wish => wish.gets == id).map(wish => wish.gives)
 
   standing = state.standings[id]
 
@@ -84,20 +84,21 @@ view Details(id: ItemId) {
       "{state.club.owner(id).name}, {state.club.office_name(state.club.item(id).owner)} "
       <span class="badge" data-standing={standing.name}>{standing.label}</span>
     </p>
-    <ItemList title="Would accept" items={@linked.accepts}/>
-    <ItemList title="Others would give" items={@linked.takers}/>
+    <ItemList title="Would accept" items={@accepts} kinds={links.kinds_accepted(state.club, id)}/>
+    <ItemList title="Others would give" items={@takers}/>
   </section>
   if standing.is_free() { <PossibleRings id={id}/> }
 }
 
-view ItemList(title: Str, items: [ItemId]) {
+view ItemList(title: Str, items: [ItemId], kinds: [Text] = []) {
   <h3>{title}</h3>
   <ul class="wishes" aria-label={title}>
+    for kind in kinds { <li class="any">"Any {kind}"</li> }
     for id in items {
       <li>"{state.club.item(id).listing.picture} {words.owned_item(state.club, id)}"</li>
     }
   </ul>
-  if items.is_empty() { <p class="muted">"Nothing yet"</p> }
+  if items.is_empty() and kinds.is_empty() { <p class="muted">"Nothing yet"</p> }
 }
 
 view PossibleRings(id: ItemId) {
@@ -116,12 +117,17 @@ view PossibleRings(id: ItemId) {
     if @circles.size > max_rings_shown {
       <p class="muted">"These are the {max_rings_shown} shortest."</p>
     }
+    if not state.club.requests_in_hand([]).is_empty() {
+      <p class="muted">
+        "A ring is left out if it would bring someone a second thing for one request."
+      </p>
+    }
   </section>
 }
 
 view PossibleRing(circle: Circle) {
   people = words.people_in(state.club, circle)
-  rivals = state.proposal.circles.filter(other => other.overlaps(circle))
+  rivals = state.proposal.circles.filter(other => state.club.clash(other, circle))
   is_proposed = rivals.any(other => other.trades.all(trade => circle.trades.has(trade)))
 
   <li>

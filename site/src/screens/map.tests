@@ -1,4 +1,6 @@
 import test_tabs { BoundingBox, css, open_tab, role }
+import ../rules/helpers { club_with_a_request }
+import ../tabs { open_club }
 
 with test_tabs
 
@@ -43,4 +45,16 @@ test "a chosen thing lists its wishes and its rings, and another ring can be sta
   tab.click("Start ring for Ana, Elin and Chloe")
   tab.click("Proposals")
   expect tab.texts(css(".proposal h3")) == ["Farah, Ivan and Hana"]
+}
+
+test "the map counts each trade that a request covers once, and says what a ring would displace" {
+  tab = open_club(club_with_a_request("Lamp>Tipi"), "map")
+  expect tab.texts(css("h1")) == ["7 wishes on the map"] and tab.count(css(".wish")) == 7
+  tab.type("Thing to look at", "Ben’s Dome")
+  expect tab.texts(css(`[aria-label="Others would give"] li`)) == ["📦 Ana’s Bike", "📦 Ana’s Lamp"]
+
+  tab.type("Thing to look at", "Ana’s Bike")
+  expect tab.texts(css(`[aria-label="Would accept"] li`)) == ["Any Tent"]
+  expect tab.texts(css(".possible li p"))
+    == ["Bike → Dome → Guitar", "It would displace 1 proposal."]
 }

@@ -6,7 +6,7 @@ import widgets/menus
 import ../parts/item_dialog { ItemDialog }
 import ../parts/removals
 import ../rules/club { Wish }
-import ../rules/ids { ItemId }
+import ../rules/ids { ItemId, MemberId }
 import ../rules/links
 import ../rules/standing { Standing }
 import ../state
@@ -28,7 +28,8 @@ type Editing = nothing | new_item | item(ItemId)
 
 pub view Things() {
   var editing = Editing.nothing
-  live rows = state.club.items.keys().map(row_for)
+  live admirers = find_admirers()
+  live rows = state.club.items.keys().map(id => row_for(id, @admirers.get(id)?.size else 0))
   live has_members = state.club.members.any((_, member) => not member.has_left)
   live standings = Standing.all.map(it => FilterOption { value: it.name, label: it.label })
   live columns = [
@@ -87,17 +88,25 @@ pub view Things() {
   }
 }
 
-fn row_for(id: ItemId) -> ThingRow {
+fn find_admirers() -> Map<ItemId, Set<MemberId>> {
+  var admirers = Map<ItemId, Set<MemberId>>()
+  for wish in state.trades {
+    admirers.get_or_insert(wish.gets, Set()).add(state.club.item(wish.gives).owner)
+  }
+
+  admirers
+}
+
+fn row_for(id: ItemId, admirers: Int) -> ThingRow {
   item = state.club.item(id)
   standing = state.standings[id]
-  admirers = Set.of(links.of(state.club, id).takers.map(other => state.club.item(other).owner))
   ThingRow {
     id: Int(id),
     name: item.listing.name,
     kind: item.listing.kind else "",
     owner: state.club.member(item.owner).name,
     office: state.club.office_name(item.owner),
-    wanted_by: if standing.is_gone() { none } else { admirers.size },
+    wanted_by: if standing.is_gone() { none } else { admirers },
     standing,
   }
 }
@@ -120,8 +129,10 @@ view Title(id: ItemId, on.edit) {
 
 view Accepts(id: ItemId) {
   live accepted = links.of(state.club, id).accepts
+  live kinds = links.kinds_accepted(state.club, id)
 
   <ul class="wishes">
+    for kind in @kinds { <li class="any">"Any {kind}"</li> }
     for other in @accepted {
       is_too_far = not state.club.can_deliver(Wish { gives: id, gets: other })
       <li class.too-far={is_too_far}>
@@ -130,7 +141,7 @@ view Accepts(id: ItemId) {
       </li>
     }
   </ul>
-  if @accepted.is_empty() { <span class="warning">"No wishes yet"</span> }
+  if @accepted.is_empty() and @kinds.is_empty() { <span class="warning">"No wishes yet"</span> }
 }
 
 view Actions(row: ThingRow, on.edit) {

@@ -209,3 +209,22 @@ test "a kind is typed or picked from those in use, and is found by the search" {
   tab.click("Save")
   expect tab.texts(css("tbody .title")) == ["Dome"]
 }
+
+test "a request is shown once, counts as wanting each thing, and isn't saved as wishes" {
+  club = helpers.club_with_a_request("Bike>Dome Guitar>Dome")
+  tab = open_club(club, "things")
+  expect row(tab, "Bike") == ["Bike", "Any Tent", "📦 Ben’s Dome", "Waiting"]
+  expect row(tab, "Lamp") == ["Lamp", "Any Tent", "Ring proposed"]
+  for (thing, wanted_by) in [("Dome", "2"), ("Tipi", "1")] {
+    expect row(tab, thing)[0] == thing and tab.texts(css("tbody td"))[3] == wanted_by
+  }
+
+  for thing in ["Lamp", "Tipi"] {
+    _ = row(tab, thing)
+    tab.click(thing)
+    expect tab.has_text(css("dialog"), "so would any Tent, by request.") == (thing == "Lamp")
+    tab.click("Save")
+  }
+
+  expect saved_in(tab) == club
+}
