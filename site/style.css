@@ -50,6 +50,8 @@ main [tabindex="-1"] { outline: none }
 .trade .terms { flex: 1 1 15rem }
 .trade .verb { display: inline-block; width: 2.4rem }
 .trade .trip svg { width: 1em; height: 1em; margin-inline: 0.2em 0.3em; vertical-align: -0.15em; color: var(--thread) }
+.by-request { padding-inline-start: 0.6rem; border-inline-start: 2px solid var(--thread); font-size: 0.9rem }
+.trade .by-request { margin-top: 0.3rem }
 .item-name { font-weight: 500; color: var(--foreground) }
 
 @media (max-width: 44rem) {

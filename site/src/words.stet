@@ -1,7 +1,7 @@
 // The phrases that several screens share.
 import time { Date }
-import ./rules/circle { Circle }
-import ./rules/club { Club, Request }
+import ./rules/circle { Circle, Trade }
+import ./rules/club { Club, Request, wish_for }
 import ./rules/ids { ItemId, MemberId }
 import ./rules/queue
 import ./rules/ring { Ring }
@@ -43,6 +43,17 @@ pub fn kind_of(circle: Circle) -> Str {
     3 => "Ring of three"
     else => "Ring of four"
   }
+}
+
+// If a trade rests on a request alone, this says so, with the note of the thing that they'd get.
+pub fn request_notice(club: Club, trade: Trade) -> Text? {
+  if club.wishes.has(wish_for(trade)) { return none }
+
+  request = try club.request_served(trade.member, trade.gets)
+  name = short_name(club, trade.member)
+  notice = "{name} asked for any {request.kind}, and hasn’t picked out {owned_item(club, trade.gets)}."
+  note = club.item(trade.gets).listing.note
+  if note.is_empty() { notice } else { "{notice} Its note says “{note}”" }
 }
 
 // Says who got what in a completed ring, or why it was called off.

@@ -163,6 +163,10 @@ fn message(ring: Ring) -> Text {
     text.add("({state.club.office_name(receiver)}).\n")
   }
 
+  for trade in ring.circle.trades {
+    if words.request_notice(state.club, trade) is some(notice) { text.add("\n{notice}\n") }
+  }
+
   for warning in bulky_warnings(ring) { text.add("\n{warning}\n") }
 
   if ring.stage is :agreeing {

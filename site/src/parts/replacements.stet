@@ -11,9 +11,10 @@ import ../words
 
 pub view Replacements() {
   live rings = state.just_called_off.map(id => state.club.ring(id))
-  live circles = state.proposal.circles.filter(it => @rings.any(ring => ring.circle.overlaps(it)))
+  live circles = state.proposal.circles.filter(it => @rings.any(ring => state.club.clash(ring.circle, it)))
   live has_restarted = @rings.any(ring => {
     ring.circle.trades.any(trade => state.club.ring_holding(trade.gives) is not none)
+      or state.active_rings.any(id => state.club.serve_one_request(ring.circle, state.club.ring(id).circle))
   })
 
   // The withdrawal may have been recorded far down the page.
@@ -55,7 +56,8 @@ pub view Replacements() {
   </section>
 }
 
-// Lists what's next for each item of a ring that has been called off in this club.
+// Lists what's next for each item of a ring that has been called off in this club, and for each
+// request that it leaves to another ring.
 pub view Outlook(club: Club, proposal: Plan, circle: Circle) {
   live standings = standing.of_items(club, proposal)
 
@@ -72,10 +74,22 @@ pub view Outlook(club: Club, proposal: Plan, circle: Circle) {
         }
       </li>
     }
+    for trade in circle.trades {
+      request = club.request_served(trade.member, trade.gets) else continue
+      other = proposal.circles.first_where(it => club.requests_met_by(it).has(request)) else continue
+      if other.has_item(trade.gives) { continue }
+      <li data-standing="proposed">
+        "{words.request_name(club, request)}: a new ring with {others_in(club, other, trade)}."
+      </li>
+    }
   </ul>
 }
 
 fn partners(club: Club, proposal: Plan, trade: Trade) -> Text {
   circle = proposal.circle_with(trade.gives) else panic("this item is in a proposal")
+  others_in(club, circle, trade)
+}
+
+fn others_in(club: Club, circle: Circle, trade: Trade) -> Text {
   words.names(club, circle.trades.map(it => it.member).filter(member => member != trade.member))
 }

@@ -1,6 +1,6 @@
 // The pieces that a proposal and a started ring have in common.
 import icons { Icon }
-import ../rules/circle { Circle }
+import ../rules/circle { Circle, Trade }
 import ../rules/ids { ItemId }
 import ../state
 import ../words
@@ -46,9 +46,14 @@ pub view TradeRow(circle: Circle, position: Size, children: view()) {
         <ItemName item={trade.gets}/>
         " from {words.short_name(state.club, circle.giver(position))}"
       </p>
+      <RequestNotice trade={trade}/>
     </div>
     children()
   </li>
+}
+
+pub view RequestNotice(trade: Trade) {
+  if words.request_notice(state.club, trade) is some(notice) { <p class="by-request">{notice}</p> }
 }
 
 pub view ItemName(item: ItemId) {

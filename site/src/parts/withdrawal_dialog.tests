@@ -157,3 +157,22 @@ test "a refusal leaves Ana's wishes for other things, and other people's for tha
   expect accepted_for(tab, "Bike") == ["📦 Cy’s Guitar"]
   expect accepted_for(tab, "Guitar") == ["📦 Ana’s Bike", "📦 Ana’s Lamp", "📦 Ben’s Tent"]
 }
+
+test "a ring that shares only a request with the one that's called off is its replacement" {
+  var club = helpers.club_with_a_request()
+  _ = club.start_ring(circle_of(club, "Lamp Tipi"), helpers.today)
+  outlook: List<Text> = [
+    "Ana’s Lamp: back to waiting.",
+    "Dev’s Tipi: back to waiting.",
+    "Ana’s request for any Tent: a new ring with Ben and Cy.",
+  ]
+
+  tab = open_club(club, "rings")
+  tab.click(each("Ana withdraws", "Dev withdraws"))
+  expect tab.texts(css(".preview li")) == outlook
+  tab.click("Record withdrawal")
+  expect tab.texts(css(".outlook li")) == outlook and tab.is_visible("1 replacement ring found")
+  expect tab.texts(css(".proposal .badge")) == ["Replacement"]
+  tab.click("Start ring for Ana, Ben and Cy")
+  expect tab.is_visible("A replacement has started")
+}

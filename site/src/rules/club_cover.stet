@@ -122,7 +122,7 @@ pub fn Club.requests_in_hand(self, proposed: [Circle]) -> Set<Request> {
   requests
 }
 
-fn Club.requests_met_by(self, circle: Circle) -> List<Request> {
+pub fn Club.requests_met_by(self, circle: Circle) -> List<Request> {
   circle.trades.filter_map(trade => @request_served(trade.member, trade.gets))
 }
 

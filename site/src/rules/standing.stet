@@ -36,13 +36,17 @@ pub fn of_items(club: Club, plan: Plan) -> Map<ItemId, Standing> {
   standings
 }
 
-// A proposal is a replacement if one of its items was last in a ring that someone withdrew from.
+// A proposal is a replacement if one of its items or requests was last in a ring that someone
+// withdrew from.
 pub fn is_replacement(club: Club, circle: Circle) -> Bool {
   ids = club.rings.keys()
-  circle.trades.any(trade => {
-    latest = ids.last_where(id => club.ring(id).circle.has_item(trade.gives))
-    latest is some(id) and club.ring(id).had_withdrawal()
+  by_item = circle.trades.filter_map(trade => {
+    ids.last_where(id => club.ring(id).circle.has_item(trade.gives))
   })
+
+  by_request = ids.last_where(id => club.serve_one_request(club.ring(id).circle, circle))
+  by_item.any(id => club.ring(id).had_withdrawal())
+    or (by_request is some(id) and club.ring(id).had_withdrawal())
 }
 
 // Returns the rings that were active before a change, and that it called off.

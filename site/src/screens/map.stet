@@ -3,6 +3,7 @@ import locale
 import extra/zoomable { Zoomable }
 import ../parts/clicks
 import ../parts/proposal_card
+import ../parts/ring_card { RequestNotice }
 import ../parts/wish_map { WishMap }
 import ../rules/circle { Circle }
 import ../rules/graph
@@ -134,6 +135,7 @@ view PossibleRing(circle: Circle) {
     <div>
       <strong>{people}</strong>
       <p>{circle.trades.map(trade => words.item_name(state.club, trade.gives)).join(" → ")}</p>
+      for trade in circle.trades { <RequestNotice trade={trade}/> }
       <p class="muted">
         if is_proposed {
           "This one is proposed."

@@ -55,6 +55,9 @@ test "the map counts each trade that a request covers once, and says what a ring
 
   tab.type("Thing to look at", "Ana’s Bike")
   expect tab.texts(css(`[aria-label="Would accept"] li`)) == ["Any Tent"]
-  expect tab.texts(css(".possible li p"))
-    == ["Bike → Dome → Guitar", "It would displace 1 proposal."]
+  expect tab.texts(css(".possible li p")) == [
+    "Bike → Dome → Guitar",
+    "Ana asked for any Tent, and hasn’t picked out Ben’s Dome.",
+    "It would displace 1 proposal.",
+  ]
 }

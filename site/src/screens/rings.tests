@@ -1,4 +1,7 @@
 import test_tabs { BrowserTab, css, open_tab }
+import ../rules/club { Listing }
+import ../rules/helpers { club_with_a_request, item_id }
+import ../tabs { open_club }
 
 with test_tabs
 
@@ -147,4 +150,23 @@ test "each ring shows the day on which it started or ended" {
   tab = open_tab("/#rings")
   expect tab.texts(css(".active header small")) == ["Started Feb 27, 2027", "Started Feb 21, 2027"]
   expect tab.texts(css(".history small")) == ["Feb 9, 2027"]
+}
+
+test "a trade that rests on a request alone says so, with the thing's note, until it's named" {
+  var club = club_with_a_request()
+  tipi = item_id(club, "Tipi")
+  club.change_item(tipi, Listing { ..club.item(tipi).listing, note: "No pegs" }, helpers.today)
+  is_named = each(false, true)
+  if is_named { club.add_wish(helpers.wish(club, "Lamp>Tipi")) }
+  notice = "Ana asked for any Tent, and hasn’t picked out Dev’s Tipi. Its note says “No pegs”"
+  notices: List<Text> = if is_named { [] } else { [notice] }
+
+  tab = open_club(club, "proposals")
+  expect tab.texts(css(".proposal .by-request")) == notices
+  tab.click("Start ring for Ana and Dev")
+  tab.click("Rings")
+  expect tab.texts(css(".active .by-request")) == notices
+  tab.click("Copy message for Ana and Dev")
+  expect (tab.copied() else "").lines().filter(line => line.contains("asked for")).join("\n")
+    == notices.join("\n")
 }
