@@ -1,6 +1,7 @@
 import test_tabs { BrowserTab, css, open_tab }
 import ./rules/helpers { circle_of, club_of }
 import ./rules/random_clubs { club_with_a_past }
+import ./tabs { restore_from, saved_in }
 
 with test_tabs
 
@@ -144,4 +145,17 @@ test "a club that an earlier release saved is read just as it was" {
   no_requests = `"requests":[],"met_requests":[],"next_id"`
   expect json.encode(earlier) == earlier_save.join("").replace(`"next_id"`, no_requests)
   expect earlier.club.can_start(circle_of(earlier.club, "Lamp Tent Guitar"))
+}
+
+test "a backup from before there were requests opens with none, and with all else as it was" {
+  tab = open_tab("/")
+  restore_from(tab, earlier_save.join(""))
+  restored = saved_in(tab)
+  expect restored.kinds().is_empty() and restored.requests.is_empty()
+  expect restored.turned_down.keys() == [helpers.wish(restored, "Bike>Tent")]
+  expect tab.texts(css(".proposal .gives .item-name")) == ["Lamp", "Tent", "Guitar"]
+  tab.click("Rings")
+  expect tab.texts(css(".history li p")) == ["Ana turned the trade down."]
+  tab.click("Wanted")
+  expect tab.texts(css("h1")) == ["0 open requests"] and tab.count(css(".wanted li")) == 0
 }

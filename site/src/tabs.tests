@@ -44,3 +44,15 @@ pub fn act_on_request(tab: BrowserTab, choice: Str) {
   tab.click("Actions for any Tent for Ana")
   tab.click(choice)
 }
+
+pub fn backup_of(tab: BrowserTab) -> Text {
+  tab.click("Club")
+  tab.click("Download a backup")
+  (tab.downloads().last() else panic("nothing was downloaded")).text()
+}
+
+pub fn restore_from(tab: BrowserTab, text: Str) {
+  tab.add_file("backup.json", "application/json", text.bytes)
+  tab.click("Club")
+  tab.type(css("input[type=file]"), "backup.json")
+}

@@ -1,20 +1,8 @@
-import test_tabs { BrowserTab, css, open_tab }
+import test_tabs { css, open_tab }
 import ../rules/helpers { club_in_a_ring }
-import ../tabs { open_club, saved_in }
+import ../tabs { backup_of, open_club, restore_from, saved_in }
 
 with test_tabs
-
-fn backup_of(tab: BrowserTab) -> Text {
-  tab.click("Club")
-  tab.click("Download a backup")
-  (tab.downloads().last() else panic("nothing was downloaded")).text()
-}
-
-fn restore_from(tab: BrowserTab, text: Str) {
-  tab.add_file("backup.json", "application/json", text.bytes)
-  tab.click("Club")
-  tab.type(css("input[type=file]"), "backup.json")
-}
 
 test "a backup carries the club to another browser" {
   office = open_tab("/#rings")

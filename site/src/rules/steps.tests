@@ -4,7 +4,9 @@ import ./club { Club, Wish, wish_for }
 import ./helpers { today }
 import ./plan
 import ./questions
-import ./random_clubs { Action, act, random_club }
+import ./random_clubs {
+  Action, RequestAction, act, act_on_requests, club_with_requests, random_club,
+}
 
 test "those who left or said no stay out of rings, and the club can always be read back" (
   seed: u64,
@@ -48,5 +50,19 @@ test "a thing that someone withdrew over isn't proposed to them, or asked about,
     for trade in (proposal.circles + asked).flat_map(circle => circle.trades) {
       expect not refused.has(wish_for(trade))
     }
+  }
+}
+
+test "whatever is done to a club with requests, it can be read back, and no met request changes" (
+  seed: u64,
+  steps: List<(Action, RequestAction, u16)>,
+) {
+  var club = club_with_requests(seed)
+  for (action, change, pick) in steps {
+    met = copy club.met_requests
+    act(edit club, action, Int(pick), today) catch _ {}
+    act_on_requests(edit club, change, Int(pick)) catch _ {}
+    expect json.try_decode<Club>(json.encode(club)) == club
+    expect met.all((item, was) => club.met_requests.get(item) == was)
   }
 }
