@@ -14,8 +14,8 @@
 /* The frame */
 body, .shell { background: var(--paper) }
 .brand { font: 700 1.2rem var(--font-heading); white-space: nowrap }
-@media (width < 62rem) { .shell > header .wide-only { display: none } }
-@media (44rem < width < 62rem) { .shell > header nav svg { display: none } }
+@media (width < 70rem) { .shell > header .wide-only { display: none } }
+@media (44rem < width < 70rem) { .shell > header nav svg { display: none } }
 main { box-sizing: border-box; width: 100%; max-width: 76rem; margin-inline: auto; padding: 1.5rem clamp(0.9rem, 3vw, 2rem) 4rem }
 main h1 { font-size: clamp(1.6rem, 4vw, 2.2rem); line-height: 1.15 }
 main h2, main h3, dialog h2 { font-family: var(--font-heading) }

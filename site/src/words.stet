@@ -51,7 +51,8 @@ pub fn request_notice(club: Club, trade: Trade) -> Text? {
 
   request = try club.request_served(trade.member, trade.gets)
   name = short_name(club, trade.member)
-  notice = "{name} asked for any {request.kind}, and hasn’t picked out {owned_item(club, trade.gets)}."
+  notice =
+    "{name} asked for any {request.kind}, and hasn’t picked out {owned_item(club, trade.gets)}."
   note = club.item(trade.gets).listing.note
   if note.is_empty() { notice } else { "{notice} Its note says “{note}”" }
 }

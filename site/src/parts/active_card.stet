@@ -65,7 +65,10 @@ pub view ActiveCard(id: RingId, ring: Ring) {
           "Cancel ring"
         </button>
       }
-      <button aria-label="Copy message for {@people}" on.click={await clipboard.copy_to_send(message(ring), "message")}>
+      <button
+        aria-label="Copy message for {@people}"
+        on.click={await clipboard.copy_to_send(message(ring), "message")}
+      >
         <Icon name={icons.copy_icon}/>
         "Copy message"
       </button>

@@ -11,10 +11,13 @@ import ../words
 
 pub view Replacements() {
   live rings = state.just_called_off.map(id => state.club.ring(id))
-  live circles = state.proposal.circles.filter(it => @rings.any(ring => state.club.clash(ring.circle, it)))
+  live circles =
+    state.proposal.circles.filter(it => @rings.any(ring => state.club.clash(ring.circle, it)))
   live has_restarted = @rings.any(ring => {
     ring.circle.trades.any(trade => state.club.ring_holding(trade.gives) is not none)
-      or state.active_rings.any(id => state.club.serve_one_request(ring.circle, state.club.ring(id).circle))
+      or state.active_rings.any(
+        id => state.club.serve_one_request(ring.circle, state.club.ring(id).circle)
+      )
   })
 
   // The withdrawal may have been recorded far down the page.
@@ -76,7 +79,8 @@ pub view Outlook(club: Club, proposal: Plan, circle: Circle) {
     }
     for trade in circle.trades {
       request = club.request_served(trade.member, trade.gets) else continue
-      other = proposal.circles.first_where(it => club.requests_met_by(it).has(request)) else continue
+      other =
+        proposal.circles.first_where(it => club.requests_met_by(it).has(request)) else continue
       if other.has_item(trade.gives) { continue }
       <li data-standing="proposed">
         "{words.request_name(club, request)}: a new ring with {others_in(club, other, trade)}."

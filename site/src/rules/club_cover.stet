@@ -73,7 +73,10 @@ pub fn Club.requested_trades(self, gets: ItemId) -> List<Wish> {
   refusers = @withdrawn_over(gets)
   var trades = List<Wish>()
   for request, listed in @requests {
-    if request.kind != kind or request.member == item.owner or refusers.has(request.member) { continue }
+    if request.kind != kind or request.member == item.owner or refusers.has(request.member) {
+      continue
+    }
+
     for gives in listed {
       wish = Wish { gives, gets }
       if not @wishes.has(wish) and not @turned_down.has(wish) { trades.push(wish) }

@@ -5,7 +5,7 @@ import ./ids { ItemId, RingId }
 import ./pictures
 
 table Thing  | label: Str          | owner: Str      | office: Str | days: Int | wants: Str {
-  bike       | "Road bike"         | "Ana Ruiz"      | "Leeds"     | 64        | "tent camera"
+  bike       | "Road bike"         | "Ana Ruiz"      | "Leeds"     | 64        | "camera"
   tent       | "Two-person tent"   | "Ben Okafor"    | "Leeds"     | 41        | "guitar"
   guitar     | "Acoustic guitar"   | "Chloe Martin"  | "Leeds"     | 23        | "bike telescope"
   espresso   | "Espresso machine"  | "Dev Patel"     | "Bristol"   | 52        | "camera"
@@ -23,10 +23,21 @@ table Thing  | label: Str          | owner: Str      | office: Str | days: Int |
   drill      | "Power drill"       | "Priya Nair"    | "Leeds"     | 26        | "mat"
   rod        | "Fishing rod"       | "Rosa Lind"     | "Glasgow"   | 33        | "keyboard tent"
   keyboard   | "Stage piano"       | "Tom Becker"    | "Leeds"     | 9         | "headphones"
-  reader     | "E-reader"          | "Hana Sato"     | "Bristol"   | 70        | "lamp"
+  reader     | "E-reader"          | "Hana Sato"     | "Bristol"   | 70        | ""
   lamp       | "Desk lamp"         | "Ivan Petrov"   | "Bristol"   | 58        | "backpack"
   backpack   | "Hiking backpack"   | "Gus Lindqvist" | "Glasgow"   | 49        | "reader"
+  pop_up     | "Pop-up tent"       | "Tom Becker"    | "Leeds"     | 3         | ""
 }
+
+table kind(thing: Thing) -> Str {
+  :tent or :pop_up => "Tent"
+  :bike            => "Bike"
+  :lamp            => "Lamp"
+  else             => ""
+}
+
+// Each of these is offered for any thing of a kind. Nobody has a kayak, and a lamp has been found.
+const requests: List<(Thing, Text)> = [(:bike, "Tent"), (:telescope, "Kayak"), (:reader, "Lamp")]
 
 table note(thing: Thing) -> Str {
   :bike     => "54 cm frame, new tires"
@@ -52,6 +63,11 @@ fn build(today: Date) -> Club {
     }
   }
 
+  for (thing, wanted) in requests {
+    id = ids[Int(thing)]
+    club.add_request(club.item(id).owner, wanted, Set.of([id]))
+  }
+
   done = start(edit club, ids, [:reader, :lamp, :backpack], days_before(today, 27))
   advance(edit club, done, 3, 3, days_before(today, 20))
   under_way = start(edit club, ids, [:mat, :chess, :drill], days_before(today, 8))
@@ -71,6 +87,7 @@ fn add_thing(edit club: Club, thing: Thing, today: Date) -> ItemId {
     offered_on: days_before(today, thing.days),
     note: note(thing),
     is_bulky: thing is :bike | :plant,
+    kind: some(kind(thing)),
   }
 
   club.add_item(owner, listing, today)

@@ -18,7 +18,11 @@ pub fn of(club: Club, id: ItemId) -> Links {
 
 // Returns the kinds for which an open request lists this item.
 pub fn kinds_accepted(club: Club, id: ItemId) -> List<Text> {
-  club.requests.filter_map((request, gives) => if gives.has(id) { some(request.kind) } else { none })
+  club.requests.filter_map((request, gives) => if gives.has(id) {
+    some(request.kind)
+  } else {
+    none
+  })
 }
 
 fn is_around(club: Club, id: ItemId) -> Bool {

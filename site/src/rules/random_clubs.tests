@@ -107,13 +107,20 @@ pub fn club_with_requests(seed: u64) -> Club {
   items = 7 + rng.below(6)
   var club = random_club(seed, 3 + rng.below(4), items, items * (1 + rng.below(2)))
   for change in [RequestAction.set_kind, :add] {
-    for _ in 0..items { act_on_requests(edit club, change, rng.below(10_000)) catch _ {} }
+    for _ in 0..items {
+      act_on_requests(edit club, change, rng.below(10_000)) catch _ {}
+    }
   }
 
   progress: List<Action> = [:start_one, :start_one, :agree, :hand_over, :decline]
   actions = Action.all.filter(action => action is not :start) + progress + progress
   for step in 0..rng.below(25) {
-    act(edit club, actions[rng.below(actions.size)], rng.below(1000), days_ago(-step / 4)) catch _ {}
+    act(
+      edit club,
+      actions[rng.below(actions.size)],
+      rng.below(1000),
+      days_ago(-step / 4),
+    ) catch _ {}
     change = RequestAction.all[rng.below(RequestAction.all.size)]
     act_on_requests(edit club, change, rng.below(10_000)) catch _ {}
   }
@@ -130,7 +137,8 @@ pub fn act_on_requests(edit club: Club, action: RequestAction, pick: Size) {
   gives = Set.of(club.items_of(owner).filter(id => id == item or (pick / 100 + Int(id)) % 3 != 0))
   request = club.requests.keys().first_where(it => it.member == owner)
   match action {
-    :set_kind => club.change_item(item, Listing { ..club.item(item).listing, kind: some(kind) }, today)
+    :set_kind =>
+      club.change_item(item, Listing { ..club.item(item).listing, kind: some(kind) }, today)
     :add => club.add_request(owner, kind, gives)
     :change => if request is some(was) { club.change_request(was, kind, gives) }
     :remove => if request is some(was) { club.remove_request(was) }

@@ -6,8 +6,8 @@ with test_tabs
 
 test "the map has a node for each thing on offer, and an arrow for each of their wishes" {
   tab = open_tab("/#map")
-  expect tab.texts(css("h1")) == ["25 wishes on the map"]
-  expect tab.count(css(".node")) == 18 and tab.count(css(".wish")) == 25
+  expect tab.texts(css("h1")) == ["26 wishes on the map"]
+  expect tab.count(css(".node")) == 19 and tab.count(css(".wish")) == 26
   expect tab.count(css(".wish[data-standing=proposed]")) == 9
   expect tab.count(css(".wish[data-standing=in_ring]")) == 6
 }
@@ -31,15 +31,15 @@ fn are_near(head: BoundingBox, node: BoundingBox) -> Bool {
 test "a chosen thing lists its wishes and its rings, and another ring can be started instead" {
   tab = open_tab("/#map")
   tab.click(role(:button, "Ana’s Road bike"))
-  expect tab.count(css(".wish.lit")) == 3
-  expect tab.texts(css(`[aria-label="Would accept"] li`))
-    == ["⛺ Ben’s Two-person tent", "📷 Elin’s Film camera"]
+  expect tab.count(css(".wish.lit")) == 4
+  expect tab.texts(css(`[aria-label="Would accept"] li`)) == ["Any Tent", "📷 Elin’s Film camera"]
   expect tab.texts(css(`[aria-label="Others would give"] li`)) == ["🎸 Chloe’s Acoustic guitar"]
   expect tab.texts(css(".possible li p")) == [
-    "Road bike → Two-person tent → Acoustic guitar",
-    "This one is proposed.",
     "Road bike → Film camera → Acoustic guitar",
     "It would displace 2 proposals.",
+    "Road bike → Two-person tent → Acoustic guitar",
+    "Ana asked for any Tent, and hasn’t picked out Ben’s Two-person tent. Its note says “Used for three weekends”",
+    "This one is proposed.",
   ]
 
   tab.click("Start ring for Ana, Elin and Chloe")

@@ -17,9 +17,9 @@ fn pick(tab: BrowserTab, field: Str, typed: Str) {
 
 test "a row shows a thing's wishes, how many people want it, and where it stands" {
   tab = open_tab("/#things")
-  expect tab.texts(css("h1")) == ["18 things on offer"]
+  expect tab.texts(css("h1")) == ["19 things on offer"]
   expect row(tab, "Road bike")
-    == ["Road bike", "⛺ Ben’s Two-person tent", "📷 Elin’s Film camera", "Ring proposed"]
+    == ["Road bike", "Any Tent", "📷 Elin’s Film camera", "Ring proposed"]
   expect row(tab, "Roller") == ["Roller skates", "💿 Kofi’s Record player", "In a ring"]
   expect tab.texts(css("tbody td"))[3] == "2"
   expect row(tab, "Desk lamp") == ["Desk lamp", "Swapped"]
