@@ -9,12 +9,25 @@ import ../words
 const node_radius = 22.0
 const max_level_labels = 22  // With more items than this, labels have to fan out to fit.
 
+// A few requests can cover more trades than a browser can draw quickly, or than anyone could read.
+const max_request_arrows = 2000
+
+pub live is_crowded = state.trades.count(wish => not state.club.wishes.has(wish)) > max_request_arrows
+
 pub view WishMap(selected: ItemId?, on.select: ItemId) {
   live items = items_by_ring()
   live radius = max(225.0, 9.5 * F64(@items.size))
   live turns =
     Map.of(List.filled_by(@items.size, i => i), i => (@items[i], F64(i) / F64(@items.size)))
   live ring_wishes = wishes_in_rings()
+  live arrows = state.trades.filter(wish => {
+    not @is_crowded
+      or selected == wish.gives
+      or selected == wish.gets
+      or @ring_wishes.has(wish)
+      or state.club.wishes.has(wish)
+  })
+
   live is_fanned = @items.size > max_level_labels
 
   half_width = @radius + 170.0
@@ -25,7 +38,7 @@ pub view WishMap(selected: ItemId?, on.select: ItemId) {
     class.has-selection={selected is not none}
     viewBox="{-half_width} {-half_height} {2.0 * half_width} {2.0 * half_height}"
   >
-    for wish in state.trades key wish {
+    for wish in @arrows key wish {
       from = @turns.get(wish.gives) else continue
       to = @turns.get(wish.gets) else continue
       <Arrow

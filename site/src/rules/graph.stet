@@ -39,12 +39,11 @@ fn positions_of<K: Key + Copy>(keys: [K]) -> Map<K, Size> {
 // Returns up to `limit` loops that begin at `start`, shortest first. They skip the nodes before
 // `lowest`, so a caller that passes each start as `lowest` too sees each loop once.
 pub fn Graph.loops_from(self, start: Size, lowest: Size, limit: Size) -> List<List<Size>> {
-  closers = Set.of(@nodes[start].wanted_by)
+  distances = @distances_to(@nodes[start].wanted_by, lowest)
   var loops = List<List<Size>>()
   for size in 2..=max_people {
-    if closers.is_empty() { break }
-    @visit_paths(start, size, lowest, path => {
-      if loops.size < limit and closers.has(path[size - 1]) { loops.push(path) }
+    @visit_paths(start, size, distances, path => {
+      if loops.size < limit { loops.push(path) }
       loops.size < limit
     })
   }
@@ -52,27 +51,52 @@ pub fn Graph.loops_from(self, start: Size, lowest: Size, limit: Size) -> List<Li
   loops
 }
 
-// Follows wishes from `start`, and visits each path that has `size` items with different owners.
-// It stops when `visit` returns false.
-pub fn Graph.visit_paths(self, start: Size, size: Size, lowest: Size, visit: fn([Size]) -> Bool) {
+// Returns how many wishes it takes to get from each node to one of `ends`, without the nodes before
+// `lowest`. It's `max_people` for a node that's too far off to be of use.
+pub fn Graph.distances_to(self, ends: [Size], lowest: Size) -> List<Size> {
+  var distances = List<Size>.filled(@nodes.size, max_people), reached: List<Size> = ends
+  for distance in 0..max_people - 1 {
+    var further = List<Size>()
+    for node in reached {
+      if node < lowest or distances[node] <= distance { continue }
+      distances[node] = distance
+      if distance < max_people - 2 { further.extend(@nodes[node].wanted_by) }
+    }
+
+    reached = further
+  }
+
+  distances
+}
+
+// Follows wishes from `start`, and visits each path that has `size` items with different owners,
+// and that ends at a distance of 0. It stops when `visit` returns false.
+pub fn Graph.visit_paths(
+  self,
+  start: Size,
+  size: Size,
+  distances: [Size],
+  visit: fn([Size]) -> Bool,
+) {
   var path: List<Size> = [start]
-  _ = @extend(edit path, size, lowest, visit)
+  _ = @extend(edit path, size, distances, visit)
 }
 
 fn Graph.extend(
   self,
   edit path: List<Size>,
   size: Size,
-  lowest: Size,
+  distances: [Size],
   visit: fn([Size]) -> Bool,
 ) -> Bool {
   if path.size == size { return visit(path) }
 
   last = path[path.size - 1]
   for next in @nodes[last].wants {
-    if next < lowest or path.any(node => @nodes[node].person == @nodes[next].person) { continue }
+    if path.size + distances[next] >= size { continue }
+    if path.any(node => @nodes[node].person == @nodes[next].person) { continue }
     path.push(next)
-    goes_on = @extend(edit path, size, lowest, visit)
+    goes_on = @extend(edit path, size, distances, visit)
     _ = path.pop()
     if not goes_on { return false }
   }

@@ -1,5 +1,5 @@
 // The set of rings that the page proposes.
-import ./circle { Circle }
+import ./circle { Circle, max_people }
 import ./club { Club, is_second }
 import ./graph { Graph }
 import ./ids { ItemId, MemberId }
@@ -36,9 +36,13 @@ pub fn propose(club: Club, steps: Int = max_steps) -> Plan {
 
   (preferred, is_best) = search(club, steps)
   var plan = Plan { circles: keep_compatible(club, preferred), is_best }
+  var shortest: Size = 2
   loop {
+    invariant 2 <= shortest <= max_people and sweep.none_shorter(club, plan.circles, shortest)
+
     // This only finds a ring if there were too many for the search to list.
-    missed = sweep.find_missed(club, plan.circles) else return plan
+    missed = sweep.find_missed(club, plan.circles, shortest: shortest) else return plan
+    shortest = missed.size()
     plan.circles.push(missed)
     plan.is_best = false
   }

@@ -41,14 +41,22 @@ fn best_question(
   unserved: Set<MemberId>,
   in_hand: Set<Request>,
 ) -> Question? {
+  nodes = List<Size>.filled_by(graph.nodes.size, node => node)
+  is_unserved = graph.nodes.map(node => unserved.has(club.item(node.item).owner))
+
+  // A path from one of this person's items has to end with someone who could be asked about it.
+  starts = nodes.filter(node => graph.nodes[node].person == person).map(start => {
+    ends = nodes.filter(end => is_open(club, closing_wish(graph, start, end), in_hand))
+    (start, graph.distances_to(ends, 0))
+  })
+
   var best: Question? = none, most_helped = 0
   for size in 2..=max_people {
-    for start, node in graph.nodes {
-      if node.person != person { continue }
-      graph.visit_paths(start, size, 0, path => {
-        wish = Wish { gives: graph.nodes[path[size - 1]].item, gets: node.item }
-        helped = path.count(each => unserved.has(club.item(graph.nodes[each].item).owner))
-        if helped > most_helped and is_open(club, wish, in_hand) {
+    for (start, distances) in starts {
+      graph.visit_paths(start, size, distances, path => {
+        helped = path.count(node => is_unserved[node])
+        if helped > most_helped {
+          wish = closing_wish(graph, start, path[size - 1])
           (best, most_helped) = (Question { wish, circle: graph.circle(club, path) }, helped)
         }
 
@@ -58,6 +66,10 @@ fn best_question(
   }
 
   best
+}
+
+fn closing_wish(graph: Graph, start: Size, end: Size) -> Wish {
+  Wish { gives: graph.nodes[end].item, gets: graph.nodes[start].item }
 }
 
 fn is_open(club: Club, wish: Wish, in_hand: Set<Request>) -> Bool {

@@ -7,16 +7,25 @@ import ./ids { ItemId }
 // What would be accepted for each item.
 type Wants = Map<ItemId, List<ItemId>>
 
-// Returns a ring that can be started beside these, if there is one. Shorter rings are tried first.
-pub fn find_missed(club: Club, chosen: [Circle]) -> Circle? {
-  claim if result is some(circle) { fits(club, chosen, circle) }
+// The items from which one wish, or two, would lead back to the start of a ring. Requests can make
+// millions of paths, and these tell which aren't worth following.
+data Home { one_away: Set<ItemId>, two_away: Set<ItemId> }
+
+// Returns a ring that can be started beside these, if there is one. Shorter rings are tried first,
+// from `shortest` up.
+pub fn find_missed(club: Club, chosen: [Circle], shortest: Size = 2) -> Circle? {
+  proved require 2 <= shortest <= max_people and none_shorter(club, chosen, shortest)
+  claim if result is some(circle) {
+    fits(club, chosen, circle) and none_shorter(club, chosen, circle.trades.size)
+  }
+
   claim if result is none {
     every circle: Circle { not fits(club, chosen, circle) }
   }
 
   wants = spare_wants(club, chosen)
-  for size in 2..max_people + 1 {
-    invariant every circle: Circle { circle.trades.size >= size or not fits(club, chosen, circle) }
+  for size in shortest..max_people + 1 {
+    invariant none_shorter(club, chosen, size)
 
     if find_of_size(club, chosen, wants, size) is some(circle) { return circle }
   }
@@ -26,6 +35,10 @@ pub fn find_missed(club: Club, chosen: [Circle]) -> Circle? {
 
 pub fn fits(club: Club, chosen: [Circle], circle: Circle) -> Bool {
   not chosen.any(other => club.clash(circle, other)) and club.can_start(circle)
+}
+
+pub spec fn none_shorter(club: Club, chosen: [Circle], size: Int) -> Bool {
+  every circle: Circle { circle.trades.size >= size or not fits(club, chosen, circle) }
 }
 
 spec fn lists(wants: Wants, gives: ItemId, gets: ItemId) -> Bool {
@@ -103,11 +116,12 @@ fn is_taken(club: Club, chosen: [Circle], id: ItemId) -> Bool {
 
 fn find_of_size(club: Club, chosen: [Circle], wants: Wants, size: Size) -> Circle? {
   proved require lists_all(club, chosen, wants) and 2 <= size <= max_people
-  claim if result is some(circle) { fits(club, chosen, circle) }
+  claim if result is some(circle) { circle.trades.size == size and fits(club, chosen, circle) }
   claim if result is none {
     every circle: Circle { circle.trades.size != size or not fits(club, chosen, circle) }
   }
 
+  wanted_by = reversed(wants)
   for start, _ in wants {
     invariant every circle: Circle {
       if circle.trades.size == size and fits(club, chosen, circle) {
@@ -115,16 +129,64 @@ fn find_of_size(club: Club, chosen: [Circle], wants: Wants, size: Size) -> Circl
       }
     }
 
-    if complete(club, chosen, wants, [start], size) is some(circle) { return circle }
+    one_away = leading_to(wanted_by, Set.of([start]))
+    home = Home { two_away: leading_to(wanted_by, one_away), one_away }
+    if complete(club, chosen, wants, home, [start], size) is some(circle) { return circle }
   }
 
   none
 }
 
+fn reversed(wants: Wants) -> Wants {
+  claim every gives: ItemId {
+    every gets: ItemId {
+      if lists(wants, gives, gets) { lists(result, gets, gives) }
+    }
+  }
+
+  var wanted_by = Map<ItemId, List<ItemId>>()
+  for gives, wanted in wants {
+    for gets in wanted { wanted_by.get_or_insert(gets, []).push(gives) }
+  }
+
+  wanted_by
+}
+
+fn leading_to(wanted_by: Wants, goals: Set<ItemId>) -> Set<ItemId> {
+  claim every goal in goals {
+    every id: ItemId {
+      if lists(wanted_by, goal, id) { result.has(id) }
+    }
+  }
+
+  var found = Set<ItemId>()
+  for goal in goals { found.extend(wanted_by.get(goal) else continue) }
+  found
+}
+
+spec fn leads_to(wants: Wants, home: Home, start: ItemId) -> Bool {
+  every gives: ItemId {
+    every gets: ItemId {
+      if lists(wants, gives, gets) {
+        (gets != start or home.one_away.has(gives))
+          and (not home.one_away.has(gets) or home.two_away.has(gives))
+      }
+    }
+  }
+}
+
 // Returns a ring of this size that begins with these items.
-fn complete(club: Club, chosen: [Circle], wants: Wants, path: [ItemId], size: Size) -> Circle? {
+fn complete(
+  club: Club,
+  chosen: [Circle],
+  wants: Wants,
+  home: Home,
+  path: [ItemId],
+  size: Size,
+) -> Circle? {
   proved require lists_all(club, chosen, wants) and 1 <= path.size <= size <= max_people
-  claim if result is some(circle) { fits(club, chosen, circle) }
+  proved require leads_to(wants, home, path[0])
+  claim if result is some(circle) { circle.trades.size == size and fits(club, chosen, circle) }
   claim if result is none {
     every circle: Circle {
       if circle.trades.size == size and begins_with(circle, path) { not fits(club, chosen, circle) }
@@ -145,7 +207,9 @@ fn complete(club: Club, chosen: [Circle], wants: Wants, path: [ItemId], size: Si
       }
     }
 
-    if complete(club, chosen, wants, path + [next], size) is some(circle) { return circle }
+    if path.size + 1 == size and not home.one_away.has(next) { continue }
+    if path.size + 2 == size and not home.two_away.has(next) { continue }
+    if complete(club, chosen, wants, home, path + [next], size) is some(circle) { return circle }
   }
 
   none

@@ -51,6 +51,11 @@ pub view MapScreen() {
           <li data-standing="in_ring">"In a ring under way"</li>
           <li>"Other wishes"</li>
         </ul>
+        if wish_map.is_crowded {
+          <p class="muted">
+            "Requests cover too many trades to draw at once. Choose a thing to see all of its arrows."
+          </p>
+        }
       </section>
       <aside aria-live="polite">
         if @selected is some(id) {

@@ -1,5 +1,6 @@
 import test_tabs { BoundingBox, css, open_tab, role }
-import ../rules/helpers { club_with_a_request }
+import ../rules/helpers { club_with_a_request, item_id, member_id, set_kind }
+import ../rules/random_clubs { random_club }
 import ../tabs { open_club }
 
 with test_tabs
@@ -60,4 +61,19 @@ test "the map counts each trade that a request covers once, and says what a ring
     "Ana asked for any Tent, and hasn’t picked out Ben’s Dome.",
     "It would displace 1 proposal.",
   ]
+}
+
+test "where requests cover thousands of trades, all are counted, and a chosen thing's are drawn" {
+  var club = random_club(1, 46, 46, 0)
+  for n in 0..46 {
+    set_kind(edit club, "Item {n}", "Tent")
+    club.add_request(member_id(club, "Member {n}"), "Tent", Set.of([item_id(club, "Item {n}")]))
+  }
+
+  tab = open_club(club, "map")
+  expect tab.texts(css("h1")) == ["2,070 wishes on the map"]
+    and tab.has_text(css("main"), "too many")
+  expect tab.count(css(".wish")) == tab.count(css(".wish[data-standing=proposed]"))
+  tab.type("Thing to look at", "Member 7’s Item 7")
+  expect tab.count(css(".wish.lit")) == 90
 }
