@@ -12,7 +12,8 @@ const max_level_labels = 22  // With more items than this, labels have to fan ou
 // A few requests can cover more trades than a browser can draw quickly, or than anyone could read.
 const max_request_arrows = 2000
 
-pub live is_crowded = state.trades.count(wish => not state.club.wishes.has(wish)) > max_request_arrows
+pub live is_crowded =
+  state.trades.count(wish => not state.club.wishes.has(wish)) > max_request_arrows
 
 pub view WishMap(selected: ItemId?, on.select: ItemId) {
   live items = items_by_ring()

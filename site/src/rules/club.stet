@@ -80,7 +80,11 @@ pub type Club {
     if ring.is_active() {
       every other_id, other in @rings {
         if id != other_id and other.is_active() {
-          names_any_second(ring.circle, other.circle, @items, @wishes)
+          every mine in ring.circle.trades {
+            every theirs in other.circle.trades {
+              if are_alike(mine, theirs, @items) { @wishes.has(wish_for(mine)) }
+            }
+          }
         }
       }
     }
@@ -148,7 +152,7 @@ pub type Club {
   claim every method except [add_wish, remove_wish, turn_down, decline] {
     identical(@wishes, old @wishes) and identical(@turned_down, old @turned_down)
   }
-  // Only these can touch a request, and one that has been met stays as it is.
+  // Only these can touch a request.
   claim every method except [add_request, change_request, remove_request, set_handed_over] {
     identical(@requests, old @requests)
   }

@@ -173,3 +173,29 @@ spec fn rests_on(club: Club, request: Request, gives: ItemId) -> Bool {
     }
   }
 }
+
+spec fn keeps_kinds_in_rings(
+  rings: Map<RingId, Ring>,
+  was: Map<ItemId, Item>,
+  now: Map<ItemId, Item>,
+) -> Bool {
+  every _, ring in rings {
+    if ring.holds_items() {
+      every trade in ring.circle.trades {
+        request_for(trade.member, trade.gets, now) == request_for(trade.member, trade.gets, was)
+      }
+    }
+  }
+}
+
+proof fn gets_what_is_given(club: Club) {
+  claim every _, ring in club.rings {
+    every trade in ring.circle.trades {
+      club.items.has(trade.gets) and (not ring.holds_items() or is_held(club, trade.gets))
+    }
+  }
+
+  prove every _, ring in club.rings {
+    every trade in ring.circle.trades { ring.circle.has_item(trade.gets) }
+  }
+}

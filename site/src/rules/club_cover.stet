@@ -21,13 +21,6 @@ fn was_requested(trade: Trade, items: Map<ItemId, Item>, met: Map<ItemId, MetReq
   request_for(trade.member, trade.gets, items) == was.request and was.gives.has(trade.gives)
 }
 
-// Whoever gets an item of one kind in both of these circles has a wish for the one in the first.
-fn names_any_second(a: Circle, b: Circle, items: Map<ItemId, Item>, wishes: Set<Wish>) -> Bool {
-  a.trades.all(mine => {
-    not b.trades.any(theirs => are_alike(mine, theirs, items)) or wishes.has(wish_for(mine))
-  })
-}
-
 // Whether two trades bring one person the same kind of item.
 fn are_alike(a: Trade, b: Trade, items: Map<ItemId, Item>) -> Bool {
   a.member == b.member
@@ -47,7 +40,7 @@ pub fn Club.covers(self, wish: Wish) -> Bool {
 
   member = (@items.get(wish.gives) else return false).owner
   is_requested(Trade { member, gives: wish.gives, gets: wish.gets }, @items, @requests)
-    and @item(wish.gets).owner != member
+    and @items.get(wish.gets)?.owner != member
     and not @turned_down.has(wish)
     and not @withdrawn_over(wish.gets).has(member)
 }
@@ -57,13 +50,25 @@ pub fn Club.accepts(self, wish: Wish) -> Bool { @wishes.has(wish) or @covers(wis
 
 // Returns the wishes, and then the other trades that requests cover.
 pub fn Club.accepted_trades(self) -> List<Wish> {
-  claim every wish: Wish { result.has(wish) == @accepts(wish) }
+  claim every wish: Wish {
+    result.has(wish) == (@wishes.has(wish) or is_covered(self, wish))
+  }
 
-  @wishes.keys() + @items.keys().flat_map(gets => @requested_trades(gets))
+  var trades = @wishes.keys()
+  for gets, _ in @items {
+    invariant every wish: Wish {
+      trades.has(wish)
+        == (@wishes.has(wish) or (is_covered(self, wish) and not _rest.has(wish.gets)))
+    }
+
+    trades.append(@requested_trades(gets))
+  }
+
+  trades
 }
 
 // Returns the trades for this item that rest on a request alone.
-pub fn Club.requested_trades(self, gets: ItemId) -> List<Wish> {
+fn Club.requested_trades(self, gets: ItemId) -> List<Wish> {
   claim every wish: Wish {
     result.has(wish) == (wish.gets == gets and is_covered(self, wish) and not @wishes.has(wish))
   }
@@ -73,17 +78,34 @@ pub fn Club.requested_trades(self, gets: ItemId) -> List<Wish> {
   refusers = @withdrawn_over(gets)
   var trades = List<Wish>()
   for request, listed in @requests {
-    if request.kind != kind or request.member == item.owner or refusers.has(request.member) {
-      continue
+    invariant every wish: Wish {
+      trades.has(wish)
+        == (wish.gets == gets
+          and is_covered(self, wish)
+          and not @wishes.has(wish)
+          and not _rest.has(Request { member: @items[wish.gives].owner, kind }))
     }
 
-    for gives in listed {
-      wish = Wish { gives, gets }
-      if not @wishes.has(wish) and not @turned_down.has(wish) { trades.push(wish) }
+    if request.kind == kind and request.member != item.owner and not refusers.has(request.member) {
+      trades.append(@unanswered(listed, gets))
     }
   }
 
   trades
+}
+
+// Returns the trades of these items for another that are neither a wish nor a no.
+fn Club.unanswered(self, listed: Set<ItemId>, gets: ItemId) -> List<Wish> {
+  claim every wish: Wish {
+    result.has(wish)
+      == (wish.gets == gets
+        and listed.has(wish.gives)
+        and not @wishes.has(wish)
+        and not @turned_down.has(wish))
+  }
+
+  trades = listed.keys().map(gives => Wish { gives, gets })
+  trades.filter(wish => not @wishes.has(wish) and not @turned_down.has(wish))
 }
 
 // Returns the members who have withdrawn from a ring because they no longer wanted this item.
@@ -116,6 +138,13 @@ pub fn Club.clash(self, a: Circle, b: Circle) -> Bool { a.overlaps(b) or @serve_
 
 // Returns the open requests that an active ring or one of these proposals would meet.
 pub fn Club.requests_in_hand(self, proposed: [Circle]) -> Set<Request> {
+  claim every request: Request {
+    result.has(request)
+      == (@requests.has(request)
+        and ((any _, ring in @rings { ring.is_active() and brings(self, ring.circle, request) })
+          or any circle in proposed { brings(self, circle, request) }))
+  }
+
   var requests = Set<Request>()
   for _, ring in @rings {
     if ring.is_active() { requests.extend(@requests_met_by(ring.circle)) }
@@ -126,6 +155,10 @@ pub fn Club.requests_in_hand(self, proposed: [Circle]) -> Set<Request> {
 }
 
 pub fn Club.requests_met_by(self, circle: Circle) -> List<Request> {
+  claim every request: Request {
+    result.has(request) == (@requests.has(request) and brings(self, circle, request))
+  }
+
   circle.trades.filter_map(trade => @request_served(trade.member, trade.gets))
 }
 

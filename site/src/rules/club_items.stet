@@ -6,8 +6,10 @@ pub fn Club.add_item(edit self, owner: MemberId, listing: Listing, today: Date) 
   member = @members.get(owner) else fail Refusal.not_found
   if member.has_left { fail Refusal.member_has_left }
 
+  proof gets_what_is_given(self)
   id = ItemId(@take_id())
   @items[id] = Item { owner, listing: tidied }
+  prove keeps_kinds_in_rings(@rings, old @items, @items)
   id
 }
 
@@ -39,7 +41,10 @@ pub fn Club.change_item(edit self, id: ItemId, listing: Listing, today: Date) {
     fail if @is_swapped(id) { Refusal.kind_swapped } else { Refusal.kind_in_ring }
   }
 
+  prove tidied.kind == was.kind or not is_held(self, id)
+  proof gets_what_is_given(self)
   @items[id].listing = tidied
+  prove keeps_kinds_in_rings(@rings, old @items, @items)
 }
 
 // Everyone in a completed ring has agreed, so this is also true of an item that has been swapped.

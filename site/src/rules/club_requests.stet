@@ -40,7 +40,20 @@ pub fn Club.change_request(edit self, was: Request, kind: Str, gives: Set<ItemId
   if not @requests.has(was) { fail Refusal.not_found }
   request = @tidy_request(was.member, kind, gives)
   if request != was and @requests.has(request) { fail Refusal.request_taken }
-  if @is_needed(was, id => request == was and gives.has(id)) { fail Refusal.request_in_ring }
+  committed = @items_committed(was)
+  if committed.any(id => request != was or not gives.has(id)) { fail Refusal.request_in_ring }
+  prove every _, ring in @rings {
+    every trade in ring.circle.trades {
+      if ring.is_active()
+          and not @wishes.has(wish_for(trade))
+          and request_for(trade.member, trade.gets, @items) == was {
+        rests_on(self, was, trade.gives)
+          and committed.has(trade.gives)
+          and request == was
+          and gives.has(trade.gives)
+      }
+    }
+  }
 
   if request != was { @requests.swap_remove(was) }
   @requests[request] = gives
@@ -56,17 +69,34 @@ pub fn Club.remove_request(edit self, request: Request) {
   }
 
   if not @requests.has(request) { fail Refusal.not_found }
-  if @is_needed(request, _ => false) { fail Refusal.request_in_ring }
+  if not @items_committed(request).is_empty() { fail Refusal.request_in_ring }
   @requests.swap_remove(request)
 }
 
-// Whether an active ring rests on this request alone, for an item that wouldn't be listed any more.
-fn Club.is_needed(self, request: Request, stays_listed: pure fn(ItemId) -> Bool) -> Bool {
+// Returns the items that a request's member is giving in active rings that rest on it alone.
+fn Club.items_committed(self, request: Request) -> List<ItemId> {
+  claim every id: ItemId { result.has(id) == rests_on(self, request, id) }
+
+  var committed = List<ItemId>()
+  for id, _ in @items {
+    invariant every done: ItemId {
+      committed.has(done) == (rests_on(self, request, done) and not _rest.has(done))
+    }
+
+    if @is_committed(request, id) { committed.push(id) }
+  }
+
+  committed
+}
+
+fn Club.is_committed(self, request: Request, id: ItemId) -> Bool {
+  claim result == rests_on(self, request, id)
+
   @rings.any((_, ring) => {
     ring.is_active() and ring.circle.trades.any(trade => {
-      request_for(trade.member, trade.gets, @items) == request
+      trade.gives == id
+        and request_for(trade.member, trade.gets, @items) == request
         and not @wishes.has(wish_for(trade))
-        and not stays_listed(trade.gives)
     })
   })
 }

@@ -96,6 +96,30 @@ pub fn Club.start_ring(edit self, circle: Circle, today: Date) -> RingId {
 
   if not @can_start(circle) { fail Refusal.ring_unavailable }
 
+  // If someone would get a second item of a kind, they have no open request that either could rest
+  // on.
+  prove every _, ring in @rings {
+    every theirs in ring.circle.trades {
+      every mine in circle.trades {
+        if ring.is_active() and are_alike(mine, theirs, @items) {
+          not is_second(self, mine, theirs)
+            and not is_requested(mine, @items, @requests)
+            and not is_requested(theirs, @items, @requests)
+            and @wishes.has(wish_for(mine))
+            and @wishes.has(wish_for(theirs))
+        }
+      }
+    }
+  }
+
+  prove every request, _ in @requests {
+    every _, ring in @rings {
+      not (ring.is_active()
+        and brings(self, ring.circle, request)
+        and brings(self, circle, request))
+    }
+  }
+
   id = RingId(@take_id())
   @rings[id] = Ring(circle, today)
   id
@@ -138,6 +162,18 @@ pub fn Club.set_handed_over(
     }
   }
 
+  // No other ring rests on a request that this one would meet.
+  prove every other_id, other in @rings {
+    if other_id != id and other.is_active() and @rings.get(id) is some(this) and this.is_active() {
+      every theirs in other.circle.trades {
+        @wishes.has(wish_for(theirs)) or every mine in this.circle.trades {
+          request_for(mine.member, mine.gets, @items)
+            != request_for(theirs.member, theirs.gets, @items)
+        }
+      }
+    }
+  }
+
   edit ring = @rings.get(id) else fail Refusal.not_found
   ring.set_handed_over(member, is_handed_over, today)
   if ring.stage is :completed(_) {
@@ -151,11 +187,45 @@ fn meet(
   edit requests: Map<Request, Set<ItemId>>,
   edit met: Map<ItemId, MetRequest>,
 ) {
-  for trade in circle.trades {
+  claim has_met(circle.trades, items, old requests, requests, old met, met)
+
+  for at, trade in circle.trades {
+    invariant has_met(circle.trades[..at], items, old requests, requests, old met, met)
+
     request = request_for(trade.member, trade.gets, items) else continue
     gives = requests.swap_remove(request) else continue
     met[trade.gets] = MetRequest { request, gives }
   }
+}
+
+// The open requests that these trades answer have moved to the met ones, and nothing else has
+// changed.
+spec fn has_met(
+  trades: [Trade],
+  items: Map<ItemId, Item>,
+  was_open: Map<Request, Set<ItemId>>,
+  open: Map<Request, Set<ItemId>>,
+  was_met: Map<ItemId, MetRequest>,
+  met: Map<ItemId, MetRequest>,
+) -> Bool {
+  (every request: Request {
+    if any trade in trades { request_for(trade.member, trade.gets, items) == request } {
+      not open.has(request)
+    } else {
+      identical(open.get(request), was_open.get(request))
+    }
+  })
+    and (every trade in trades {
+      if request_for(trade.member, trade.gets, items) is some(request)
+          and was_open.get(request) is some(gives) {
+        identical(met.get(trade.gets), some(MetRequest { request, gives }))
+      } else {
+        identical(met.get(trade.gets), was_met.get(trade.gets))
+      }
+    })
+    and every id: ItemId {
+      (any trade in trades { trade.gets == id }) or identical(met.get(id), was_met.get(id))
+    }
 }
 
 spec fn brings(club: Club, circle: Circle, request: Request) -> Bool {

@@ -62,6 +62,14 @@ fn spare_wants(club: Club, chosen: [Circle]) -> Wants {
 
   spare = spare_items(club, chosen)
   (trades, in_hand) = (club.accepted_trades(), club.requests_in_hand(chosen))
+  prove every circle: Circle {
+    if fits(club, chosen, circle) {
+      every trade in circle.trades {
+        trades.has(wish_for(trade)) and club.allows(wish_for(trade), in_hand)
+      }
+    }
+  }
+
   var wants = Map<ItemId, List<ItemId>>()
   for at, wish in trades {
     invariant every done in trades[..at] {
@@ -146,7 +154,24 @@ fn reversed(wants: Wants) -> Wants {
 
   var wanted_by = Map<ItemId, List<ItemId>>()
   for gives, wanted in wants {
-    for gets in wanted { wanted_by.get_or_insert(gets, []).push(gives) }
+    invariant every from: ItemId {
+      every to: ItemId {
+        if lists(wants, from, to) and not _rest.has(from) { lists(wanted_by, to, from) }
+      }
+    }
+
+    spec before = wanted_by
+    for at, gets in wanted {
+      invariant every from: ItemId {
+        every to: ItemId {
+          if lists(before, to, from) { lists(wanted_by, to, from) }
+        }
+      }
+
+      invariant every to in wanted[..at] { lists(wanted_by, to, gives) }
+
+      wanted_by.get_or_insert(gets, []).push(gives)
+    }
   }
 
   wanted_by
