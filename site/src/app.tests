@@ -79,7 +79,7 @@ test "every screen fits a phone" {
 
 test "the top bar stays on one line in a narrow window" {
   tab = open_blank_tab()
-  tab.resize(each(700, 800, 1000), 800)
+  tab.resize(each(700, 710, 800, 1000, 1125), 800)
   tab.visit("/")
   expect tab.bounding_box(css(".brand")).height < 50.0
     and not tab.overflows_horizontally(css("html"))

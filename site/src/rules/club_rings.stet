@@ -162,6 +162,12 @@ pub fn Club.set_handed_over(
     }
   }
 
+  claim if succeeds and @rings[id].stage is :completed(_) {
+    has_met(@rings[id].circle.trades, @items, old @requests, @requests, old @met_requests, @met_requests)
+  } else {
+    identical(@met_requests, old @met_requests)
+  }
+
   // No other ring rests on a request that this one would meet.
   prove every other_id, other in @rings {
     if other_id != id and other.is_active() and @rings.get(id) is some(this) and this.is_active() {
