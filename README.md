@@ -17,12 +17,15 @@ experimental, and has only been tried in Chromium.
 The first visit shows an example club. **Start your own** empties it.
 
 1. Under **People**, add members and their offices.
-2. Under **Things**, add what they offer, and what they'd accept for each thing.
-3. **Proposals** shows rings that don't overlap. Start the ones that you like. For people who have
+2. Under **Things**, add what they offer, and what they'd accept for each thing. A thing can have a
+   kind, such as Tent.
+3. Under **Wanted**, record who'd like any thing of a kind, and copy the list to send round. In the
+   example, Ana would take any Tent, Gus is waiting for a Kayak, and Hana has had her Lamp.
+4. **Proposals** shows rings that don't overlap. Start the ones that you like. For people who have
    no ring, it suggests a question that would close one.
-4. Under **Rings**, tick each agreement, and then each handover. If someone withdraws, you see what
+5. Under **Rings**, tick each agreement, and then each handover. If someone withdraws, you see what
    would follow before you record it, and then get the replacement rings.
-5. The **Map** draws every wish, and lets you start a ring other than the proposed one.
+6. The **Map** draws the wishes, and lets you start a ring other than the proposed one.
 
 **Undo** takes back up to 50 changes, until the page is reloaded or another tab saves. **Club**
 downloads and restores a backup.
@@ -35,35 +38,46 @@ last minute of changes.
   changed its record since it opened, whichever field that was.
 - If the browser won't save a change, the page says so and offers a backup until a save succeeds.
 - A saved club or a backup can't be read if it lacks its list of offices, members, things, wishes,
-  noes or rings, or if it breaks one of the first six rules below.
+  noes or rings, or if it breaks one of the first seven rules below. Its lists of open and met
+  requests have to be both there, or both missing, as in a club from before there were requests.
+- An earlier version of the page drops kinds and requests when it saves, so reload any tab that has
+  been open since before they came.
 - A saved club that can't be read is offered as a download until you delete it, or another that
   can't be read takes its place.
 
 ## The rules
 
 These are proved, for every club that the code in site/src/rules can make. A saved club or a backup
-is checked against the first six as it's read, and is refused if it breaks one.
+is checked against the first seven as it's read, and is refused if it breaks one.
 
 - A ring has two to four different people. Each gives one thing and gets one thing, and each thing
   that's given goes to exactly one other person.
 - Unless a ring has been called off, each person gives a thing of their own, and gets one that they
-  said they'd accept for it.
+  said they'd accept for it, by name or by kind, and haven't said no to for it.
 - No thing is in two active rings, and one that has been swapped is in no active ring.
 - An active ring is final exactly when everyone in it has agreed. Nothing is marked as handed over
   before that, or in a ring that has been called off.
 - A member who has left has nothing on offer and is in no active ring. Nobody wishes for a thing of
   their own, and a trade that was turned down isn't also a wish.
 - No member, office or thing has a blank name, and no two members or offices share one.
-- A ring can be started exactly when each of its things is free, each owner has wished for what
-  they'd get, and no bulky thing would go to another office.
+- A request lists one or more things, all its member's own, and a member has at most one open
+  request for a kind. Two things of one kind are only on their way to someone who has named them
+  both.
+- A ring can be started exactly when each of its things is free, each owner has a wish or a request
+  that covers what they'd get, no bulky thing would go to another office, and nobody would get a
+  thing for an open request for which an active ring is already bringing them one.
+- A request covers just the trades that "Kinds and requests" below says, and is added, changed,
+  removed and met just when it says. Nothing else changes one.
+- A thing keeps its kind while it's in an active ring, and once it's swapped.
 - A ring starts with no agreements, and its trades never change afterward. Once it's completed or
   called off, nothing in it changes. Its people and the details of its things can still be edited.
 - A thing keeps its name while it's in an active ring and the person who would get it has agreed,
   and for good once it has been swapped. To mend a typo, untick that person's agreement before the
   ring is final.
 - Agreeing, handing over, canceling, declining, withdrawing a thing and leaving change only what
-  they name, and the last two call off just the rings that depend on it. Each is accepted exactly
-  when its rings are at a step that allows it, and changes nothing if it's refused.
+  they name, though the last handover also meets requests, and the last two call off just the rings
+  that depend on it. Each is accepted exactly when its rings are at a step that allows it, and
+  changes nothing if it's refused.
 - A wish is accepted exactly when it's for someone else's thing, and stays until it's removed or
   turned down.
 - Withdrawing because one no longer wants a thing is a no to it in exchange for each thing that one
@@ -75,10 +89,11 @@ is checked against the first six as it's read, and is refused if it breaks one.
 - Editing a member, a thing or an office changes no other record. A name or a note that's given back
   as it was stays exactly so, and is never the reason for a refusal. An office's exact name always
   finds that office.
-- Every proposal can be started, and no two share a thing. This is checked on every call, by a
-  proved step that drops any ring from the search that doesn't qualify.
-- No ring could be added to the proposals, so something is proposed whenever a ring can be started.
-  After the search, a plain, proved one adds any ring that still fits.
+- Every proposal can be started, and no two share a thing or bring someone a thing for the same open
+  request. This is checked on every call, by a proved step that drops any ring from the search that
+  doesn't qualify.
+- No ring could be added to the proposals within those limits, so something is proposed whenever a
+  ring can be started. After the search, a plain, proved one adds any ring that still fits.
 
 The proofs stop at site/src/rules, and say nothing of a call that panics or never ends. Undo,
 restoring a backup and starting afresh replace the whole club, so they can take back a completed
@@ -89,7 +104,8 @@ These are only tested.
 - **Who is favored.** People take turns, the longest wait first. Each gets a direct swap if one can
   be had, or else a ring of three or four, so long as nobody ahead of them ends up worse off. Things
   that are left over then go into any rings that still fit. On small random clubs, the result is
-  compared with a model that tries every set of rings, also after rings, swaps and withdrawals.
+  compared with a model that tries every set of rings, also after rings, swaps and withdrawals, and
+  with requests.
 - **Waits.** A wait begins with a person's oldest free thing, and begins again when they complete a
   swap. People who are already in an active ring go behind the rest, and a tie goes to whoever was
   added first. A ring that's called off costs the others nothing.
@@ -101,8 +117,15 @@ These are only tested.
   or fairer one through the same wish may be proposed in its place.
 - **Lookalikes.** Extra spaces and invisible characters don't make an entered name a new one, or
   keep it from being blank. An older club may have lookalikes already, and they stay as they are.
+  The proofs compare kinds by their exact spelling, and finding that from what's typed is only
+  tested.
+- **Older clubs.** A club from before there were requests opens with the same proposals and
+  questions. One saved club is read back, and seven large ones are compared with that release.
+- **Speed.** With 100 members, 200 things and 200 requests, a click is answered within two seconds.
+  test/large_club.mjs times seven such clubs in Chromium, where the slowest click took 0.7 s.
 - **Forms.** Saving a form changes only what was changed in it. If it's refused, it stays open with
   what was typed, and nothing in it is saved.
+- The Wanted list, which questions a request rules out, and that a met request never changes again.
 - All that the page shows, that each control records the change that it names, Undo, saving, and
   the check for a missing list.
 
@@ -139,6 +162,10 @@ Someone who'd like a tent, any tent, makes a request for that kind of thing.
   of that kind are free, which is on offer and in no started ring. Kinds with none come first, and
   each group is alphabetical. A member who has left is left out, and their requests count again if
   they rejoin.
+- **The Map** counts every trade that a request covers. If over 2,000 rest on a request alone, it
+  draws those only for rings, proposals and the chosen thing, and says so.
+- **After a withdrawal,** a ring that takes over someone's request counts as a replacement, even if
+  it has none of the same things.
 
 ## Rules that the owner has settled
 
@@ -159,9 +186,9 @@ Someone who'd like a tent, any tent, makes a request for that kind of thing.
 ## The code
 
 - site/src/rules has the club, its claims and the search, with no vars or views. Begin with
-  club.stet, ring.stet and plan.stet.
+  club.stet, ring.stet and plan.stet. What a request means for rings is in club_cover.stet.
 - site/src/state.stet saves the club, and every change goes through it.
-- site/src/screens has the five screens, and site/src/parts has their pieces.
+- site/src/screens has the six screens, and site/src/parts has their pieces.
 
 It uses Stet's look, data tables, zoomable frame, undo, dialogs, toasts, menus, comboboxes, file
 button, avatars and icons. It leaves out widgets/tabs, since the screens are links that work with
