@@ -141,9 +141,10 @@ Someone who'd like a tent, any tent, makes a request for that kind of thing.
   in use. A thing's kind can't be set, changed or cleared while it's in an active ring, or once it's
   swapped.
 - **Requests.** A request names a member, a kind, and one or more of their own things that they'd
-  give. A second open request for the same kind is refused. An open one can be changed or removed,
-  unless that would leave its member in an active ring with neither a wish nor a request for what
-  they'd get. A wish for a trade in a ring still can't be removed, even if a request covers it too.
+  give. It's refused for a member who has left, or who has one open for that kind. An open one can
+  be changed or removed, unless that would leave its member in an active ring with neither a wish
+  nor a request for what they'd get. A wish for a trade in a ring still can't be removed, even if a
+  request covers it too.
 - **What a request covers.** It counts as a wish, from each thing that it lists, for everyone else's
   things of that kind, including those added later. It doesn't cover a trade that was turned down,
   and never covers a thing that its member has withdrawn over. A wish that names that thing brings

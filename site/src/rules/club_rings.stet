@@ -163,7 +163,14 @@ pub fn Club.set_handed_over(
   }
 
   claim if succeeds and @rings[id].stage is :completed(_) {
-    has_met(@rings[id].circle.trades, @items, old @requests, @requests, old @met_requests, @met_requests)
+    has_met(
+      @rings[id].circle.trades,
+      @items,
+      old @requests,
+      @requests,
+      old @met_requests,
+      @met_requests,
+    )
   } else {
     identical(@met_requests, old @met_requests)
   }

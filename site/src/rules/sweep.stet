@@ -25,6 +25,7 @@ pub fn find_missed(club: Club, chosen: [Circle], shortest: Size = 2) -> Circle? 
 
   wants = spare_wants(club, chosen)
   for size in shortest..max_people + 1 {
+    // Each size that has been tried is ruled out, so the first ring that's found is a shortest one.
     invariant none_shorter(club, chosen, size)
 
     if find_of_size(club, chosen, wants, size) is some(circle) { return circle }
