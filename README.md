@@ -137,9 +137,20 @@ very tangled club the search may miss a fairer set, and the page then says so.
 Someone who'd like a tent, any tent, makes a request for that kind of thing.
 
 - **Kinds.** A thing can have one kind, which is never guessed from its name. Capitals, extra spaces
-  and invisible characters don't make a new kind, so it keeps its first spelling for as long as it's
-  in use. A thing's kind can't be set, changed or cleared while it's in an active ring, or once it's
-  swapped.
+  and invisible characters don't make a new kind, so it keeps its first spelling until it's renamed
+  or falls out of use. A single thing's kind can't be set, changed or cleared while it's in an
+  active ring, or once it's swapped.
+- **Renaming.** Any kind that's in use can be renamed. The new name reaches every thing and request
+  of that kind, even things in rings, swapped things and met requests, and the old one is forgotten.
+  It's tidied as a new kind's is, can't be blank, and may differ only in its capitals. A name that
+  no other kind has leaves the same rings proposed, in the same order.
+- **Merging.** If another kind has the new name, the two become one, spelled as that other kind is.
+  The page first says how many things and open requests would move, and asks. It counts things that
+  are swapped or off offer, and the requests of members who have left. Someone who has an open
+  request for each kind is left with one, which lists the things of both, and the page says so.
+- **A merge is refused** while active rings are bringing someone a thing of each kind, unless they
+  have named them both. Otherwise a request would bring them a second thing. Complete or cancel one
+  of those rings first.
 - **Requests.** A request names a member, a kind, and one or more of their own things that they'd
   give. It's refused for a member who has left, or who has one open for that kind. An open one can
   be changed or removed, unless that would leave its member in an active ring with neither a wish
@@ -155,8 +166,9 @@ Someone who'd like a tent, any tent, makes a request for that kind of thing.
   suggested for a trade that a request covers, or for a ring that this limit would bar beside the
   proposals.
 - **Met.** A request is met when a ring that brings its member a thing of that kind is completed,
-  even by a named wish. It then covers nothing, and stays on record unchanged. Their named wishes
-  stay, and they can make a new request. A ring that's called off leaves the request open.
+  even by a named wish. It then covers nothing, and stays on record unchanged, but for its kind's
+  name. Their named wishes stay, and they can make a new request. A ring that's called off leaves
+  the request open.
 - **A trade that rests on a request alone** says so in the proposal, the ring and its message, and
   gives the thing's note.
 - **The Wanted list** gives each kind that has an open request, who is asking, and how many things
