@@ -112,8 +112,9 @@ pub type Club {
       if is_promised(old self, id) { @items.get(id)?.listing.name == item.listing.name }
     }
   }
-  // An item keeps its kind while it's in an active ring, and once it's swapped.
-  claim every method {
+  // An item keeps its kind while it's in an active ring, and once it's swapped, though that kind
+  // can be renamed.
+  claim every method except [rename_kind] {
     every id, item in old @items {
       if is_held(old self, id) { @items.get(id)?.listing.kind == item.listing.kind }
     }
@@ -153,10 +154,16 @@ pub type Club {
     identical(@wishes, old @wishes) and identical(@turned_down, old @turned_down)
   }
   // Only these can touch a request.
-  claim every method except [add_request, change_request, remove_request, set_handed_over] {
-    identical(@requests, old @requests)
+  claim every method except [
+    add_request,
+    change_request,
+    remove_request,
+    set_handed_over,
+    rename_kind,
+  ] { identical(@requests, old @requests) }
+  claim every method except [set_handed_over, rename_kind] {
+    identical(@met_requests, old @met_requests)
   }
-  claim every method except [set_handed_over] { identical(@met_requests, old @met_requests) }
   // A request lists one or more items, which are all its member's own.
   claim every request, gives in @requests { is_offer_by(request.member, gives, @items) }
   claim every id, met in @met_requests {

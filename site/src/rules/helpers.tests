@@ -98,6 +98,24 @@ pub fn club_with_a_request(more_wishes: Str = "") -> Club {
   club
 }
 
+// The same, but the Tipi's kind is Tents, so her request misses it.
+pub fn club_with_two_spellings(more_wishes: Str = "") -> Club {
+  var club = club_with_a_request(more_wishes)
+  set_kind(edit club, "Tipi", "Tents")
+  club
+}
+
+// She has asked for any Tents too, and both rings have started.
+pub fn club_with_two_tents_coming(more_wishes: Str = "") -> Club {
+  var club = club_with_two_spellings(more_wishes)
+  add_request(edit club, "Ana", "Tents", "Lamp")
+  for items in ["Bike Dome Guitar", "Lamp Tipi"] {
+    _ = club.start_ring(circle_of(club, items), today)
+  }
+
+  club
+}
+
 pub fn complete_ring(edit club: Club, id: RingId) {
   members = club.ring(id).circle.trades.map(trade => trade.member)
   for member in members { club.set_agreed(id, member, true) }

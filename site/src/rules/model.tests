@@ -1,5 +1,6 @@
 // Compares the proposals with a slow model, which tries every set of rings. The model is written
 // from the rules in README.md, and shares no code with the search or the queue.
+import json
 import random
 import ./club { Club, Request, Wish }
 import ./graph
@@ -183,6 +184,17 @@ test "the same holds with requests, within their limit of one at a time" (seed: 
   for i, ring in proposed {
     expect (active_rings(club) + proposed[..i]).all(other => fit_together(club, ring, other))
   }
+}
+
+test "the same holds once two kinds have been merged" (seed: u64, pick: u8) {
+  var club = club_with_requests(seed)
+  kinds = club.kinds()
+  club.rename_kind(
+    kinds[pick % kinds.size],
+    kinds[(Int(pick) + 1) % kinds.size],
+  ) catch :kinds_in_rings {}
+  expect json.try_decode<Club>(json.encode(club)) == club
+  expect_best_proposals(club)
 }
 
 test "many clubs with requests have met some, withdrawn, and have rings that the limit bars" {

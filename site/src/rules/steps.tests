@@ -1,5 +1,6 @@
 // Runs a club through whatever a volunteer might do, and checks it after each step.
 import json
+import random
 import ./club { Club, Wish, wish_for }
 import ./helpers { today }
 import ./plan
@@ -65,4 +66,33 @@ test "whatever is done to a club with requests, it can be read back, and no met 
     expect json.try_decode<Club>(json.encode(club)) == club
     expect met.all((item, was) => club.met_requests.get(item) == was)
   }
+}
+
+// A saved club has its kinds as quoted text, so replacing that is a plain model of a rename.
+fn expect_only_a_new_name(club: Club, kind: Str, name: Str) {
+  var renamed = copy club
+  renamed.rename_kind(kind, name)
+  expect json.encode(renamed) == json.encode(club).replace(json.quote(kind), json.quote(name))
+  for steps in [0, 100_000] {
+    expect plan.propose(renamed, steps: steps) == plan.propose(club, steps: steps)
+  }
+}
+
+test "a name that no other kind has changes nothing else, and leaves the proposals in order" (
+  seed: u64,
+) {
+  club = club_with_requests(seed)
+  for kind in club.kinds() { expect_only_a_new_name(club, kind, each("Axe", "Zither")) }
+}
+
+test "that's so in a club that's too tangled to search in full" {
+  var club = random_club(1, 30, 60, 0), rng = random.new(1)
+  for action in [RequestAction.set_kind, :add] {
+    for _ in 0..200 {
+      act_on_requests(edit club, action, rng.below(10_000)) catch :request_taken {}
+    }
+  }
+
+  expect not plan.propose(club).is_best
+  expect_only_a_new_name(club, each("Tent", "Bike", "Lamp"), "Shelter")
 }
