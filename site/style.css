@@ -85,8 +85,8 @@ main [tabindex="-1"] { outline: none }
 
 /* The register */
 .titled { display: inline-flex; gap: 0.6rem; align-items: center }
-.offices li { display: flex; gap: 0.4rem; align-items: center; padding-block: 0.2rem }
-.offices .name { flex: 1 }
+.offices li, .kinds li { display: flex; gap: 0.4rem; align-items: center; padding-block: 0.2rem }
+.offices .name, .kinds .name { flex: 1 }
 .form-dialog { width: min(36rem, 100vw - 2rem) }
 .field { display: grid; gap: 0.35rem }
 .field small { color: var(--muted-foreground) }

@@ -45,6 +45,18 @@ pub fn act_on_request(tab: BrowserTab, choice: Str) {
   tab.click(choice)
 }
 
+pub fn enter_new_name(tab: BrowserTab, kind: Str, typed: Str) {
+  tab.click("Wanted")
+  tab.click("Rename {kind}")
+  tab.type("New name", typed)
+  tab.click("Save")
+}
+
+pub fn kinds_in(tab: BrowserTab) -> List<Text> {
+  tab.click("Wanted")
+  tab.texts(css(".kinds .name"))
+}
+
 pub fn backup_of(tab: BrowserTab) -> Text {
   tab.click("Club")
   tab.click("Download a backup")

@@ -18,7 +18,7 @@ test "a half-entered thing isn't lost to Back" {
 
 const forms = [
   "Things,Add a thing", "Things,Road bike", "People,Add a member",
-  "People,Actions for Ana Ruiz,Edit", "People,Rename Leeds",
+  "People,Actions for Ana Ruiz,Edit", "People,Rename Leeds", "Wanted,Rename Tent",
 ]
 
 const name_field = "dialog input[required][autocomplete=off]:not(#office)"

@@ -13,6 +13,7 @@ pub table Refusal   | message: Str {
   kind_in_ring      | "This thing is in a ring that's under way, so its kind can't change."
   kind_swapped      | "This thing has been swapped, so its kind can't change."
   kinds_in_rings    | "Rings that are under way are bringing someone a thing of each kind, and a request only brings one at a time. Complete or cancel one of those rings before you merge the kinds."
+  merge_declined    | "Another kind has that name, so nothing was saved. Type a different one, or save again to merge them."
   future_date       | "The date can't be in the future."
   own_item          | "People can't swap with themselves."
   wish_in_ring      | "A ring depends on that wish. Record a withdrawal from the ring instead."

@@ -3,6 +3,7 @@ import fields
 import icons { Icon }
 import extra/data_table { FilterOption }
 import widgets/menus
+import ../parts/kinds { Kinds }
 import ../parts/request_dialog { RequestDialog }
 import ../parts/wanted_list { WantedList }
 import ../rules/club { Request }
@@ -83,7 +84,7 @@ pub view Wanted() {
         }
       </data_table.DataTable>
     </section>
-    <aside><WantedList/></aside>
+    <aside><WantedList/><Kinds/></aside>
   </div>
   match @editing {
     :nothing => {}
