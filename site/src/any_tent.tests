@@ -2,7 +2,8 @@
 import test_tabs { BrowserTab, css, open_tab }
 import ./rules/helpers { club_with_a_request, tent_club }
 import ./tabs {
-  act_on_request, backup_of, enter_request, open_club, pick_in, restore_from, saved_in,
+  act_on_request, backup_of, enter_kind, enter_request, enter_thing, expect_refusal, open_club,
+  open_thing, pick_in, proposed, restore_from, saved_in, wanted,
 }
 
 with test_tabs
@@ -10,52 +11,16 @@ with test_tabs
 const swap = "Lamp Tipi"
 const ring_of_three = "Bike Dome Guitar"
 
-fn proposed(tab: BrowserTab) -> List<Text> {
-  tab.click("Proposals")
-  List.filled_by(tab.count(css(".proposal")), i => {
-    tab.texts(css(".proposal:nth-of-type({i + 1}) .gives .item-name")).join(" ")
-  })
-}
-
-fn wanted(tab: BrowserTab) -> List<Text> {
-  tab.click("Wanted")
-  tab.texts(css(".wanted li :is(strong, small, .badge)")).chunks(3).map(line => line.join(", "))
-}
-
-fn open_thing(tab: BrowserTab, thing: Str) {
-  tab.click("Things")
-  tab.click(thing)
-}
-
 fn enter_wish(tab: BrowserTab, gives: Str, gets: Str) {
   open_thing(tab, gives)
   pick_in(tab, "Would accept for it", gets)
   tab.click("Save")
 }
 
-fn enter_thing(tab: BrowserTab, owner: Str, name: Str) {
-  tab.click("Things")
-  tab.click("Add a thing")
-  tab.type("Owner", owner)
-  tab.type("What is it?", name)
-  tab.click("Save")
-}
-
-fn enter_kind(tab: BrowserTab, thing: Str, kind: Str) {
-  open_thing(tab, thing)
-  tab.type("Kind (optional)", kind)
-  tab.press("enter")
-}
-
 fn start_swap(tab: BrowserTab) {
   tab.click("Proposals")
   tab.click("Start ring for Ana and Dev")
   tab.click("Rings")
-}
-
-fn expect_refusal(tab: BrowserTab, reason: Str) {
-  expect tab.has_text(css("dialog .alert"), reason)
-  tab.click("Cancel")
 }
 
 test "her request brings the swap alone, or the ring of three if the Tipi can't travel" {

@@ -57,6 +57,42 @@ pub fn kinds_in(tab: BrowserTab) -> List<Text> {
   tab.texts(css(".kinds .name"))
 }
 
+pub fn proposed(tab: BrowserTab) -> List<Text> {
+  tab.click("Proposals")
+  List.filled_by(tab.count(css(".proposal")), i => {
+    tab.texts(css(".proposal:nth-of-type({i + 1}) .gives .item-name")).join(" ")
+  })
+}
+
+pub fn wanted(tab: BrowserTab) -> List<Text> {
+  tab.click("Wanted")
+  tab.texts(css(".wanted li :is(strong, small, .badge)")).chunks(3).map(line => line.join(", "))
+}
+
+pub fn open_thing(tab: BrowserTab, thing: Str) {
+  tab.click("Things")
+  tab.click(thing)
+}
+
+pub fn enter_thing(tab: BrowserTab, owner: Str, name: Str) {
+  tab.click("Things")
+  tab.click("Add a thing")
+  tab.type("Owner", owner)
+  tab.type("What is it?", name)
+  tab.click("Save")
+}
+
+pub fn enter_kind(tab: BrowserTab, thing: Str, kind: Str) {
+  open_thing(tab, thing)
+  tab.type("Kind (optional)", kind)
+  tab.press("enter")
+}
+
+pub fn expect_refusal(tab: BrowserTab, reason: Str) {
+  expect tab.has_text(css("dialog .alert"), reason)
+  tab.click("Cancel")
+}
+
 pub fn backup_of(tab: BrowserTab) -> Text {
   tab.click("Club")
   tab.click("Download a backup")
