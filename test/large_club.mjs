@@ -16,6 +16,7 @@ const shapes = {
   "20 kinds": { kindOf: () => below(20), asks: () => [below(10), 10 + below(10)] },
   "6 kinds": { kindOf: () => below(6), asks: () => [below(3), 3 + below(3)] },
   "2 kinds": { kindOf: (thing) => thing % 2, asks: () => [0, 1] },
+  "400 kinds": { kindOf: (thing) => thing, asks: (member) => [200 + member, 300 + member] },
   "only rings of four": layers(4),
   "only rings of five": layers(5),
   "one way": {
@@ -71,7 +72,8 @@ function savedClub({ kindOf, asks, ownerOf = (thing) => Math.floor(thing / 2) })
   return JSON.stringify({ club })
 }
 
-// Each is a name and what to click. Those marked "?" aren't there in a club that has no rings.
+// Each is a name, what to click, and anything to type first. Those marked "?" aren't there in a club
+// that has no rings.
 const clicks = [
   ["start a ring?", ".proposal .primary"],
   ["Rings", "nav [href='#rings']"],
@@ -91,6 +93,14 @@ const clicks = [
   ["Undo on the Map", "[aria-label=Undo]"],
   ["Proposals", "nav [href='#proposals']"],
   ["Undo", "[aria-label=Undo]"],
+  ["Wanted again", "nav [href='#wanted']"],
+  ["open a kind", "[aria-label='Rename Kind 0']"],
+  ["rename it", "dialog .primary", "Shelter"],
+  ["open another", "[aria-label='Rename Kind 1']"],
+  ["preview a merge", "dialog .primary", "shelter"],
+  ["merge", "dialog.confirm .primary"],
+  ["Proposals after it", "nav [href='#proposals']"],
+  ["undo the merge", "[aria-label=Undo]"],
 ]
 
 const chromium = [process.env.CHROME_PATH, "chromium", "google-chrome"]
@@ -178,8 +188,13 @@ try {
 
     const hasRings = await evaluate(`document.querySelector(".proposal") !== null`)
     const times = []
-    for (const [click, selector] of clicks) {
+    for (const [click, selector, typed] of clicks) {
       if (click.endsWith("?") && !hasRings) continue
+      if (typed) {
+        await evaluate(`document.querySelector("dialog input").select()`)
+        await send("Input.insertText", { text: typed })
+      }
+
       const seconds = await timed(() => evaluate(`void document.querySelector(${JSON.stringify(selector)})
         .dispatchEvent(new MouseEvent("click", { bubbles: true, cancelable: true }))`))
       slowest = Math.max(slowest, seconds)
