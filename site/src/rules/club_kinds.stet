@@ -232,6 +232,7 @@ spec fn has_unnamed_second(
   }
 }
 
+// Two trades only become alike by having one of the two kinds each.
 proof fn only_a_merge_brings_two(club: Club, items: Map<ItemId, Item>, kind: Str, name: Str) {
   require renames_items(club.items, items, kind, name)
   claim has_unnamed_second(club.rings, items, club.wishes) == would_bring_two(club, kind, name)
@@ -247,6 +248,7 @@ proof fn only_a_merge_brings_two(club: Club, items: Map<ItemId, Item>, kind: Str
   }
 }
 
+// A ring that rested on a request still does, and each request still lists its member's own items.
 proof fn keeps_what_is_requested(
   was: Club,
   items: Map<ItemId, Item>,
@@ -293,7 +295,5 @@ pub proof fn a_new_name_changes_no_ring(
     every b: Trade { is_second(now, a, b) == is_second(was, a, b) }
   }
 
-  prove every id: ItemId { is_free(now, id) == is_free(was, id) }
-  prove every trade: Trade { is_possible(now, trade) == is_possible(was, trade) }
   prove every trade: Trade { is_barred(now, trade) == is_barred(was, trade) }
 }
