@@ -27,6 +27,10 @@ The first visit shows an example club. **Start your own** empties it.
    would follow before you record it, and then get the replacement rings.
 6. The **Map** draws the wishes, and lets you start a ring other than the proposed one.
 
+**To rename a kind,** go to **Wanted**, find it under **Kinds**, click its pencil, and save the new
+name. To merge two, such as Tent and Tents, rename the one that should go to the other's name, and
+confirm. One Undo takes back either.
+
 **Undo** takes back up to 50 changes, until the page is reloaded or another tab saves. **Club**
 downloads and restores a backup.
 
@@ -35,7 +39,8 @@ browser's storage. Clearing the browser's data erases it, and a browser that's k
 last minute of changes.
 
 - A form asks before Escape, Back or a reload loses what's typed. It isn't saved if another tab has
-  changed its record since it opened, whichever field that was.
+  changed its record since it opened, whichever field that was. A kind's record is its name, and
+  which things and open requests it has.
 - If the browser won't save a change, the page says so and offers a backup until a save succeeds.
 - A saved club or a backup can't be read if it lacks its list of offices, members, things, wishes,
   noes or rings, or if it breaks one of the first seven rules below. Its lists of open and met
@@ -67,8 +72,14 @@ is checked against the first seven as it's read, and is refused if it breaks one
   that covers what they'd get, no bulky thing would go to another office, and nobody would get a
   thing for an open request for which an active ring is already bringing them one.
 - A request covers just the trades that "Kinds and requests" below says, and is added, changed,
-  removed and met just when it says. Nothing else changes one.
-- A thing keeps its kind while it's in an active ring, and once it's swapped.
+  removed and met just when it says. Nothing else changes one, except renaming a kind.
+- A thing keeps its kind while it's in an active ring, and once it's swapped, unless that whole kind
+  is renamed or merged.
+- A rename reaches every thing, open request and met request of that kind, and changes no other, nor
+  any member, wish, no or ring. Or it's refused and changes nothing, which is exactly when the kind
+  isn't in use, the new name is blank, or it's a merge that "Kinds and requests" refuses.
+- No request loses a trade to a rename or a merge. After a rename to a name that no other kind has,
+  exactly the same rings can be started. That the same ones are proposed is only tested.
 - A ring starts with no agreements, and its trades never change afterward. Once it's completed or
   called off, nothing in it changes. Its people and the details of its things can still be edited.
 - A thing keeps its name while it's in an active ring and the person who would get it has agreed,
@@ -119,13 +130,17 @@ These are only tested.
   keep it from being blank. An older club may have lookalikes already, and they stay as they are.
   The proofs compare kinds by their exact spelling, and finding that from what's typed is only
   tested.
+- **Renaming.** A name that no other kind has leaves the same proposals in the same order, on small
+  random clubs and on one that's too tangled to search in full. After a merge, the proposals are
+  compared with the model. Asking before a merge, and its counts, are tested through the page.
 - **Older clubs.** A club from before there were requests opens with the same proposals and
   questions. One saved club is read back, and seven large ones are compared with that release.
 - **Speed.** With 100 members, 200 things and 200 requests, a click is answered within two seconds.
-  test/large_club.mjs times seven such clubs in Chromium, where the slowest click took 0.7 s.
+  test/large_club.mjs times eight such clubs in Chromium, where the slowest click has taken 0.7 s.
 - **Forms.** Saving a form changes only what was changed in it. If it's refused, it stays open with
   what was typed, and nothing in it is saved.
-- The Wanted list, which questions a request rules out, and that a met request never changes again.
+- The Wanted list, which questions a request rules out, and that only a rename changes a met
+  request.
 - All that the page shows, that each control records the change that it names, Undo, saving, and
   the check for a missing list.
 
@@ -199,7 +214,8 @@ Someone who'd like a tent, any tent, makes a request for that kind of thing.
 ## The code
 
 - site/src/rules has the club, its claims and the search, with no vars or views. Begin with
-  club.stet, ring.stet and plan.stet. What a request means for rings is in club_cover.stet.
+  club.stet, ring.stet and plan.stet. What a request means for rings is in club_cover.stet, and
+  renaming a kind is in club_kinds.stet.
 - site/src/state.stet saves the club, and every change goes through it.
 - site/src/screens has the six screens, and site/src/parts has their pieces.
 
