@@ -53,7 +53,12 @@ last minute of changes.
 ## The rules
 
 These are proved, for every club that the code in site/src/rules can make. A saved club or a backup
-is checked against the first seven as it's read, and is refused if it breaks one.
+is checked against the first seven as it's read, and is refused if it breaks one. A *wish* names
+the thing that someone would accept, a *request* names only its kind, and a *no* is a trade that
+they turned down. A ring is *active* from its start until it's completed or called off.
+
+The proofs don't cover how typed text is understood. Whether it's blank, which kind it means, and so
+which name a rename gives and whether it's a merge, are only tested.
 
 - A ring has two to four different people. Each gives one thing and gets one thing, and each thing
   that's given goes to exactly one other person.
@@ -66,40 +71,45 @@ is checked against the first seven as it's read, and is refused if it breaks one
   their own, and a trade that was turned down isn't also a wish.
 - No member, office or thing has a blank name, and no two members or offices share one.
 - A request lists one or more things, all its member's own, and a member has at most one open
-  request for a kind. Two things of one kind are only on their way to someone who has named them
-  both.
+  request for a kind. Active rings only bring someone two things of one kind if they have a wish for
+  each.
 - A ring can be started exactly when each of its things is free, each owner has a wish or a request
   that covers what they'd get, no bulky thing would go to another office, and nobody would get a
   thing for an open request for which an active ring is already bringing them one.
 - A request covers just the trades that "Kinds and requests" below says, and is added, changed,
-  removed and met just when it says. Nothing else changes one, except renaming a kind.
+  removed and met just when it says. Nothing else changes an open one, except renaming a kind.
 - A thing keeps its kind while it's in an active ring, and once it's swapped, unless that whole kind
   is renamed or merged.
-- A rename reaches every thing, open request and met request of that kind, and changes no other, nor
-  any member, wish, no or ring. Or it's refused and changes nothing, which is exactly when the kind
-  isn't in use, the new name is blank, or it's a merge that "Kinds and requests" refuses.
-- No request loses a trade to a rename or a merge. After a rename to a name that no other kind has,
-  exactly the same rings can be started. That the same ones are proposed is only tested.
+- Renaming a kind reaches every thing, open request and met request of that kind. It leaves other
+  things and requests alone, and every member, wish, no and ring.
+- A rename is refused exactly when the kind isn't in use, the new name is blank, or it's a merge
+  that "Kinds and requests" refuses. Then nothing changes.
+- After a rename to a name that no other kind has, exactly the same rings can be started. That the
+  same ones are proposed is only tested.
+- After a merge, each trade that a request covered is still covered. Some rings may no longer be
+  possible, though, since a request brings only one thing of the merged kind at a time.
 - A ring starts with no agreements, and its trades never change afterward. Once it's completed or
   called off, nothing in it changes. Its people and the details of its things can still be edited.
 - A thing keeps its name while it's in an active ring and the person who would get it has agreed,
   and for good once it has been swapped. To mend a typo, untick that person's agreement before the
   ring is final.
-- Agreeing, handing over, canceling, declining, withdrawing a thing and leaving change only what
-  they name, though the last handover also meets requests, and the last two call off just the rings
-  that depend on it. Each is accepted exactly when its rings are at a step that allows it, and
-  changes nothing if it's refused.
-- A wish is accepted exactly when it's for someone else's thing, and stays until it's removed or
+- Ticking an agreement or a handover, or canceling a ring, changes only that ring, though the last
+  handover also meets requests. Taking a thing off offer, or leaving the club, calls off just the
+  rings that the thing or the person is in.
+- Agreements can be ticked until a ring is final, and handovers while it's final. An active ring can
+  be called off unless something is marked as handed over. A step that's refused changes nothing.
+- A wish can be entered exactly when it's for someone else's thing, and stays until it's removed or
   turned down.
-- Withdrawing because one no longer wants a thing is a no to it in exchange for each thing that one
-  has in the register at that moment, on offer or not. Those wishes go, and no others. No ring can
-  then bring that person that thing, until a wish of theirs for it is entered afresh.
+- If someone withdraws because they no longer want a thing, that's a no to it for each thing that
+  they have in the register, on offer or not. Those wishes go, and no others. No ring can then bring
+  them that thing, until a wish of theirs for it is entered afresh.
 - A no to a suggested question covers only the trade that was asked about.
 - A no stands until its wish is entered afresh, which lifts it for that one trade.
 - No member or thing is ever deleted.
-- Editing a member, a thing or an office changes no other record. A name or a note that's given back
-  as it was stays exactly so, and is never the reason for a refusal. An office's exact name always
-  finds that office.
+- Editing the details of a member, a thing or an office changes no other record. A name or a note
+  that you leave alone stays exactly as it was, and never causes a refusal. An office's exact name
+  always finds that office. A form can also change a thing's wishes or add an office, and that it
+  saves just those is only tested.
 - Every proposal can be started, and no two share a thing or bring someone a thing for the same open
   request. This is checked on every call, by a proved step that drops any ring from the search that
   doesn't qualify.
@@ -127,9 +137,8 @@ These are only tested.
   suggested for one that's added later. A yes makes the ring that was named possible, but a shorter
   or fairer one through the same wish may be proposed in its place.
 - **Lookalikes.** Extra spaces and invisible characters don't make an entered name a new one, or
-  keep it from being blank. An older club may have lookalikes already, and they stay as they are.
-  The proofs compare kinds by their exact spelling, and finding that from what's typed is only
-  tested.
+  keep it from being blank. A saved club or a backup may have lookalikes already, even "Tent" and
+  "tent" as two kinds, and they stay as they are.
 - **Renaming.** A name that no other kind has leaves the same proposals in the same order, on small
   random clubs and on one that's too tangled to search in full. After a merge, the proposals are
   compared with the model. Asking before a merge, and its counts, are tested through the page.
