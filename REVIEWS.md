@@ -75,3 +75,76 @@ I saw each of these. They may be as intended, but could hurt someone.
   there puts the example in its place.
 - **A killed browser lost a rename** that was made 3 seconds earlier, with no notice afterward. The
   owner has already chosen to keep this storage.
+
+## 2027-01-09, of ca569f3 (a second look at the same code)
+
+I tried the built page in Chromium, mostly where the review above hadn't. I didn't repeat its bugs,
+and the code hasn't changed since. These went well:
+
+- 2,400 random steps in 240 small clubs. The suggested questions, and the Map's possible rings and
+  what they'd displace, matched a model that I wrote apart from the project's. Each of 227 yeses
+  led to a proposal with that trade, and each of 344 withdrawals turned out as its preview had said.
+- 14,000 random clicks and entries, shared between two tabs, with no panic and no unreadable club.
+- Dates typed by key, a held Enter or Backspace, Back while a confirmation was open, coming back to
+  a cached page, 50 Undos, table filters, blocked storage, and a screen 340 pixels wide.
+- Downloading and restoring a backup with odd names, and restoring the same file twice.
+- Clubs of 100 members and 200 things, with up to 40 named wishes a thing, or with 200 requests and
+  300 canceled rings. The slowest click took 0.4 s.
+
+### Bugs, worst first
+
+None of these loses anything that was already saved.
+
+**1. A wish that's typed but not picked is dropped, and the form says that it saved.**
+
+- Input: in the tent club, open the Lamp. Under **Would accept for it**, type `Tipi`, which matches
+  just Dev's Tipi. Press Tab, and the field still shows "Tipi". Click **Save**.
+- Right answer: the wish is saved, and Ana and Dev's swap is proposed, or else the form stays open
+  and says that nothing was picked. The volunteer has entered a wish, and is told that it worked.
+- What it did: the form closed with "Changed Lamp.", as it does when the wish is saved. There was no
+  wish, and no swap. Enter on text that matches nothing, such as `Kayak`, also closed the form with
+  that kind of message. In a new request of Ana's, picking the Bike and typing `Lamp` saved just the
+  Bike.
+- With that text as the only change, Escape, Back and a reload each threw it away without asking.
+  README.md says that a form asks before any of them loses what's typed.
+
+**2. Looking for a thing by its owner's name says that there's none.**
+
+- Input: in the example, open the Road bike. Under **Would accept for it**, whose prompt is "Type a
+  thing or a name", type `Ben Okafor`, or `Okafor`.
+- Right answer: Ben's Two-person tent. It's on offer, and that's his name as Things and People give it.
+- What it did: it said "Nothing on offer matches that." `Ben` finds the tent. So does `Ben Okafor`,
+  but only once a second Ben has joined.
+
+**3. A backup with one wrong digit is restored, and then Rings panics.** It takes a damaged or
+edited file.
+
+- Input: in the example, record that Jo withdraws because she no longer wants the Record player.
+  Download a backup, change `"declined":22` to `"declined":92`, and restore it. Open **Rings**.
+- Right answer: "That file isn’t a backup, or it has been damaged", since there's no member 92, or
+  else a page that works.
+- What it did: it said "Restored a backup." Rings then showed "Something went wrong.", also after a
+  reload, and the called-off ring was missing from History. The other ring could still be ticked.
+  I damaged 67 other numbers in that club's rings and requests, and none of those caused a panic.
+
+### For the owner to decide
+
+I saw each of these. They may be as intended, but could hurt someone.
+
+- **Two things with one name and owner can't be told apart in a ring.** Ana has two called Book,
+  with the notes "Dune" and "Emma", and Ben wishes for the second. The picker offers "Ana’s Book"
+  twice, and the ring and its message just say "Ana gives Book to Ben". She could bring the wrong one.
+- **The picker doesn't search kinds.** In the tent club, `Tent` gives "Nothing on offer matches
+  that", though the Dome is a Tent.
+- **Copies of the page in two folders of one host share one club.** Starting an empty club in the
+  second, and confirming, emptied the first. README.md only says that it works from any folder.
+- **An old date goes to the front without a question.** A slip of 1026 for 2026 was saved, and put
+  Dev first with a wait of 365,282 days. The year 26 is refused.
+- **Two members can both be called just "Ana",** if one's name was pasted with an invisible mark
+  (U+200E) in front. With Ana Ruiz and such an Ana Lopez, the question was "Would Ana take…".
+- **While the saved club can't be read, Download a backup gives the example,** under a backup's
+  usual name. The notice's own **Download it** is the one for the saved club.
+- **An unreadable club of 3 MB stops all saving.** There's no room to set it aside, and it has no
+  **Delete it**. The page does warn that it isn't saving.
+- **Two tabs that save within about 5 ms can lose one of the two changes.** With 50 ms between them,
+  none was lost, so one person is unlikely to meet this.
