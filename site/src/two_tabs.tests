@@ -1,6 +1,8 @@
 // The club is open in two tabs, and the browser's storage is sometimes full.
+import json
+import random
 import test_tabs { BrowserTab, css, open_tab }
-import ./rules/helpers { club_with_two_spellings }
+import ./rules/helpers { club_in_a_ring, club_of, club_with_two_spellings }
 import ./state { Saved }
 import ./tabs { enter_new_name, expect_refusal, kinds_in, open_club, saved_in }
 
@@ -62,4 +64,85 @@ test "with no other tab, an unsaved change can be undone, or is saved along with
   expect tab.count(css(".notice")) == 0
   tab.reload()
   expect kinds_in(tab) == ["Hut", "Shelter"]
+}
+
+test "a tab that's behind says so at once, and shows no tick that it couldn't save" {
+  (a, b) = (open_club(club_in_a_ring(), "rings"), open_tab("/#rings"))
+  a.set_storage_full(true)
+  a.click("Ana agreed")
+  a.set_storage_full(false)
+  b.click("Ben agreed")
+  expect says_another_tab_saved(a) and a.is_disabled("Undo")
+
+  a.click("Cy agreed")
+  expect ["Ana", "Ben", "Cy"].filter(name => a.is_checked("{name} agreed")) == ["Ana"]
+  expect ["Ana", "Ben", "Cy"].filter(name => b.is_checked("{name} agreed")) == ["Ben"]
+}
+
+type Step = add | undo | empty_and_undo | reload | unheard_save
+
+fn stored_names(tab: BrowserTab) -> List<Text> {
+  saved_in(tab).members.values().map(member => member.name)
+}
+
+// Each member's name begins with the number of the tab that added them.
+fn take_step(tab: BrowserTab, step: Step, name: Str) {
+  match step {
+    :add => {
+      tab.click("Add a member")
+      tab.type("Name", name)
+      tab.type("Office", "Leeds")
+      tab.press("enter")
+      if tab.count(css("dialog")) > 0 { expect_refusal(tab, "Another tab has changed the club") }
+    }
+    :undo => if tab.is_enabled("Undo") { tab.click("Undo") }
+    :empty_and_undo => {
+      for target in ["Club", "Start an empty club", "Replace", "Undo", "People"] {
+        if tab.is_visible(target) and tab.is_enabled(target) { tab.click(target) }
+      }
+    }
+    :reload => tab.reload()
+    :unheard_save => {
+      var club = saved_in(tab)
+      _ = club.add_member("Frozen out {name}", club.office_named("Leeds"))
+      tab.store(:local, "swap-circle", json.encode(Saved { club }), is_heard: false)
+    }
+  }
+}
+
+test "whatever two tabs do, neither erases the other's work or hides that it's behind" {
+  set_time_limit(2m)
+  var rng = random.new(u64(each(0..10)))
+  tabs = [open_club(club_of([("Uma", "Wok", 3)], ""), "people"), open_tab("/#people")]
+  steps = Step.all[..] + [Step.add, :add, :undo]
+  for count in 0..20 {
+    (which, step, is_full) = (rng.below(2), steps[rng.below(steps.size)], rng.below(3) == 0)
+    tab = tabs[which]
+    (before, name) = (stored_names(tab), "{which}-{count}")
+    tab.set_storage_full(is_full and step is not :unheard_save)
+    take_step(tab, step, name)
+
+    after = stored_names(tab)
+    expect before.filter(it => not after.has(it) and not it.starts_with("{which}-")) == []
+    if step is not :add { continue }
+
+    shown = tab.texts(css("tbody strong"))
+    if says_another_tab_saved(tab) {
+      expect after == before and not shown.has(name) and tab.is_disabled("Undo")
+      expect unsaved_changes(tab).club.members.size == shown.size
+    } else {
+      expect after.all(it => shown.has(it) or it.starts_with("{which}-")) and shown.has(name)
+      expect after.has(name) == not is_full
+    }
+  }
+}
+
+test "Undo doesn't write over what another tab has saved, even if this one can't read it" {
+  tab = open_club(club_with_two_spellings(), "proposals")
+  tab.set_storage_full(each(false, true))
+  enter_new_name(tab, "Tent", "Shelter")
+  tab.set_storage_full(false)
+  tab.store(:local, "swap-circle", "from a later version", is_heard: each(true, false))
+  if tab.is_enabled("Undo") { tab.click("Undo") }
+  expect tab.stored(:local, "swap-circle") == "from a later version"
 }
