@@ -42,6 +42,8 @@ last minute of changes.
   changed its record since it opened, whichever field that was. A kind's record is its name, and
   which things and open requests it has.
 - If the browser won't save a change, the page says so and offers a backup until a save succeeds.
+- If another tab saves meanwhile, its work stands. The tab with the unsaved changes says so and
+  still offers them as a download, but refuses every change, Undo and restore until it's reloaded.
 - A saved club or a backup can't be read if it lacks its list of offices, members, things, wishes,
   noes or rings, or if it breaks one of the first seven rules below. Its lists of open and met
   requests have to be both there, or both missing, as in a club from before there were requests.
@@ -146,6 +148,8 @@ These are only tested.
   questions. One saved club is read back, and seven large ones are compared with that release.
 - **Speed.** With 100 members, 200 things and 200 requests, a click is answered within two seconds.
   test/large_club.mjs times eight such clubs in Chromium, where the slowest click has taken 0.7 s.
+- **Two tabs.** Undo never erases what another tab has saved, even after a save has failed. Two tabs
+  take random steps while the storage fills and empties.
 - **Forms.** Saving a form changes only what was changed in it. If it's refused, it stays open with
   what was typed, and nothing in it is saved.
 - The Wanted list, which questions a request rules out, and that only a rename changes a met

@@ -58,14 +58,15 @@ var first_visit = example_saved()
 
 var history = History<Version>.new(max_steps: 50)
 
-// Undo would erase what another tab has saved, so that clears the history. A frozen tab doesn't
-// hear of such saves, so whatever replaces the whole club reads it again first.
-live store = storage.slot(
-  storage_key,
-  @first_visit,
-  from_text: read_saved,
-  on.outside_change: @history.clear(),
-)
+// The saved text that this tab's club and history rest on. The slot can't say when another tab has
+// replaced it, since it ignores other tabs while its own changes are unsaved.
+var known_text = Storage.get(:local, storage_key)
+
+// Another tab has saved while this one had unsaved changes, so saving those would erase its work.
+pub var is_overtaken = false
+
+live store = storage.slot(storage_key, @first_visit, from_text: read_saved)
+live other_tabs = storage.watch(storage_key, on.outside_change: catch_up())
 
 pub live saved = @store.value
 pub live club = @saved.club
@@ -119,18 +120,38 @@ pub fn example_saved() -> Saved {
   Saved { club: example.club_as_of(local_today()), is_example: true }
 }
 
+// Takes in what other tabs have saved. Undo would erase that, so it clears the history.
+fn catch_up() {
+  @store.read_again()
+  text = Storage.get(:local, storage_key)
+  if text != @known_text { @history.clear() }
+  @is_overtaken = @is_unsaved and text != @known_text
+  if not @is_overtaken { @known_text = text }
+}
+
+// Every write to the slot is made in here. It catches up first, since a frozen tab hears nothing.
+fn save(write: fn() fails Refusal) {
+  catch_up()
+  if @is_overtaken { fail Refusal.overtaken }
+
+  write()
+  if not @is_unsaved { @known_text = Storage.get(:local, storage_key) }
+}
+
 // Saves a change, or fails and saves none of it. `news` describes it in a sentence.
 pub fn change(news: Str, make_change: pure fn(edit Club, Date) fails Refusal) {
   day = @today
-  before = @store.change(latest => {
-    var changed = copy latest.club
-    make_change(edit changed, day)
-    replace(edit latest, Saved { ..latest, club: changed })
-  })
+  save(() => {
+    before = @store.change(latest => {
+      var changed = copy latest.club
+      make_change(edit changed, day)
+      replace(edit latest, Saved { ..latest, club: changed })
+    })
 
-  called_off = standing.called_off_between(before.club, @club)
-  @history.record(Version { saved: before, news })
-  if not called_off.is_empty() { @latest_called_off = called_off }
+    called_off = standing.called_off_between(before.club, @club)
+    @history.record(Version { saved: before, news })
+    if not called_off.is_empty() { @latest_called_off = called_off }
+  })
 }
 
 pub fn forget_called_off() { @latest_called_off = [] }
@@ -150,25 +171,29 @@ pub fn attempt_and_tell(news: Str, make_change: pure fn(edit Club, Date) fails R
 }
 
 pub fn has_work_to_lose() -> Bool {
-  @store.read_again()
+  catch_up()
   @store.found is not none and not @club.members.is_empty()
 }
 
 pub fn replace_all(replacement: Saved, news: Str) {
-  @store.read_again()
-  @history.record(Version { saved: @saved, news })
-  @store.set(replacement)
+  save(() => {
+    @history.record(Version { saved: @saved, news })
+    @store.set(replacement)
+  }) catch refusal {
+    return toasts.show(refusal.message, kind: :error)
+  }
+
   forget_called_off()
   toasts.show(news, kind: :success)
 }
 
 pub fn undo() {
-  @store.read_again()
-  var version = Version { saved: @saved, news: "" }
-  if not @history.undo(edit version) {
-    return toasts.show("Another tab has changed the club, so nothing was undone.", kind: :error)
+  save(() => {
+    var version = Version { saved: @saved, news: "" }
+    if not @history.undo(edit version) { fail Refusal.out_of_date }
+    @store.set(version.saved)
+    toasts.show("Undone: {version.news}")
+  }) catch _ {
+    toasts.show("Another tab has changed the club, so nothing was undone.", kind: :error)
   }
-
-  @store.set(version.saved)
-  toasts.show("Undone: {version.news}")
 }

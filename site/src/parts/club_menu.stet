@@ -45,7 +45,13 @@ pub view ClubMenu() {
 pub view Notices() {
   if state.is_unsaved {
     <div class="notice problem">
-      <p>"This browser isn’t saving your changes, so they’ll be lost when the page is closed."</p>
+      <p>
+        if state.is_overtaken {
+          "Another tab has changed the club, so your changes here can’t be saved. Download them if you want a copy, and then reload the page to carry on from the other tab’s club."
+        } else {
+          "This browser isn’t saving your changes, so they’ll be lost when the page is closed."
+        }
+      </p>
       <button on.click={download_backup()}>"Download these changes"</button>
     </div>
   }

@@ -2,6 +2,7 @@
 pub table Refusal   | message: Str {
   not_found         | "That's no longer in the register."
   out_of_date       | "Another tab has changed that since you opened it. Open it again to see the latest."
+  overtaken         | "Another tab has changed the club, so this one can't save any more. Download your unsaved changes if you want them, and then reload the page."
   incomplete        | "Choose an owner and a date."
   blank_name        | "A name can't be left blank."
   member_name_taken | "Another member has that name. Add an initial or a nickname."
