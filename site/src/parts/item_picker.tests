@@ -1,0 +1,80 @@
+import test_tabs { BrowserTab, css, role }
+import ../rules/helpers { club_with_two_spellings }
+import ../tabs { open_club, open_thing, pick_in, proposed, saved_in }
+
+with test_tabs
+
+const accepts = "Would accept for it"
+const takers = "Others would give for it"
+
+fn open_lamp() -> BrowserTab {
+  tab = open_club(club_with_two_spellings(), "proposals")
+  open_thing(tab, "Lamp")
+  tab
+}
+
+fn expect_unpicked(tab: BrowserTab, field: Str, typed: Str) {
+  expect tab.count(role(:dialog)) == 1
+  expect tab.has_text(css("dialog .alert"), field) and tab.value(field) == typed
+}
+
+test "a wish that's typed but not picked stops the save, until it's picked or cleared" {
+  tab = open_lamp()
+  tab.type(accepts, "Tipi")
+  tab.press("tab")
+  tab.click("Save")
+  expect_unpicked(tab, accepts, "Tipi")
+  expect saved_in(tab) == club_with_two_spellings() and not tab.has_text(css(".alert"), takers)
+
+  tab.press_in(accepts, "down")
+  if each(true, false) { tab.click(role(:option)) } else { tab.press("enter") }
+  tab.click("Save")
+  expect proposed(tab).sorted() == ["Bike Dome Guitar", "Lamp Tipi"]
+
+  open_thing(tab, "Lamp")
+  tab.type(takers, "Kayak")
+  tab.press("enter")
+  expect_unpicked(tab, takers, "Kayak")
+  tab.type(takers, each("", "  ", "\u{a0}"))
+  tab.press("enter")
+  expect tab.count(role(:dialog)) == 0 and saved_in(tab) == club_with_two_spellings("Lamp>Tipi")
+}
+
+test "a request isn't saved with text that wasn't picked, even if its member then changes" {
+  tab = open_club(club_with_two_spellings(), "wanted")
+  tab.click("Add a request")
+  tab.type("Member", "Ana")
+  tab.type("Kind of thing wanted", "Kayak")
+  pick_in(tab, "Would give for it", "Bike")
+  tab.type("Would give for it", "Lamp")
+  if each(false, true) { tab.type("Member", "Ben") }
+  tab.click("Save")
+  expect_unpicked(tab, "Would give for it", "Lamp")
+  expect saved_in(tab) == club_with_two_spellings()
+
+  // The text goes with its form, and doesn't hold up the next.
+  tab.click("Cancel")
+  open_thing(tab, "Lamp")
+  tab.click("Save")
+  expect tab.count(role(:dialog)) == 0
+}
+
+type Exit = escape | back | reload
+
+test "text that wasn't picked counts as typing when the form is left, unless it's only spaces" {
+  (tab, exit, typed) = (open_lamp(), each(Exit.all), each("Tipi", " "))
+  tab.type(accepts, typed)
+  tab.press("tab")
+  match exit {
+    :escape => tab.press("escape")
+    :back => tab.back()
+    :reload => tab.reload()
+  }
+
+  has_asked = tab.is_visible("Keep editing") or tab.browser_messages().has("Leave site?")
+  expect has_asked == (typed == "Tipi")
+  if has_asked and exit is not :reload {
+    tab.click("Keep editing")
+    expect tab.value(accepts) == "Tipi"
+  }
+}
