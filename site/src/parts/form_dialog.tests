@@ -52,6 +52,45 @@ test "every form has the browser ask before a reload, if something has been type
   expect tab.browser_messages().has("Leave site?") == has_typed
 }
 
+// Each of these opens with a record that could be saved as it is.
+const filled_forms = [
+  "Things,Road bike",
+  "People,Actions for Ana Ruiz,Edit",
+  "People,Rename Leeds",
+  "Wanted,Rename Tent",
+  "Wanted,Actions for any Tent for Ana Ruiz,Edit",
+]
+
+// The fields are found by Tab, so that one that's added to a form is tried too.
+test "whatever is typed in any field is saved or stays in its form, and isn't left without asking" {
+  set_time_limit(2m)
+  clicks = filled_forms[each(0..filled_forms.size)]
+  field = css("dialog input:focus:not([type=checkbox], [type=date])")
+  var tried = 0
+  loop {
+    tab = open_form(clicks)
+    fields = tab.count(css("dialog input:not([type=checkbox], [type=date], [type=hidden])"))
+    tab.focus("Save")
+    for _ in 0..=tried {
+      tab.press("shift+tab")
+      while tab.count(field) == 0 { tab.press("shift+tab") }
+    }
+
+    typed = "Zed {tried}"
+    tab.type(field, typed)
+    tab.back()
+    tab.click("Keep editing")
+    tab.click("Save")
+    is_saved = tab.stored(:local, "swap-circle")?.contains(typed) == true
+    expect is_saved or (tab.screen().contains(typed) and tab.count(css("dialog .alert")) == 1)
+
+    tab.store(:local, "swap-circle", none)
+    tab.close()
+    tried += 1
+    if tried == fields { break }
+  }
+}
+
 test "Back leaves a form that's untouched or saved at once" {
   tab = open_form("Things,Road bike")
   if each(false, true) {
