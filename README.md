@@ -41,6 +41,8 @@ last minute of changes.
 - A form asks before Escape, Back or a reload loses what's typed. It isn't saved if another tab has
   changed its record since it opened, whichever field that was. A kind's record is its name, and
   which things and open requests it has.
+- While a field for picking things holds text other than spaces, its form isn't saved, and names the
+  field. Pick a thing or clear the text. That text counts as typing when you leave the form.
 - If the browser won't save a change, the page says so and offers a backup until a save succeeds.
 - If another tab saves meanwhile, its work stands. The tab with the unsaved changes says so and
   still offers them as a download, but refuses every change, Undo and restore until it's reloaded.
@@ -151,7 +153,7 @@ These are only tested.
 - **Two tabs.** Undo never erases what another tab has saved, even after a save has failed. Two tabs
   take random steps while the storage fills and empties.
 - **Forms.** Saving a form changes only what was changed in it. If it's refused, it stays open with
-  what was typed, and nothing in it is saved.
+  what was typed, and nothing in it is saved. Text in any field is either saved, or stops the save.
 - The Wanted list, which questions a request rules out, and that only a rename changes a met
   request.
 - All that the page shows, that each control records the change that it names, Undo, saving, and

@@ -8,6 +8,20 @@ const discard_question = "Discard what you’ve entered?"
 // While this is true, the screen that the form is on has to stay, whatever the address says.
 pub var has_typing = false
 
+// The labels of the open form's fields that hold text that saving would drop.
+var unpicked = List<Text>()
+
+// A field that only saves what's picked in it draws this while it holds other text. Its form then
+// counts as edited, and isn't saved.
+pub view Unpicked(label: Str) {
+  task hold_form {
+    field: Text = label
+    @unpicked.push(field)
+    on_exit(() => @unpicked.retain(other => other != field))
+    await sleep(forever)
+  }
+}
+
 pub view FormDialog(
   title: Str,
   accept: Str,
@@ -18,9 +32,11 @@ pub view FormDialog(
   on.close,
 ) {
   var screen = router.fragment()
+  var unpicked_problem: Text? = none
+  live has_changes = is_edited or not @unpicked.is_empty()
 
   task guard_typing {
-    run while is_edited
+    run while @has_changes
 
     @has_typing = true
     on_exit(() => @has_typing = false)
@@ -39,7 +55,7 @@ pub view FormDialog(
   action close_with_care() {
     skip if running
 
-    if is_edited {
+    if @has_changes {
       discards = await dialog.confirm(discard_question, accept: "Discard", decline: "Keep editing")
       if not discards {
         if router.fragment() != @screen { router.step("#{@screen}") }
@@ -50,11 +66,22 @@ pub view FormDialog(
     await on.close()
   }
 
+  fn submit() {
+    @unpicked_problem = none
+    if @unpicked.is_empty() { return on.submit() }
+
+    fields = @unpicked.map(label => "“{label}”").join(" and ")
+    advice = "Pick a thing from the list, or clear the text."
+    @unpicked_problem = "What you typed under {fields} hasn’t been picked. {advice}"
+  }
+
   <dialog.Dialog class="form-dialog" aria-label={title} on.close={close_with_care()}>
-    <form on.submit={on.submit()}>
+    <form on.submit={submit()}>
       <h2>{title}</h2>
       children()
-      if problem is some(message) { <p class="alert danger" role="alert">{message}</p> }
+      if (@unpicked_problem else problem) is some(message) {
+        <p class="alert danger" role="alert">{message}</p>
+      }
       <footer>
         <button type="button" on.click={on.close()}>"Cancel"</button>
         <button class="primary">{accept}</button>

@@ -1,6 +1,8 @@
 // A field for choosing several items by typing. They're other people's, unless it `is_own`.
 import text_search
+import unicode
 import widgets/combobox { MultiSelect, Option }
+import ./form_dialog { Unpicked }
 import ../rules/ids { ItemId, MemberId }
 import ../state
 import ../words
@@ -32,6 +34,7 @@ pub view ItemPicker(
       on.change={@chosen = value.filter_map(option => ItemId(try option.value.to_int()))}
     />
     <small>{hint}</small>
+    if not unicode.trim(@search).is_empty() { <Unpicked label={label}/> }
   </div>
 }
 

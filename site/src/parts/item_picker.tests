@@ -1,4 +1,4 @@
-import test_tabs { BrowserTab, css, role }
+import test_tabs { BrowserTab, css, role, wait }
 import ../rules/helpers { club_with_two_spellings }
 import ../tabs { open_club, open_thing, pick_in, proposed, saved_in }
 
@@ -27,7 +27,7 @@ test "a wish that's typed but not picked stops the save, until it's picked or cl
   expect saved_in(tab) == club_with_two_spellings() and not tab.has_text(css(".alert"), takers)
 
   tab.press_in(accepts, "down")
-  if each(true, false) { tab.click(role(:option)) } else { tab.press("enter") }
+  if each(true, false) { tab.click(css("[role=option]")) } else { tab.press("enter") }
   tab.click("Save")
   expect proposed(tab).sorted() == ["Bike Dome Guitar", "Lamp Tipi"]
 
@@ -36,7 +36,7 @@ test "a wish that's typed but not picked stops the save, until it's picked or cl
   tab.press("enter")
   expect_unpicked(tab, takers, "Kayak")
   tab.type(takers, each("", "  ", "\u{a0}"))
-  tab.press("enter")
+  tab.click("Save")
   expect tab.count(role(:dialog)) == 0 and saved_in(tab) == club_with_two_spellings("Lamp>Tipi")
 }
 
@@ -71,6 +71,7 @@ test "text that wasn't picked counts as typing when the form is left, unless it'
     :reload => tab.reload()
   }
 
+  wait(10ms)  // A form asks just after Back.
   has_asked = tab.is_visible("Keep editing") or tab.browser_messages().has("Leave site?")
   expect has_asked == (typed == "Tipi")
   if has_asked and exit is not :reload {
