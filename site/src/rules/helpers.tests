@@ -121,3 +121,7 @@ pub fn complete_ring(edit club: Club, id: RingId) {
   for member in members { club.set_agreed(id, member, true) }
   for member in members { club.set_handed_over(id, member, true, today) }
 }
+
+pub fn add_noted(edit club: Club, owner: Str, name: Str, note: Str) -> ItemId {
+  club.add_item(member_id(club, owner), Listing { ..listing(name), note }, today)
+}
