@@ -31,6 +31,12 @@ The first visit shows an example club. **Start your own** empties it.
 name. To merge two, such as Tent and Tents, rename the one that should go to the other's name, and
 confirm. One Undo takes back either.
 
+**If someone has two things of one name,** give each a note, and the page calls them "Book (Dune)"
+and "Book (Emma)". Capitals, extra spaces and invisible characters don't make a name different, and
+the other thing counts even if it's off offer or swapped. Nothing more is added, so two whose notes
+are the same, or both blank, still can't be told apart. The Map's drawing cuts a long label short,
+and gives all of it when you choose the thing.
+
 **Undo** takes back up to 50 changes, until the page is reloaded or another tab saves. **Club**
 downloads and restores a backup.
 
@@ -143,13 +149,15 @@ These are only tested.
 - **Lookalikes.** Extra spaces and invisible characters don't make an entered name a new one, or
   keep it from being blank. A saved club or a backup may have lookalikes already, even "Tent" and
   "tent" as two kinds, and they stay as they are.
+- **Things of one name.** Which things get their note is compared with a model on random clubs, and
+  every screen is read for a missing note as a swap goes through.
 - **Renaming.** A name that no other kind has leaves the same proposals in the same order, on small
   random clubs and on one that's too tangled to search in full. After a merge, the proposals are
   compared with the model. Asking before a merge, and its counts, are tested through the page.
 - **Older clubs.** A club from before there were requests opens with the same proposals and
   questions. One saved club is read back, and seven large ones are compared with that release.
 - **Speed.** With 100 members, 200 things and 200 requests, a click is answered within two seconds.
-  test/large_club.mjs times eight such clubs in Chromium, where the slowest click has taken 0.7 s.
+  test/large_club.mjs times nine such clubs in Chromium, where the slowest click has taken 0.7 s.
 - **Two tabs.** Undo never erases what another tab has saved, even after a save has failed. Two tabs
   take random steps while the storage fills and empties.
 - **Forms.** Saving a form changes only what was changed in it. If it's refused, it stays open with

@@ -88,6 +88,7 @@ main [tabindex="-1"] { outline: none }
 .offices li, .kinds li { display: flex; gap: 0.4rem; align-items: center; padding-block: 0.2rem }
 .offices .name, .kinds .name { flex: 1 }
 .form-dialog { width: min(36rem, 100vw - 2rem) }
+.form-dialog [role="option"] { white-space: normal; overflow-wrap: anywhere }
 .field { display: grid; gap: 0.35rem }
 .field small { color: var(--muted-foreground) }
 .field-pair { display: grid; grid-template-columns: repeat(auto-fit, minmax(12rem, 1fr)); gap: 0.9rem }

@@ -28,6 +28,12 @@ const shapes = {
     kindOf: () => below(4),
     asks: () => [below(2), 2 + below(2)],
   },
+  "a hundred namesakes": {
+    ownerOf: (thing) => (thing < 100 ? thing : 0),
+    kindOf: (thing) => thing % 2,
+    asks: () => [0, 1],
+    nameOf: () => "A well-thumbed paperback",
+  },
 }
 
 // Each layer of members asks for the two kinds that the next one has.
@@ -44,11 +50,12 @@ function below(bound) {
   return seed % bound
 }
 
-function savedClub({ kindOf, asks, ownerOf = (thing) => Math.floor(thing / 2) }) {
+function savedClub({ kindOf, asks, nameOf, ownerOf = (thing) => Math.floor(thing / 2) }) {
   const upTo = (count) => [...Array(count).keys()]
   const items = upTo(200).map((n) => {
     const listing = {
-      name: `Thing ${n}`,
+      name: nameOf?.(n) ?? `Thing ${n}`,
+      note: `Note ${n}`,
       picture: "📦",
       offered_on: `2020-01-${10 + below(20)}`,
       is_bulky: below(10) === 0,

@@ -9,6 +9,7 @@ import widgets/toasts
 import ./rules/club { Club }
 import ./rules/example
 import ./rules/ids { RingId }
+import ./rules/naming
 import ./rules/plan
 import ./rules/queue
 import ./rules/refusal { Refusal }
@@ -70,6 +71,7 @@ live other_tabs = storage.watch(storage_key, on.outside_change: catch_up())
 
 pub live saved = @store.value
 pub live club = @saved.club
+pub live item_names = naming.of(@club)
 pub live places = queue.of(@club)
 pub live proposal = plan.propose(@club)
 pub live standings = standing.of_items(@club, @proposal)

@@ -5,6 +5,7 @@ import ./rules/club { Club, Request, wish_for }
 import ./rules/ids { ItemId, MemberId }
 import ./rules/queue
 import ./rules/ring { Ring }
+import ./state
 
 // Returns a member's first name, or their whole name if another member has the same first name.
 pub fn short_name(club: Club, id: MemberId) -> Str {
@@ -15,7 +16,12 @@ pub fn short_name(club: Club, id: MemberId) -> Str {
 
 fn first_word(name: Str) -> Str { name.cut(' ').0 }
 
-pub fn item_name(club: Club, id: ItemId) -> Str { club.item(id).listing.name }
+// This gives "Book (Emma)" if its owner has another Book. `club` has the same things as the saved
+// one, though it may be a preview.
+pub fn item_name(club: Club, id: ItemId) -> Text {
+  item = club.item(id)
+  state.item_names.name_for(id, item.owner, item.listing)
+}
 
 // This gives "Ben's Tent", since two people may each offer a tent.
 pub fn owned_item(club: Club, id: ItemId) -> Text {

@@ -159,7 +159,9 @@ fn save(item: ItemId?, opened: Item?, initial: Draft, draft: Draft) {
     kind: draft.kind,
   }
 
-  news = "{if item is none { "Added" } else { "Changed" }} {unicode.trim(draft.name)}."
+  trimmed = Listing { ..listing, name: unicode.trim(draft.name), note: unicode.trim(draft.note) }
+  name = state.item_names.name_for(item, MemberId(owner), trimmed)
+  news = "{if item is none { "Added" } else { "Changed" }} {name}."
   state.change(news, (edit club, today) => {
     if item is some(id) {
       if club.items.get(id) != opened { fail Refusal.out_of_date }

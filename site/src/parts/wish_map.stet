@@ -110,7 +110,7 @@ view Node(id: ItemId, radius: F64, turn: F64, is_fanned: Bool, is_selected: Bool
     <circle r={node_radius}/>
     <text class="emoji">{item.listing.picture}</text>
     <g transform={label_transform(turn, is_fanned)} text-anchor={label_anchor(turn, is_fanned)}>
-      <text class="name" y="-8">{words.shortened(item.listing.name, 18)}</text>
+      <text class="name" y="-8">{words.shortened(words.item_name(state.club, id), 18)}</text>
       <text class="owner" y="8">
         {words.shortened(words.short_name(state.club, item.owner), 18)}
       </text>

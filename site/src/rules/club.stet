@@ -265,8 +265,11 @@ fn look_alike(a: Str, b: Str) -> Bool {
   are_same_name(a, b) or are_same_name(as_seen(a), as_seen(b))
 }
 
+// Names that look alike have the same key.
+pub fn lookalike_key(name: Str) -> Text { unicode.name_key(as_seen(name)) }
+
 // A page shows a run of spaces as one, and some characters not at all.
-fn as_seen(name: Str) -> Text {
+pub fn as_seen(name: Str) -> Text {
   visible = unicode.split_where(name, unicode.is_default_ignorable).join("")
   unicode.words(visible).join(" ")
 }

@@ -15,6 +15,7 @@ import ../words
 data ThingRow {
   id: Int,
   name: Text,
+  full_name: Text,  // With its note, if it needs that to be told apart.
   kind: Text,
   owner: Text,
   office: Text,
@@ -103,6 +104,7 @@ fn row_for(id: ItemId, admirers: Int) -> ThingRow {
   ThingRow {
     id: Int(id),
     name: item.listing.name,
+    full_name: words.item_name(state.club, id),
     kind: item.listing.kind else "",
     owner: state.club.member(item.owner).name,
     office: state.club.office_name(item.owner),
@@ -147,11 +149,11 @@ view Accepts(id: ItemId) {
 view Actions(row: ThingRow, on.edit) {
   id = ItemId(row.id)
 
-  <menus.Menu class="ghost icon" aria-label="Actions for {row.name} of {row.owner}">
+  <menus.Menu class="ghost icon" aria-label="Actions for {row.full_name} of {row.owner}">
     view label() { <Icon name={icons.ellipsis}/> }
     <menus.MenuItem on.click={on.edit()}>"Edit"</menus.MenuItem>
     if row.standing is :withdrawn {
-      <menus.MenuItem on.click={offer_again(id, row.name)}>"Offer again"</menus.MenuItem>
+      <menus.MenuItem on.click={offer_again(id, row.full_name)}>"Offer again"</menus.MenuItem>
     } else if row.standing is not :swapped {
       <menus.MenuItem on.click={removals.withdraw_item(id)}>"Take off offer"</menus.MenuItem>
     }
