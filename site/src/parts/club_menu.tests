@@ -1,4 +1,4 @@
-import test_tabs { css, open_tab }
+import test_tabs { BrowserTab, css, open_blank_tab, open_tab }
 import ../rules/helpers { club_in_a_ring }
 import ../tabs { backup_of, open_club, restore_from, saved_in }
 
@@ -114,6 +114,48 @@ test "whatever is saved in its place, an unreadable club is offered until it's d
   expect not tab.is_visible("Download it")
   tab.reload()
   expect not tab.is_visible("Download it")
+}
+
+fn offered(tab: BrowserTab) -> Text? {
+  if not tab.is_visible("Download it") { return none }
+  tab.click("Download it")
+  tab.downloads().last()?.text()
+}
+
+fn delete_offered(tab: BrowserTab) {
+  tab.click("Delete it")
+  tab.click("Delete")
+}
+
+test "a later unreadable club takes the place of an earlier one, and Delete leaves none" {
+  tab = open_tab("/#rings")
+  for text in [`{first`, `{second`, `{third`] {
+    tab.store(:local, "swap-circle", text)
+    tab.reload()
+    tab.click("Lena Fischer agreed")
+    expect offered(tab) == text
+    tab.reload()
+    expect offered(tab) == text
+  }
+
+  delete_offered(tab)
+  expect offered(tab) is none
+  tab.reload()
+  expect offered(tab) is none
+}
+
+test "the latest of the clubs that an earlier release set aside is offered" {
+  tab = open_blank_tab()
+  if each(true, false) { tab.store(:local, "swap-circle.unread", "club 1") }
+  last = each(2, 10)
+  for number in 2..=last {
+    tab.store(:local, "swap-circle.unread.{number}", "club {number}")
+  }
+
+  tab.visit("/")
+  expect offered(tab) == "club {last}"
+  delete_offered(tab)
+  expect tab.stored_keys(:local).is_empty()
 }
 
 test "the browser asks before a reload loses an agreement that couldn't be saved" {
