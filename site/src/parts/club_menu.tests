@@ -1,4 +1,5 @@
-import test_tabs { BrowserTab, css, open_blank_tab, open_tab }
+import random
+import test_tabs { BrowserTab, css, open_blank_tab, open_tab, wait }
 import ../rules/helpers { club_in_a_ring }
 import ../tabs { backup_of, open_club, restore_from, saved_in }
 
@@ -118,8 +119,10 @@ test "whatever is saved in its place, an unreadable club is offered until it's d
 
 fn offered(tab: BrowserTab) -> Text? {
   if not tab.is_visible("Download it") { return none }
+  wait(1s)  // A browser drops downloads that come too fast.
+  count = tab.downloads().size
   tab.click("Download it")
-  tab.downloads().last()?.text()
+  tab.downloads()[count].text()
 }
 
 fn delete_offered(tab: BrowserTab) {
@@ -142,6 +145,42 @@ test "a later unreadable club takes the place of an earlier one, and Delete leav
   expect offered(tab) is none
   tab.reload()
   expect offered(tab) is none
+}
+
+type Event = damage | unheard_damage | change | reload | delete | damage_while_deleting
+
+test "whatever happens, every tab offers the latest unreadable club until that one is deleted" {
+  set_time_limit(2m)
+  var rng = random.new(u64(each(0..8))), latest: Text? = none
+  tabs = [open_tab("/#rings"), open_tab("/#rings")]
+  for _ in 0..20 {
+    (tab, event) = (tabs[rng.below(2)], Event.all[rng.below(Event.all.size)])
+    damaged = "damaged {rng.below(3)}"
+    match event {
+      :damage | :unheard_damage => {
+        tab.store(:local, "swap-circle", damaged, is_heard: event is :damage)
+        if event is :unheard_damage { tab.click("Omar Aziz handed over") }
+        latest = damaged
+      }
+      :change => tab.click("Omar Aziz handed over")
+      :reload => tab.reload()
+      :delete => if tab.is_visible("Delete it") {
+        delete_offered(tab)
+        latest = none
+      }
+      :damage_while_deleting => if tab.is_visible("Delete it") and latest != damaged {
+        tab.click("Delete it")
+        other = open_tab("/#rings")
+        other.store(:local, "swap-circle", damaged)
+        other.click("Omar Aziz handed over")
+        other.close()
+        tab.click("Delete")
+        latest = damaged
+      }
+    }
+
+    expect tabs.map(offered) == [latest, latest]
+  }
 }
 
 test "the latest of the clubs that an earlier release set aside is offered" {
