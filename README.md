@@ -57,8 +57,9 @@ last minute of changes.
   requests have to be both there, or both missing, as in a club from before there were requests.
 - An earlier version of the page drops kinds and requests when it saves, so reload any tab that has
   been open since before they came.
-- A saved club that can't be read is offered as a download until you delete it, or another that
-  can't be read takes its place.
+- The latest saved club that couldn't be read is offered as a download until you delete it, or a
+  later one takes its place. Earlier ones aren't kept. If an earlier version of the page has set
+  several aside, the one with the highest number is taken for the latest.
 
 ## The rules
 

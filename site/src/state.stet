@@ -17,7 +17,8 @@ import ./rules/standing
 
 const storage_key = "swap-circle"
 
-// The slot copies text that it can't read to here, before it saves over it.
+// The slot copies text that it can't read to here, before it saves over it. If this key is taken,
+// it uses the first that's free of ".2", ".3" and so on after it.
 const set_aside_key = "swap-circle.unread"
 
 pub data Saved is Json { club: Club, is_example: Bool = false }
@@ -52,8 +53,7 @@ data Version { saved: Saved, news: Text }
 
 pub var today = local_today()
 
-pub var unreadable_text: Text? = none
-
+var set_aside_text = latest_set_aside()
 var latest_called_off = List<RingId>()
 var first_visit = example_saved()
 
@@ -82,6 +82,7 @@ pub live trades = @club.accepted_trades().filter(wish => {
 })
 
 pub live is_unreadable = @store.is_unreadable
+pub live unreadable_text = if @is_unreadable { @known_text } else { @set_aside_text }
 pub live is_unsaved = @store.has_failed
 pub live can_undo = @history.can_undo()
 
@@ -92,14 +93,22 @@ pub live active_rings = @club.rings.keys().filter(id => @club.ring(id).is_active
 pub live just_called_off =
   @latest_called_off.filter(id => { @club.rings.get(id) is some(ring) and ring.had_withdrawal() })
 
-task notice_damage {
-  restart on @is_unreadable
-
-  @unreadable_text = Storage.get(:local, if @is_unreadable { storage_key } else { set_aside_key })
+// These are in the order of their numbers. Only an earlier release leaves more than one.
+fn set_aside_keys() -> List<Text> {
+  Storage.keys(:local).filter(key => key.starts_with(set_aside_key)).sorted_by(key => key.size)
 }
 
-pub fn delete_unreadable_text() {
-  if Storage.set(:local, set_aside_key, none) { @unreadable_text = none }
+fn latest_set_aside() -> Text? { Storage.get(:local, try set_aside_keys().last()) }
+
+fn clear_set_aside() {
+  for key in set_aside_keys() { _ = Storage.set(:local, key, none) }
+  @set_aside_text = latest_set_aside()
+}
+
+// A later one may have taken this text's place since the volunteer saw it, and is then kept.
+pub fn delete_unreadable_text(text: Str) {
+  catch_up()
+  if @set_aside_text == text { clear_set_aside() }
 }
 
 task guard_unsaved_changes {
@@ -129,6 +138,7 @@ fn catch_up() {
   if text != @known_text { @history.clear() }
   @is_overtaken = @is_unsaved and text != @known_text
   if not @is_overtaken { @known_text = text }
+  @set_aside_text = latest_set_aside()
 }
 
 // Every write to the slot is made in here. It catches up first, since a frozen tab hears nothing.
@@ -136,7 +146,10 @@ fn save(write: fn() fails Refusal) {
   catch_up()
   if @is_overtaken { fail Refusal.overtaken }
 
+  // The text that's about to be set aside takes the place of any earlier one.
+  if @is_unreadable { clear_set_aside() }
   write()
+  @set_aside_text = latest_set_aside()
   if not @is_unsaved { @known_text = Storage.get(:local, storage_key) }
 }
 

@@ -69,7 +69,7 @@ pub view Notices() {
           "Download it"
         </button>
         if not state.is_unreadable {
-          <button on.click={delete_unreadable()}>"Delete it"</button>
+          <button on.click={delete_unreadable(text)}>"Delete it"</button>
         }
       </div>
     </div>
@@ -82,12 +82,12 @@ pub view Notices() {
   }
 }
 
-action delete_unreadable() {
+action delete_unreadable(text: Text) {
   skip if running
 
   question = "Delete the club that couldn’t be read?"
   if await dialog.confirm(question, accept: "Delete", is_destructive: true) {
-    state.delete_unreadable_text()
+    state.delete_unreadable_text(text)
   }
 }
 
