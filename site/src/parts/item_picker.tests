@@ -1,4 +1,4 @@
-import test_tabs { BrowserTab, css, role, wait }
+import test_tabs { BrowserTab, css, open_tab, role, wait }
 import ../rules/helpers { club_with_two_spellings }
 import ../tabs { open_club, open_thing, pick_in, proposed, saved_in }
 
@@ -78,4 +78,19 @@ test "text that wasn't picked counts as typing when the form is left, unless it'
     tab.click("Keep editing")
     expect tab.value(accepts) == "Tipi"
   }
+}
+
+fn found(tab: BrowserTab, field: Str, typed: Str) -> List<Text> {
+  tab.type(field, typed)
+  tab.texts(css("[role=option]"))
+}
+
+test "a thing is found by its owner's full name" {
+  tab = open_tab("/")
+  open_thing(tab, "Road bike")
+  for typed in ["Ben Okafor", "okafor", "Okafor tent", "Ben"] {
+    expect found(tab, accepts, typed) == ["⛺ Ben’s Two-person tent"]
+  }
+
+  expect found(tab, accepts, "Okafor guitar") == []
 }
