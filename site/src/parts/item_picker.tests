@@ -1,5 +1,6 @@
 import test_tabs { BrowserTab, css, open_tab, role, wait }
-import ../rules/helpers { club_with_two_spellings }
+import text_search
+import ../rules/helpers { club_of, club_with_two_spellings }
 import ../tabs { open_club, open_thing, pick_in, proposed, saved_in }
 
 with test_tabs
@@ -93,4 +94,33 @@ test "a thing is found by its owner's full name" {
   }
 
   expect found(tab, accepts, "Okafor guitar") == []
+}
+
+// Two owners share a first name, so their labels differ from the third's.
+const offers = [("Ana Ruiz", "Bike", 1), ("Ana Silva", "Lamp", 1), ("Zoë van Dijk", "Old wok", 1)]
+
+test "every picker finds just the things whose name or owner has each word that's typed" {
+  set_time_limit(2m)
+  tab = open_club(club_of(offers, ""), "things")
+  field = each(accepts, takers, "Would give for it")
+  var offered = offers[..]
+  if field == "Would give for it" {
+    for target in ["Wanted", "Add a request"] { tab.click(target) }
+    tab.type("Member", "Zoë van Dijk")
+    offered = offers[2..]
+  } else {
+    tab.click("Add a thing")
+  }
+
+  words = ["ana", "RUIZ", "zoe", "van", "dij", "wok", "lamp"]
+  for first in words {
+    for second in words {
+      expected = offered.filter(((owner, name, _)) => {
+        [first, second].all(word => text_search.contains("{owner} {name}", word))
+      })
+
+      names = found(tab, field, "{first} {second}").map(label => label.cut_text("’s ").1 else "")
+      expect names == expected.map(offer => offer.1)
+    }
+  }
 }
