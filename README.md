@@ -47,6 +47,8 @@ last minute of changes.
 - A form asks before Escape, Back or a reload loses what's typed. It isn't saved if another tab has
   changed its record since it opened, whichever field that was. A kind's record is its name, and
   which things and open requests it has.
+- A field for picking things looks for each word that you type in a thing's name, as it's shown, and
+  in its owner's full name.
 - While a field for picking things holds text other than spaces, its form isn't saved, and names the
   field. Pick a thing or clear the text. That text counts as typing when you leave the form.
 - If the browser won't save a change, the page says so and offers a backup until a save succeeds.

@@ -20,7 +20,7 @@ pub view ItemPicker(
     not state.standings[item].is_gone() and (owner == state.club.item(item).owner) == is_own
   })
 
-  live matches = options_for(@offered).filter(it => matches_words(it.label, @search))
+  live matches = options_for(@offered.filter(item => matches_words(item, @search)))
 
   <div class="field">
     <label for={id}>{label}</label>
@@ -38,17 +38,18 @@ pub view ItemPicker(
   </div>
 }
 
-fn matches_words(label: Str, search: Str) -> Bool {
-  search.words().list().all(word => text_search.contains(label, word))
+// A label may only have its owner's first name.
+fn matches_words(id: ItemId, search: Str) -> Bool {
+  text = "{label_for(id)} {state.club.owner(id).name}"
+  unicode.words(search).all(word => text_search.contains(text, word))
+}
+
+fn label_for(id: ItemId) -> Text {
+  "{state.club.item(id).listing.picture} {words.owned_item(state.club, id)}"
 }
 
 // Another tab may have taken back an item since it was chosen.
 fn options_for(items: [ItemId]) -> List<Option> {
-  items.filter_map(id => {
-    item = try state.club.items.get(id)
-    Option {
-      value: "{Int(id)}",
-      label: "{item.listing.picture} {words.owned_item(state.club, id)}",
-    }
-  })
+  known = items.filter(id => state.club.items.has(id))
+  known.map(id => Option { value: "{Int(id)}", label: label_for(id) })
 }
