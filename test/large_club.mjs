@@ -135,9 +135,13 @@ const profile = mkdtempSync(join(tmpdir(), "swap-circle-"))
 const flags = ["--headless", "--remote-debugging-pipe", "--window-size=1280,900"]
 if (process.getuid() === 0) flags.push("--no-sandbox")
 const browser = spawn(chromium, [...flags, `--user-data-dir=${profile}`], {
-  stdio: ["ignore", "ignore", "ignore", "pipe", "pipe"],
+  stdio: ["ignore", "ignore", "pipe", "pipe", "pipe"],
   timeout: 300_000,
 })
+
+// Chromium's helper processes outlive it, and go on writing to the profile. They inherit its stderr,
+// so with that as a pipe, "close" comes only when the last of them has gone.
+browser.stderr.resume()
 
 const waiting = new Map()
 let unread = "", lastId = 0, sessionId
