@@ -160,7 +160,7 @@ These are only tested.
 - **Older clubs.** A club from before there were requests opens with the same proposals and
   questions. One saved club is read back, and seven large ones are compared with that release.
 - **Speed.** With 100 members, 200 things and 200 requests, a click is answered within two seconds.
-  test/large_club.mjs times nine such clubs in Chromium, where the slowest click has taken 0.7 s.
+  test/large_club.mjs times nine such clubs in Chromium, where the slowest click has taken 1 s.
 - **Two tabs.** Undo never erases what another tab has saved, even after a save has failed. Two tabs
   take random steps while the storage fills and empties.
 - **Forms.** Saving a form changes only what was changed in it. If it's refused, it stays open with
