@@ -1,10 +1,10 @@
 // Ana would like a tent, any tent. These follow her request through the page, from end to end.
 import test_tabs { BrowserTab, css, open_tab }
-import ./rules/helpers { club_with_a_request, tent_club }
-import ./tabs {
+import ./page_helpers {
   act_on_request, backup_of, enter_kind, enter_request, enter_thing, expect_refusal, open_club,
   open_thing, pick_in, proposed, restore_from, saved_in, wanted,
 }
+import ./rules/helpers { club_with_a_request, tent_club }
 
 with test_tabs
 

@@ -1,22 +1,18 @@
 import test_tabs { BrowserTab, css, open_tab }
+import ./page_helpers { restore_from, save_elsewhere, saved_in, saved_text, stored_text }
 import ./rules/helpers { circle_of, club_of }
 import ./rules/random_clubs { club_with_a_past }
-import ./tabs { restore_from, saved_in }
 
 with test_tabs
 
-// Saves a club as another tab would, while this one is frozen and hears nothing.
-fn save_unheard(tab: BrowserTab) -> Text {
-  text = json.encode(Saved { club: club_of([("Uma", "wok", 3)], "") })
-  tab.store(:local, "swap-circle", text, is_heard: false)
-  text
-}
+fn other_club() -> Text { saved_text(club_of([("Uma", "wok", 3)], "")) }
 
 test "a tab that still shows the example asks before it empties a club that it hasn't heard of" {
   tab = open_tab("/")
-  theirs = save_unheard(tab)
+  theirs = other_club()
+  save_elsewhere(tab, theirs, is_heard: false)
   tab.click("Start your own")
-  expect tab.is_visible("Start an empty club?") and tab.stored(:local, "swap-circle") == theirs
+  expect tab.is_visible("Start an empty club?") and stored_text(tab) == theirs
 }
 
 type Step = nothing | tick | start_empty | load_example | restore
@@ -25,7 +21,8 @@ test "whatever a tab does and then undoes, a club that it hadn't heard of is lef
   (step, has_history) = (each(Step.all), each(false, true))
   tab = open_tab("/#rings")
   if has_history { tab.click("Lena Fischer agreed") }
-  theirs = save_unheard(tab)
+  theirs = other_club()
+  save_elsewhere(tab, theirs, is_heard: false)
 
   if step is not :nothing | :tick { tab.click("Club") }
   match step {
@@ -34,25 +31,26 @@ test "whatever a tab does and then undoes, a club that it hadn't heard of is lef
     :start_empty => tab.click("Start an empty club")
     :load_example => tab.click("Load the example")
     :restore => {
-      tab.add_file("backup.json", "application/json", json.encode(Saved { club: Club() }).bytes)
+      tab.add_file("backup.json", "application/json", saved_text(Club()).bytes)
       tab.type(css("input[type=file]"), "backup.json")
     }
   }
 
-  expect tab.stored(:local, "swap-circle") == theirs
+  expect stored_text(tab) == theirs
   if tab.is_visible("Replace") { tab.click("Replace") }
   while tab.is_enabled("Undo") { tab.click("Undo") }
-  expect tab.stored(:local, "swap-circle") == theirs
+  expect stored_text(tab) == theirs
 }
 
 test "Undo brings back what was replaced, even if it was saved while the question was open" {
   tab = open_tab("/#rings")
   tab.click("Lena Fischer agreed")
   tab.click("Start your own")
-  theirs = save_unheard(tab)
+  theirs = other_club()
+  save_elsewhere(tab, theirs, is_heard: false)
   tab.click("Replace")
   tab.click("Undo")
-  expect tab.stored(:local, "swap-circle") == theirs and tab.is_disabled("Undo")
+  expect stored_text(tab) == theirs and tab.is_disabled("Undo")
 }
 
 // Each is a dialog that's waiting to be accepted, and a change that's saved meanwhile.
@@ -74,28 +72,28 @@ fn open_dialog(pending: Pending) -> BrowserTab {
   tab
 }
 
-fn save_elsewhere(tab: BrowserTab, was: Str, now: Str, is_heard: Bool) -> Text {
-  text = tab.stored(:local, "swap-circle") else panic("nothing has been saved")
+fn stored_with(tab: BrowserTab, was: Str, now: Str) -> Text {
+  text = stored_text(tab) else panic("nothing has been saved")
   expect text.contains(was)
-  tab.store(:local, "swap-circle", text.replace(was, now), is_heard: is_heard)
   text.replace(was, now)
 }
 
 test "a dialog saves nothing, and says why, if another tab has changed what it's about" {
   pending = each(Pending.all)
   tab = open_dialog(pending)
-  theirs = save_elsewhere(tab, pending.was, pending.now, each(true, false))
+  theirs = stored_with(tab, pending.was, pending.now)
+  save_elsewhere(tab, theirs, is_heard: each(true, false))
   tab.click(if tab.is_visible("Save") { "Save" } else { "Call off" })
-  expect tab.stored(:local, "swap-circle") == theirs
+  expect stored_text(tab) == theirs
   expect tab.has_text(css("body"), "Another tab has changed that")
 }
 
 test "a form is still saved if another tab has changed something else" {
   tab = open_dialog(each(Pending.thing_renamed, Pending.member_renamed, Pending.office_renamed))
   tab.type(css("dialog input[required][autocomplete=off]:not(#office)"), "Zed")
-  _ = save_elsewhere(tab, "Tom Becker", "Tom Baker", each(true, false))
+  save_elsewhere(tab, stored_with(tab, "Tom Becker", "Tom Baker"), is_heard: each(true, false))
   tab.click("Save")
-  text = tab.stored(:local, "swap-circle") else ""
+  text = stored_text(tab) else ""
   expect text.contains("Zed") and text.contains("Tom Baker")
 }
 

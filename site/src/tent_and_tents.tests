@@ -1,11 +1,11 @@
 // The Dome's kind is Tent and the Tipi's is Tents. These rename them through the page, from end to
 // end.
 import test_tabs { BrowserTab, css, open_tab }
-import ./rules/helpers { club_with_two_spellings }
-import ./tabs {
+import ./page_helpers {
   act_on_request, backup_of, enter_kind, enter_new_name, enter_request, enter_thing, expect_refusal,
   kinds_in, open_club, open_thing, proposed, restore_from, saved_in, wanted,
 }
+import ./rules/helpers { club_with_two_spellings }
 
 with test_tabs
 

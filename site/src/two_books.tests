@@ -1,8 +1,8 @@
 // Ana has two things called Book, which only their notes tell apart.
 import test_tabs { BrowserTab, css, in_row }
+import ./page_helpers { open_club, open_thing }
 import ./rules/club { Club, Wish }
 import ./rules/helpers { add_noted, add_request, club_of, complete_ring, item_id, set_kind, today }
-import ./tabs { open_club, open_thing }
 
 with test_tabs
 

@@ -1,10 +1,12 @@
 // The club is open in two tabs, and the browser's storage is sometimes full.
-import json
 import random
 import test_tabs { BrowserTab, css, open_tab }
+import ./page_helpers {
+  enter_new_name, expect_refusal, kinds_in, open_club, save_elsewhere, saved_in, saved_text,
+  stored_text,
+}
 import ./rules/helpers { club_in_a_ring, club_of, club_with_two_spellings }
 import ./state { Saved }
-import ./tabs { enter_new_name, expect_refusal, kinds_in, open_club, saved_in }
 
 with test_tabs
 
@@ -105,7 +107,7 @@ fn take_step(tab: BrowserTab, step: Step, name: Str) {
     :unheard_save => {
       var club = saved_in(tab)
       _ = club.add_member("Frozen out {name}", club.office_named("Leeds"))
-      tab.store(:local, "swap-circle", json.encode(Saved { club }), is_heard: false)
+      save_elsewhere(tab, saved_text(club), is_heard: false)
     }
   }
 }
@@ -142,7 +144,7 @@ test "Undo doesn't write over what another tab has saved, even if this one can't
   tab.set_storage_full(each(false, true))
   enter_new_name(tab, "Tent", "Shelter")
   tab.set_storage_full(false)
-  tab.store(:local, "swap-circle", "from a later version", is_heard: each(true, false))
+  save_elsewhere(tab, "from a later version", is_heard: each(true, false))
   if tab.is_enabled("Undo") { tab.click("Undo") }
-  expect tab.stored(:local, "swap-circle") == "from a later version"
+  expect stored_text(tab) == "from a later version"
 }

@@ -1,7 +1,9 @@
 import random
 import test_tabs { BrowserTab, css, open_blank_tab, open_tab, wait }
+import ../page_helpers {
+  backup_of, open_club, restore_from, save_elsewhere, saved_in, storage_key, stored_text,
+}
 import ../rules/helpers { club_in_a_ring }
-import ../tabs { backup_of, open_club, restore_from, saved_in }
 
 with test_tabs
 
@@ -49,7 +51,7 @@ test "a club with no list of rings, or a wish for one's own thing, isn't restore
   expect tab.is_visible("That file isn’t a backup, or it has been damaged.")
   expect saved_in(tab) == club
 
-  tab.store(:local, "swap-circle", damaged)
+  save_elsewhere(tab, damaged)
   tab.reload()
   tab.click("Download it")
   expect tab.downloads().last()?.text() == damaged
@@ -72,7 +74,7 @@ test "work is only replaced after a yes, and Undo brings it back" {
 
 test "a saved club that can't be read can still be rescued" {
   tab = open_tab("/")
-  tab.store(:local, "swap-circle", "not a club")
+  save_elsewhere(tab, "not a club")
   tab.reload()
   tab.click("Download it")
   expect tab.downloads().map(file => file.text()) == ["not a club"]
@@ -80,7 +82,7 @@ test "a saved club that can't be read can still be rescued" {
 
 test "a club that can't be read can still be rescued after a click on the example" {
   tab = open_tab("/")
-  tab.store(:local, "swap-circle", "not a club")
+  save_elsewhere(tab, "not a club")
   tab.click("Start ring for Hana and Ivan")
   tab.click("Download it")
   expect tab.downloads().map(file => file.text()) == ["not a club"]
@@ -90,7 +92,7 @@ test "whatever is saved in its place, an unreadable club is offered until it's d
   tab = open_tab("/")
   tab.click("Start ring for Hana and Ivan")
   backup = backup_of(tab)
-  tab.store(:local, "swap-circle", "not a club")
+  save_elsewhere(tab, "not a club")
   tab.reload()
   clicks = each(
     "Marco said no to Fishing rod,Undo",
@@ -133,7 +135,7 @@ fn delete_offered(tab: BrowserTab) {
 test "a later unreadable club takes the place of an earlier one, and Delete leaves none" {
   tab = open_tab("/#rings")
   for text in [`{first`, `{second`, `{third`] {
-    tab.store(:local, "swap-circle", text)
+    save_elsewhere(tab, text)
     tab.reload()
     tab.click("Lena Fischer agreed")
     expect offered(tab) == text
@@ -158,7 +160,7 @@ test "whatever happens, every tab offers the latest unreadable club until that o
     damaged = "damaged {rng.below(3)}"
     match event {
       :damage | :unheard_damage => {
-        tab.store(:local, "swap-circle", damaged, is_heard: event is :damage)
+        save_elsewhere(tab, damaged, is_heard: event is :damage)
         if event is :unheard_damage { tab.click("Omar Aziz handed over") }
         latest = damaged
       }
@@ -171,7 +173,7 @@ test "whatever happens, every tab offers the latest unreadable club until that o
       :damage_while_deleting => if tab.is_visible("Delete it") and latest != damaged {
         tab.click("Delete it")
         other = open_tab("/#rings")
-        other.store(:local, "swap-circle", damaged)
+        save_elsewhere(other, damaged)
         other.click("Omar Aziz handed over")
         other.close()
         tab.click("Delete")
@@ -185,10 +187,10 @@ test "whatever happens, every tab offers the latest unreadable club until that o
 
 test "the latest of the clubs that an earlier release set aside is offered" {
   tab = open_blank_tab()
-  if each(true, false) { tab.store(:local, "swap-circle.unread", "club 1") }
+  if each(true, false) { tab.store(:local, "{storage_key}.unread", "club 1") }
   last = each(2, 10)
   for number in 2..=last {
-    tab.store(:local, "swap-circle.unread.{number}", "club {number}")
+    tab.store(:local, "{storage_key}.unread.{number}", "club {number}")
   }
 
   tab.visit("/")
@@ -214,7 +216,7 @@ test "whichever change can't be saved, the page warns and offers a backup until 
 
   tab.click("Download these changes")
   rescued = json.decode<Saved>(tab.downloads()[0].text())
-  expect rescued != json.decode<Saved>(tab.stored(:local, "swap-circle") else "")
+  expect rescued != json.decode<Saved>(stored_text(tab) else "")
 
   is_still_full = each(true, false)
   tab.set_storage_full(is_still_full)

@@ -1,8 +1,8 @@
 import json
 import test_tabs { BrowserTab, css, open_tab, role }
+import ../page_helpers { open_club, saved_in, storage_key, stored_text }
 import ../rules/club { Club, Listing }
 import ../rules/helpers { club_in_a_ring, item_id, listing, member_id, today }
-import ../tabs { open_club, saved_in }
 
 with test_tabs
 
@@ -81,10 +81,10 @@ test "whatever is typed in any field is saved or stays in its form, and isn't le
     tab.back()
     tab.click("Keep editing")
     tab.click("Save")
-    is_saved = tab.stored(:local, "swap-circle")?.contains(typed) == true
+    is_saved = stored_text(tab)?.contains(typed) == true
     expect is_saved or (tab.screen().contains(typed) and tab.count(css("dialog .alert")) == 1)
 
-    tab.store(:local, "swap-circle", none)
+    tab.store(:local, storage_key, none)
     tab.close()
     tried += 1
     if tried == fields { break }

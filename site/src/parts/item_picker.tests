@@ -1,7 +1,7 @@
 import test_tabs { BrowserTab, css, open_tab, role, wait }
 import text_search
+import ../page_helpers { open_club, open_thing, pick_in, proposed, saved_in }
 import ../rules/helpers { club_of, club_with_two_spellings }
-import ../tabs { open_club, open_thing, pick_in, proposed, saved_in }
 
 with test_tabs
 

@@ -1,17 +1,11 @@
-import json
 import test_tabs { BrowserTab, css, role, wait }
-import ../rules/club { Club }
+import ../page_helpers { enter_new_name, kinds_in, open_club, save_elsewhere, saved_in, saved_text }
 import ../rules/helpers {
   add_request, club_of, club_with_two_spellings, club_with_two_tents_coming, item_id, member_id,
   set_kind, today,
 }
-import ../tabs { enter_new_name, kinds_in, open_club, saved_in }
 
 with test_tabs
-
-fn save_elsewhere(tab: BrowserTab, club: Club, is_heard: Bool) {
-  tab.store(:local, "swap-circle", json.encode(state.Saved { club }), is_heard: is_heard)
-}
 
 test "every kind in use is listed in order, even if it's off offer or its asker has left" {
   expect open_club(club_of([], ""), "wanted").is_visible("No thing or request has a kind yet.")
@@ -71,7 +65,7 @@ test "the form saves nothing if another tab has changed the kind, even while it'
     :emptied => club = club_of([], "")
   }
 
-  save_elsewhere(tab, club, each(true, false))
+  save_elsewhere(tab, saved_text(club), is_heard: each(true, false))
   if not is_asking { tab.click("Save") }
   if tab.is_visible("Merge") { tab.click("Merge") }
   expect tab.has_text(css("dialog .alert"), "Another tab has changed")
@@ -83,7 +77,7 @@ test "a yes to a merge doesn't count once the other kind has been renamed" {
   tab = open_club(club, "wanted")
   enter_new_name(tab, "Tents", "Tent")
   club.rename_kind("Tent", "Shelter")
-  save_elsewhere(tab, club, each(true, false))
+  save_elsewhere(tab, saved_text(club), is_heard: each(true, false))
   tab.click("Merge")
   expect tab.has_text(css("dialog .alert"), "Another tab has changed") and saved_in(tab) == club
 }
@@ -95,7 +89,7 @@ test "a name that another tab has just taken isn't merged without asking" {
   tab.type("New name", "Yurt")
   set_kind(edit club, "Guitar", "Yurt")
   is_heard = each(true, false)
-  save_elsewhere(tab, club, is_heard)
+  save_elsewhere(tab, saved_text(club), is_heard: is_heard)
   tab.click("Save")
   expect saved_in(tab) == club
   expect tab.is_visible("Merge Tents into Yurt?") == is_heard
@@ -108,7 +102,7 @@ test "another tab's change to something else is kept, and doesn't stop a rename"
   tab.click("Rename Tents")
   tab.type("New name", "Yurt")
   add_request(edit club, "Cy", "Kayak", "Guitar")
-  save_elsewhere(tab, club, each(true, false))
+  save_elsewhere(tab, saved_text(club), is_heard: each(true, false))
   tab.click("Save")
   club.rename_kind("Tents", "Yurt")
   expect saved_in(tab) == club and tab.count(role(:dialog)) == 0

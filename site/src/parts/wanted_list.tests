@@ -1,6 +1,6 @@
 import test_tabs { css }
+import ../page_helpers { open_club }
 import ../rules/helpers { add_request, circle_of, club_with_a_request, member_id, set_kind, today }
-import ../tabs { open_club }
 
 with test_tabs
 

@@ -1,7 +1,7 @@
 import test_tabs { BrowserTab, css, open_tab, role }
+import ../page_helpers { accepted_for, open_club, saved_in }
 import ../rules/helpers { circle_of, club_in_a_ring, club_of }
 import ../rules/random_clubs { act, random_club }
-import ../tabs { accepted_for, open_club, saved_in }
 
 with test_tabs
 

@@ -1,7 +1,7 @@
 import test_tabs { BoundingBox, css, open_tab, role }
+import ../page_helpers { open_club }
 import ../rules/helpers { club_with_a_request, item_id, member_id, set_kind }
 import ../rules/random_clubs { random_club }
-import ../tabs { open_club }
 
 with test_tabs
 

@@ -1,8 +1,8 @@
 import json
 import test_tabs { BrowserTab, css, open_tab, role }
+import ../page_helpers { open_club, saved_in }
 import ../rules/club { Club, Listing }
 import ../rules/helpers { club_in_a_ring, item_id, listing, member_id, today }
-import ../tabs { open_club, saved_in }
 
 with test_tabs
 

@@ -1,5 +1,5 @@
-import json
 import test_tabs { css, open_tab, wait }
+import ../page_helpers { save_elsewhere, saved_text }
 import ../rules/random_clubs { random_club }
 
 with test_tabs
@@ -88,7 +88,7 @@ test "the page says when a fairer set of rings may exist, and only then" {
   tab = open_tab("/")
   expect not tab.has_text(css(".cards"), "a fairer set may exist")
 
-  tangled = state.Saved { club: random_club(1, 13, 13, 600) }
-  tab.store(:local, "swap-circle", json.encode(tangled))
+  tangled = random_club(1, 13, 13, 600)
+  save_elsewhere(tab, saved_text(tangled))
   expect tab.has_text(css(".cards"), "a fairer set may exist")
 }

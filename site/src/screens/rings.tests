@@ -1,7 +1,7 @@
 import test_tabs { BrowserTab, css, open_tab }
+import ../page_helpers { open_club }
 import ../rules/club { Listing }
 import ../rules/helpers { club_with_a_request, item_id }
-import ../tabs { open_club }
 
 with test_tabs
 

@@ -1,7 +1,6 @@
-import json
 import test_tabs { BrowserTab, css, open_tab }
+import ../page_helpers { open_club, save_elsewhere, saved_in, saved_text }
 import ../rules/helpers { club_in_a_ring }
-import ../tabs { open_club, saved_in }
 
 with test_tabs
 
@@ -184,7 +183,7 @@ test "an agreement that's ticked in another tab holds the name against a form th
   } else {
     var agreed = saved_in(tab)
     agreed.set_agreed(agreed.rings.keys()[0], helpers.member_id(agreed, "Ana"), true)
-    tab.store(:local, "swap-circle", json.encode(state.Saved { club: agreed }), is_heard: false)
+    save_elsewhere(tab, saved_text(agreed), is_heard: false)
   }
 
   expect_refusal(tab, "has agreed")

@@ -1,10 +1,11 @@
-import json
 import test_tabs { BrowserTab, css, role }
+import ../page_helpers {
+  act_on_request, enter_request, open_club, save_elsewhere, saved_in, saved_text,
+}
 import ../rules/helpers {
   circle_of, club_with_a_request, complete_ring, item_id, item_ids, member_id, request, tent_club,
   today,
 }
-import ../tabs { act_on_request, enter_request, open_club, pick_in, saved_in }
 
 with test_tabs
 
@@ -75,7 +76,7 @@ test "a request's form saves nothing if another tab has changed, met or started 
     :emptied => club = helpers.club_of([], "")
   }
 
-  tab.store(:local, "swap-circle", json.encode(state.Saved { club }), is_heard: each(true, false))
+  save_elsewhere(tab, saved_text(club), is_heard: each(true, false))
   tab.click("Save")
   reason = if change is :started {
     "A ring depends on that request."

@@ -1,17 +1,30 @@
-// Puts a club that a test has made into a tab, and reads back what the tab has saved.
+// The steps that tests of the page share: putting a club into a tab, filling in forms, and reading
+// back what the tab shows and has saved.
 import json
 import test_tabs { BrowserTab, css, open_tab }
 import ./rules/club { Club }
 import ./state { Saved }
 
+// This isn't taken from the page's code, so that the tests notice if that changes its key.
+pub const storage_key = "swap-circle"
+
+pub fn saved_text(club: Club) -> Text { json.encode(Saved { club }) }
+
+// Saves this text as another tab would. A tab that's frozen doesn't hear of it.
+pub fn save_elsewhere(tab: BrowserTab, text: Str, is_heard: Bool = true) {
+  tab.store(:local, storage_key, text, is_heard: is_heard)
+}
+
+pub fn stored_text(tab: BrowserTab) -> Text? { tab.stored(:local, storage_key) }
+
 pub fn open_club(club: Club, screen: Str) -> BrowserTab {
   tab = open_tab("/#{screen}")
-  tab.store(:local, "swap-circle", json.encode(Saved { club }))
+  save_elsewhere(tab, saved_text(club))
   tab
 }
 
 pub fn saved_in(tab: BrowserTab) -> Club {
-  saved = state.read_saved(tab.stored(:local, "swap-circle") else "")
+  saved = state.read_saved(stored_text(tab) else "")
   (saved else panic("no club has been saved")).club
 }
 
