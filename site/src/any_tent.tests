@@ -1,8 +1,8 @@
 // Ana would like a tent, any tent. These follow her request through the page, from end to end.
 import test_tabs { BrowserTab, css, open_tab }
 import ./page_helpers {
-  act_on_request, backup_of, enter_kind, enter_request, enter_thing, expect_refusal, open_club,
-  open_thing, pick_in, proposed, restore_from, saved_in, wanted,
+  act_on_request, backup_of, enter_kind, enter_member, enter_request, enter_thing, expect_refusal,
+  open_club, open_thing, pick_in, proposed, restore_from, saved_in, wanted,
 }
 import ./rules/helpers { club_with_a_request, tent_club }
 
@@ -144,11 +144,7 @@ test "a request waits for a thing of its kind, and a thing's name isn't its kind
   tab.click("Copy the list")
   expect tab.copied() == "Wanted in the swap club:\n\n• Kayak (Cy, none free)\n• Tent (Ana, 2 free)"
 
-  tab.click("People")
-  tab.click("Add a member")
-  tab.type(css("dialog input[maxlength='60']"), "Eve")
-  tab.type(css("#office"), "Leeds")
-  tab.press("enter")
+  enter_member(tab, "Eve", "Leeds")
   enter_thing(tab, "Eve", "Kayak")
   enter_wish(tab, "Kayak", "Guitar")
   expect proposed(tab) == [swap]

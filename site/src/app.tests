@@ -1,53 +1,33 @@
-import test_tabs { BrowserTab, css, open_blank_tab, open_tab }
+import test_tabs { css, open_blank_tab, open_tab }
+import ./page_helpers { begin_thing, enter_member, enter_thing, pick_in, tick }
 
 with test_tabs
-
-fn add_member(tab: BrowserTab, name: Str) {
-  tab.click("Add a member")
-  tab.type(css("dialog input[maxlength='60']"), name)
-  tab.type(css("#office"), "Leeds")
-  tab.press("enter")
-}
-
-fn pick(tab: BrowserTab, field: Str, typed: Str) {
-  tab.type(field, typed)
-  tab.click(css("[role=option]"))
-}
-
-fn begin_thing(tab: BrowserTab, owner: Str, name: Str) {
-  tab.click("Add a thing")
-  tab.type("Owner", owner)
-  tab.type("What is it?", name)
-}
 
 test "a volunteer goes from an empty club to a completed ring" {
   tab = open_tab("/")
   tab.click("Start your own")
   tab.click("Things")
   tab.click("Add a member first")
+  expect tab.texts(css("h1")) == ["0 members"]
   people = ["Ana Ruiz", "Ben Okafor", "Ana Silva"]
-  for name in people { add_member(tab, name) }
+  for name in people { enter_member(tab, name, "Leeds") }
 
-  tab.click("Things")
-  begin_thing(tab, "Ana Ruiz", "Bike")
-  tab.click("Save")
+  enter_thing(tab, "Ana Ruiz", "Bike")
   begin_thing(tab, "Ben Okafor", "Tent")
-  pick(tab, "Others would give for it", "bike")
+  pick_in(tab, "Others would give for it", "bike")
   tab.click("Save")
   tab.click("Proposals")
   expect tab.texts(css("h1")) == ["No ring closes yet"]
 
-  tab.click("Things")
   begin_thing(tab, "Ana Silva", "Guitar")
-  pick(tab, "Would accept for it", "bike")
-  pick(tab, "Others would give for it", "tent")
+  pick_in(tab, "Would accept for it", "bike")
+  pick_in(tab, "Others would give for it", "tent")
   tab.click("Save")
   tab.click("Proposals")
   tab.click("Start ring for Ana Ruiz, Ben and Ana Silva")
 
-  tab.click("Rings")
-  for name in people { tab.click("{name} agreed") }
-  for name in people { tab.click("{name} handed over") }
+  tick(tab, people, "agreed")
+  tick(tab, people, "handed over")
   tab.reload()
   expect tab.texts(css(".history li p"))
     == ["Ana Ruiz got Tent, Ben got Guitar, Ana Silva got Bike."]

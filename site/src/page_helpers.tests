@@ -42,6 +42,14 @@ pub fn pick_in(tab: BrowserTab, field: Str, typed: Str) {
   tab.click(css("[role=option]"))
 }
 
+pub fn enter_member(tab: BrowserTab, name: Str, office: Str) {
+  tab.click("People")
+  tab.click("Add a member")
+  tab.type("Name", name)
+  tab.type(css("#office"), office)
+  tab.press("enter")
+}
+
 pub fn enter_request(tab: BrowserTab, member: Str, kind: Str, gives: Str) {
   tab.click("Wanted")
   tab.click("Add a request")
@@ -87,11 +95,15 @@ pub fn open_thing(tab: BrowserTab, thing: Str) {
   tab.click(thing)
 }
 
-pub fn enter_thing(tab: BrowserTab, owner: Str, name: Str) {
+pub fn begin_thing(tab: BrowserTab, owner: Str, name: Str) {
   tab.click("Things")
   tab.click("Add a thing")
   tab.type("Owner", owner)
   tab.type("What is it?", name)
+}
+
+pub fn enter_thing(tab: BrowserTab, owner: Str, name: Str) {
+  begin_thing(tab, owner, name)
   tab.click("Save")
 }
 
@@ -101,6 +113,13 @@ pub fn enter_kind(tab: BrowserTab, thing: Str, kind: Str) {
   tab.press("enter")
 }
 
+// The step is "agreed" or "handed over".
+pub fn tick(tab: BrowserTab, people: [Str], step: Str) {
+  tab.click("Rings")
+  for name in people { tab.click("{name} {step}") }
+}
+
+// Checks that the open form gives this reason, and then cancels it.
 pub fn expect_refusal(tab: BrowserTab, reason: Str) {
   expect tab.has_text(css("dialog .alert"), reason)
   tab.click("Cancel")

@@ -3,7 +3,7 @@
 import test_tabs { BrowserTab, css, open_tab }
 import ./page_helpers {
   act_on_request, backup_of, enter_kind, enter_new_name, enter_request, enter_thing, expect_refusal,
-  kinds_in, open_club, open_thing, proposed, restore_from, saved_in, wanted,
+  kinds_in, open_club, open_thing, proposed, restore_from, saved_in, tick, wanted,
 }
 import ./rules/helpers { club_with_two_spellings }
 
@@ -89,9 +89,8 @@ test "a new name reaches a ring that's under way, a swapped thing and a met requ
   enter_kind(tab, "Dome", "Hut")
   expect_refusal(tab, "its kind can't change")
 
-  tab.click("Rings")
-  for name in ["Ben", "Cy"] { tab.click("{name} agreed") }
-  for name in ["Ana", "Ben", "Cy"] { tab.click("{name} handed over") }
+  tick(tab, ["Ben", "Cy"], "agreed")
+  tick(tab, ["Ana", "Ben", "Cy"], "handed over")
   enter_new_name(tab, "Shelter", "Camping")
   expect tab.texts(css("tbody td"))[1] == "Camping" and tab.texts(css("tbody .badge")) == ["Met"]
   tab.reload()

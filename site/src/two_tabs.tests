@@ -2,8 +2,8 @@
 import random
 import test_tabs { BrowserTab, css, open_tab }
 import ./page_helpers {
-  enter_new_name, expect_refusal, kinds_in, open_club, save_elsewhere, saved_in, saved_text,
-  stored_text,
+  enter_member, enter_new_name, expect_refusal, kinds_in, open_club, save_elsewhere, saved_in,
+  saved_text, stored_text, tick,
 }
 import ./rules/helpers { club_in_a_ring, club_of, club_with_two_spellings }
 import ./state { Saved }
@@ -29,8 +29,7 @@ test "after a failed save, Undo leaves another tab's ring alone, and the tab say
 
   b = opened_early else open_tab("/")
   b.click("Start ring for Ana, Ben and Cy")
-  b.click("Rings")
-  for name in ["Ana", "Ben"] { b.click("{name} agreed") }
+  tick(b, ["Ana", "Ben"], "agreed")
   theirs = saved_in(b)
 
   if each(false, true) {
@@ -91,10 +90,7 @@ fn stored_names(tab: BrowserTab) -> List<Text> {
 fn take_step(tab: BrowserTab, step: Step, name: Str) {
   match step {
     :add => {
-      tab.click("Add a member")
-      tab.type("Name", name)
-      tab.type("Office", "Leeds")
-      tab.press("enter")
+      enter_member(tab, name, "Leeds")
       if tab.count(css("dialog")) > 0 { expect_refusal(tab, "Another tab has changed the club") }
     }
     :undo => if tab.is_enabled("Undo") { tab.click("Undo") }

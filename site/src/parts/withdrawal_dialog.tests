@@ -1,5 +1,5 @@
 import test_tabs { BrowserTab, css, open_tab, role }
-import ../page_helpers { accepted_for, open_club, saved_in }
+import ../page_helpers { accepted_for, open_club, open_thing, pick_in, saved_in }
 import ../rules/helpers { circle_of, club_in_a_ring, club_of }
 import ../rules/random_clubs { act, random_club }
 
@@ -139,10 +139,8 @@ test "Ana isn't asked about a thing that she has refused, and a new wish lifts o
     tab.reload()
   }
 
-  tab.click("Things")
-  tab.click("Lamp")
-  tab.type("Would accept for it", "tent")
-  tab.click(css("[role=option]"))
+  open_thing(tab, "Lamp")
+  pick_in(tab, "Would accept for it", "tent")
   tab.click("Save")
   expect accepted_for(tab, "Bike").is_empty()
   expect saved_in(tab).turned_down.keys() == [helpers.wish(club, "Bike>Tent")]

@@ -28,8 +28,7 @@ test "a kind can't be set, changed or cleared in an active ring, or after a swap
   (item, kind) = each(("Tent", "Yurt"), ("Tent", ""), ("Bike", "Tent"))
   expect set_kind(edit club, item, kind) fails Refusal.kind_in_ring
 
-  for member in club.members.keys() { club.set_agreed(ring, member, true) }
-  for member in club.members.keys() { club.set_handed_over(ring, member, true, today) }
+  complete_ring(edit club, ring)
   expect set_kind(edit club, item, kind) fails Refusal.kind_swapped
 
   set_kind(edit club, "Tent", " TENT")

@@ -1,4 +1,4 @@
-import ./helpers { circle_of, club_of, item_id, listing, member_id, today, wish }
+import ./helpers { circle_of, club_of, complete_ring, item_id, listing, member_id, today, wish }
 
 fn three_friends() -> Club {
   offers = [("Ana", "bike", 9), ("Ben", "tent", 5), ("Cy", "guitar", 1)]
@@ -18,9 +18,7 @@ test "an item that's in a ring, or has been swapped, can't be in another" {
   rival = circle_of(club, "bike tent guitar")
   expect club.start_ring(rival, today) fails Refusal.ring_unavailable
 
-  people = ["Ana", "Ben"].map(name => member_id(club, name))
-  for member in people { club.set_agreed(ring, member, true) }
-  for member in people { club.set_handed_over(ring, member, true, today) }
+  complete_ring(edit club, ring)
   expect club.start_ring(rival, today) fails Refusal.ring_unavailable
   expect club.free_items() == [item_id(club, "guitar")]
 }

@@ -116,10 +116,10 @@ pub fn club_with_two_tents_coming(more_wishes: Str = "") -> Club {
   club
 }
 
-pub fn complete_ring(edit club: Club, id: RingId) {
+pub fn complete_ring(edit club: Club, id: RingId, day: Date = today) {
   members = club.ring(id).circle.trades.map(trade => trade.member)
   for member in members { club.set_agreed(id, member, true) }
-  for member in members { club.set_handed_over(id, member, true, today) }
+  for member in members { club.set_handed_over(id, member, true, day) }
 }
 
 pub fn add_noted(edit club: Club, owner: Str, name: Str, note: Str) -> ItemId {

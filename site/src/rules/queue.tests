@@ -1,4 +1,4 @@
-import ./helpers { circle_of, club_of, days_ago, item_id, member_id, today }
+import ./helpers { circle_of, club_of, complete_ring, days_ago, item_id, today }
 
 fn waiting(club: Club) -> List<Text> {
   of(club).map(place => "{club.member(place.member).name} {days_since(place.since, today)}")
@@ -19,9 +19,7 @@ test "a ring sends its members to the back, and completing it restarts their wai
   ring = club.start_ring(circle_of(club, "bike tent"), days_ago(8))
   expect waiting(club) == ["Cy 5", "Ana 40"]
 
-  people = ["Ana", "Ben"].map(name => member_id(club, name))
-  for member in people { club.set_agreed(ring, member, true) }
-  for member in people { club.set_handed_over(ring, member, true, days_ago(2)) }
+  complete_ring(edit club, ring, day: days_ago(2))
   expect waiting(club) == ["Cy 5", "Ana 2"]
 }
 

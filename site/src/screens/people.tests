@@ -1,6 +1,6 @@
 import json
 import test_tabs { BrowserTab, css, open_tab, role }
-import ../page_helpers { open_club, saved_in }
+import ../page_helpers { enter_member, open_club, saved_in }
 import ../rules/club { Club, Listing }
 import ../rules/helpers { club_in_a_ring, item_id, listing, member_id, today }
 
@@ -9,13 +9,6 @@ with test_tabs
 fn figures(tab: BrowserTab, name: Str) -> List<Text> {
   tab.type(css("input[type=search]"), name)
   tab.texts(css("tbody td"))[1..5]
-}
-
-fn add_member(tab: BrowserTab, name: Str, office: Str) {
-  tab.click("Add a member")
-  tab.type(css("dialog input[maxlength='60']"), name)
-  tab.type(css("#office"), office)
-  tab.press("enter")
 }
 
 test "each member's row counts their things, their wait and their swaps" {
@@ -29,9 +22,9 @@ test "each member's row counts their things, their wait and their swaps" {
 
 test "a member can bring a new office, but a refused one leaves nothing behind" {
   tab = open_tab("/#people")
-  add_member(tab, "Uma Shah", "York")
-  add_member(tab, "Vic Young", "york")
-  add_member(tab, " ana ruiz", "Hull")
+  enter_member(tab, "Uma Shah", "York")
+  enter_member(tab, "Vic Young", "york")
+  enter_member(tab, " ana ruiz", "Hull")
   expect tab.texts(css("dialog .alert"))
     == ["Another member has that name. Add an initial or a nickname."]
   tab.click("Cancel")
@@ -53,7 +46,7 @@ test "a half-filled form isn't lost to Escape" {
 
 test "an office can be renamed, and removed once it's empty" {
   tab = open_tab("/#people")
-  add_member(tab, "Uma Shah", "Yrok")
+  enter_member(tab, "Uma Shah", "Yrok")
   tab.click("Rename Yrok")
   tab.type(css("dialog input"), "York")
   tab.click("Save")

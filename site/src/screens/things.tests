@@ -1,5 +1,7 @@
 import test_tabs { BrowserTab, css, open_tab }
-import ../page_helpers { open_club, save_elsewhere, saved_in, saved_text }
+import ../page_helpers {
+  expect_refusal, open_club, open_thing, pick_in, save_elsewhere, saved_in, saved_text, tick,
+}
 import ../rules/helpers { club_in_a_ring }
 
 with test_tabs
@@ -7,11 +9,6 @@ with test_tabs
 fn row(tab: BrowserTab, search: Str) -> List<Text> {
   tab.type(css("input[type=search]"), search)
   tab.texts(css("tbody :is(.title, .wishes li, .warning, [data-standing])"))
-}
-
-fn pick(tab: BrowserTab, field: Str, typed: Str) {
-  tab.type(field, typed)
-  tab.click(css("[role=option]"))
 }
 
 test "a row shows a thing's wishes, how many people want it, and where it stands" {
@@ -29,8 +26,8 @@ test "a new thing, with wishes both ways, makes a new proposal" {
   tab.click("Add a thing")
   tab.type("Owner", "Nia Williams")
   tab.type("What is it?", "Snare drum")
-  pick(tab, "Would accept for it", "rosa rod")
-  pick(tab, "Others would give for it", "piano")
+  pick_in(tab, "Would accept for it", "rosa rod")
+  pick_in(tab, "Others would give for it", "piano")
   tab.click("Save")
   expect row(tab, "drum") == ["Snare drum", "🎣 Rosa’s Fishing rod", "Ring proposed"]
   expect tab.texts(css("tbody .picture")) == ["🥁"]
@@ -55,8 +52,7 @@ test "a wish that a ring depends on can't be removed, and the rest of that edit 
   tab.type("What is it?", "Ice skates")
   tab.press_in("Would accept for it", "backspace")
   tab.click("Save")
-  expect tab.has_text(css("dialog .alert"), "A ring depends on that wish.")
-  tab.click("Cancel")
+  expect_refusal(tab, "A ring depends on that wish.")
   expect row(tab, "skates") == ["Roller skates", "💿 Kofi’s Record player", "In a ring"]
 }
 
@@ -107,14 +103,8 @@ test "a form that was left open doesn't take back another tab's bulky mark" {
 
 const everyone = ["Ana", "Ben", "Cy"]
 
-fn tick(tab: BrowserTab, people: [Str], step: Str) {
-  tab.click("Rings")
-  for name in people { tab.click("{name} {step}") }
-}
-
 fn begin_renaming(tab: BrowserTab, name: Str, new_name: Str) {
-  tab.click("Things")
-  tab.click(name)
+  open_thing(tab, name)
   tab.type("What is it?", new_name)
 }
 
@@ -126,13 +116,13 @@ fn expect_renamed(tab: BrowserTab, name: Str, new_name: Str) {
 }
 
 // Saves the open form, in which a thing has been renamed to Umbrella, and then closes it.
-fn expect_refusal(tab: BrowserTab, reason: Str) {
+fn expect_new_name_refused(tab: BrowserTab, reason: Str) {
   before = saved_in(tab)
   tab.type("Note (optional)", "Folds up")
   tab.click("Save")
-  expect saved_in(tab) == before and tab.has_text(css("dialog .alert"), reason)
+  expect saved_in(tab) == before
   expect tab.value("What is it?") == "Umbrella" and tab.value("Note (optional)") == "Folds up"
-  tab.click("Cancel")
+  expect_refusal(tab, reason)
 }
 
 test "a thing can be renamed until the person who would get it has agreed" {
@@ -145,7 +135,7 @@ test "Ana's agreement holds the name of what she'd get, and not of her own, unti
   tab = open_club(club_in_a_ring(), "rings")
   tick(tab, ["Ana"], "agreed")
   begin_renaming(tab, "Tent", "Umbrella")
-  expect_refusal(tab, "has agreed")
+  expect_new_name_refused(tab, "has agreed")
   expect_renamed(tab, "Bike", "Road bike")
 
   tick(tab, ["Ana"], "agreed")
@@ -156,7 +146,7 @@ test "a thing in a final ring takes a note, but no new name unless the ring is c
   tab = open_club(club_in_a_ring(), "rings")
   tick(tab, everyone, "agreed")
   begin_renaming(tab, "Tent", "Umbrella")
-  expect_refusal(tab, "has agreed")
+  expect_new_name_refused(tab, "has agreed")
 
   tab.click("Tent")
   tab.type("Note (optional)", "No pegs")
@@ -168,7 +158,7 @@ test "a thing in a final ring takes a note, but no new name unless the ring is c
   if each(true, false) {
     tick(tab, everyone, "handed over")
     begin_renaming(tab, "Tent", "Umbrella")
-    expect_refusal(tab, "has been swapped")
+    expect_new_name_refused(tab, "has been swapped")
   } else {
     tab.click("Cancel ring for Ana, Ben and Cy")
     expect_renamed(tab, "Tent", "Umbrella")
@@ -186,7 +176,7 @@ test "an agreement that's ticked in another tab holds the name against a form th
     save_elsewhere(tab, saved_text(agreed), is_heard: false)
   }
 
-  expect_refusal(tab, "has agreed")
+  expect_new_name_refused(tab, "has agreed")
 }
 
 test "a kind is typed or picked from those in use, and is found by the search" {
@@ -198,7 +188,7 @@ test "a kind is typed or picked from those in use, and is found by the search" {
   tab.type("Kind (optional)", "Tent")
   tab.click("Save")
   tab.click("Tipi")
-  pick(tab, "Kind (optional)", "te")
+  pick_in(tab, "Kind (optional)", "te")
   tab.click("Save")
   expect row(tab, "tent").filter(text => text is "Dome" | "Tipi" | "Wok") == ["Dome", "Tipi"]
   expect tab.texts(css("tbody .kind")) == ["Tent", "Tent"]
