@@ -1,14 +1,117 @@
-// The club is open in two tabs, and the browser's storage is sometimes full.
+// The club is open in two tabs. One may be frozen, so that it doesn't hear of the other's saves,
+// and the browser's storage may be full.
 import random
 import test_tabs { BrowserTab, css, open_tab }
 import ./page_helpers {
   enter_member, enter_new_name, expect_refusal, kinds_in, open_club, save_elsewhere, saved_in,
   saved_text, stored_text, tick,
 }
+import ./rules/club { Club }
 import ./rules/helpers { club_in_a_ring, club_of, club_with_two_spellings }
 import ./state { Saved }
 
 with test_tabs
+
+test "two tabs share one club, and neither can undo the other's work" {
+  first = open_tab("/#rings")
+  second = open_tab("/#rings")
+  first.click("Lena Fischer agreed")
+  second.click("Jo Campbell handed over")
+  expect first.texts(css(".active .caption"))[0] == "1 of 3 handed over"
+    and first.is_disabled("Undo")
+}
+
+fn other_club() -> Text { saved_text(club_of([("Uma", "wok", 3)], "")) }
+
+test "a tab that still shows the example asks before it empties a club that it hasn't heard of" {
+  tab = open_tab("/")
+  theirs = other_club()
+  save_elsewhere(tab, theirs, is_heard: false)
+  tab.click("Start your own")
+  expect tab.is_visible("Start an empty club?") and stored_text(tab) == theirs
+}
+
+type Change = nothing | tick | start_empty | load_example | restore
+
+test "whatever a tab does and then undoes, a club that it hadn't heard of is left as it was" {
+  (change, has_history) = (each(Change.all), each(false, true))
+  tab = open_tab("/#rings")
+  if has_history { tab.click("Lena Fischer agreed") }
+  theirs = other_club()
+  save_elsewhere(tab, theirs, is_heard: false)
+
+  if change is not :nothing | :tick { tab.click("Club") }
+  match change {
+    :nothing => {}
+    :tick => tab.click("Omar Aziz handed over")
+    :start_empty => tab.click("Start an empty club")
+    :load_example => tab.click("Load the example")
+    :restore => {
+      tab.add_file("backup.json", "application/json", saved_text(Club()).bytes)
+      tab.type(css("input[type=file]"), "backup.json")
+    }
+  }
+
+  expect stored_text(tab) == theirs
+  if tab.is_visible("Replace") { tab.click("Replace") }
+  while tab.is_enabled("Undo") { tab.click("Undo") }
+  expect stored_text(tab) == theirs
+}
+
+test "Undo brings back what was replaced, even if it was saved while the question was open" {
+  tab = open_tab("/#rings")
+  tab.click("Lena Fischer agreed")
+  tab.click("Start your own")
+  theirs = other_club()
+  save_elsewhere(tab, theirs, is_heard: false)
+  tab.click("Replace")
+  tab.click("Undo")
+  expect stored_text(tab) == theirs and tab.is_disabled("Undo")
+}
+
+// Each is a dialog that's waiting to be accepted, and a change that's saved meanwhile.
+table Pending    | screen: Str | clicks: Str                                | was: Str                            | now: Str {
+  thing_renamed  | "things"    | "Film camera"                              | "Film camera"                       | "Tripod"
+  thing_noted    | "things"    | "Film camera"                              | "two lenses"                        | "no lens"
+  member_renamed | "people"    | "Actions for Ana Ruiz,Edit"                | "Ana Ruiz"                          | "Uma Shah"
+  member_moved   | "people"    | "Actions for Ana Ruiz,Edit"                | "Leeds"                             | "York"
+  office_renamed | "people"    | "Rename Leeds"                             | "Leeds"                             | "York"
+  leaver_renamed | "people"    | "Actions for Lena Fischer,Leaves the club" | "Lena Fischer"                      | "Uma Shah"
+  ring_agreed    | "things"    | "Actions for Cookbooks of Lena Fischer,Take off offer" | `"agreeing","agreed":[` | `"final","agreed":[26,`
+}
+
+fn open_dialog(pending: Pending) -> BrowserTab {
+  tab = open_tab("/#rings")
+  tab.click("Omar Aziz handed over")
+  tab.visit("/#{pending.screen}")
+  for target in pending.clicks.split(',') { tab.click(target) }
+  tab
+}
+
+fn stored_with(tab: BrowserTab, was: Str, now: Str) -> Text {
+  text = stored_text(tab) else panic("nothing has been saved")
+  expect text.contains(was)
+  text.replace(was, now)
+}
+
+test "a dialog saves nothing, and says why, if another tab has changed what it's about" {
+  pending = each(Pending.all)
+  tab = open_dialog(pending)
+  theirs = stored_with(tab, pending.was, pending.now)
+  save_elsewhere(tab, theirs, is_heard: each(true, false))
+  tab.click(if tab.is_visible("Save") { "Save" } else { "Call off" })
+  expect stored_text(tab) == theirs
+  expect tab.has_text(css("body"), "Another tab has changed that")
+}
+
+test "a form is still saved if another tab has changed something else" {
+  tab = open_dialog(each(Pending.thing_renamed, Pending.member_renamed, Pending.office_renamed))
+  tab.type(css("dialog input[required][autocomplete=off]:not(#office)"), "Zed")
+  save_elsewhere(tab, stored_with(tab, "Tom Becker", "Tom Baker"), is_heard: each(true, false))
+  tab.click("Save")
+  text = stored_text(tab) else ""
+  expect text.contains("Zed") and text.contains("Tom Baker")
+}
 
 fn says_another_tab_saved(tab: BrowserTab) -> Bool {
   tab.texts(css(".notice p")).any(text => text.contains("Another tab has changed the club"))

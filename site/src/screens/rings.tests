@@ -69,14 +69,6 @@ test "what Undo took back stays undone after a reload, which ends the history" {
   expect captions(tab)[0] == "0 of 3 handed over" and tab.is_disabled("Undo")
 }
 
-test "two tabs share one club, and neither can undo the other's work" {
-  first = open_tab("/#rings")
-  second = open_tab("/#rings")
-  first.click("Lena Fischer agreed")
-  second.click("Jo Campbell handed over")
-  expect captions(first)[0] == "1 of 3 handed over" and first.is_disabled("Undo")
-}
-
 test "a double click starts one ring" {
   tab = open_tab("/")
   tab.double_click("Start ring for Hana and Ivan")
