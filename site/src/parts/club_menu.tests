@@ -1,9 +1,10 @@
 import random
 import test_tabs { BrowserTab, css, open_blank_tab, open_tab, wait }
 import ../page_helpers {
-  backup_of, open_club, restore_from, save_elsewhere, saved_in, storage_key, stored_text,
+  backup_of, open_club, restore_from, save_elsewhere, saved_in, saved_text, storage_key,
+  stored_text,
 }
-import ../rules/helpers { club_in_a_ring }
+import ../rules/helpers { club_in_a_ring, club_with_two_spellings }
 
 with test_tabs
 
@@ -70,6 +71,22 @@ test "work is only replaced after a yes, and Undo brings it back" {
     and not tab.is_visible("Start your own")
   tab.click("Undo")
   expect tab.count(css(".proposal")) == 2
+}
+
+test "an empty club says how to begin, and a restore only asks once there's work to lose" {
+  tab = open_tab("/")
+  tab.click("Start your own")
+  tab.click("Wanted")
+  expect tab.is_visible("Add a thing first")
+  tab.click("Map")
+  expect tab.is_visible("The map fills in as you add things and wishes.")
+
+  backup = saved_text(club_with_two_spellings())
+  restore_from(tab, backup)
+  expect tab.count(css("dialog")) == 0 and tab.is_visible("Restored a backup.")
+  expect saved_in(tab) == club_with_two_spellings()
+  restore_from(tab, backup)
+  expect tab.is_visible("Restore this backup of 4 members?")
 }
 
 test "a saved club that can't be read can still be rescued" {

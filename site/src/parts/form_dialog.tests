@@ -1,8 +1,12 @@
 import json
 import test_tabs { BrowserTab, css, open_tab, role }
-import ../page_helpers { open_club, saved_in, storage_key, stored_text }
+import ../page_helpers {
+  act_on_request, begin_thing, enter_member, open_club, saved_in, storage_key, stored_text,
+}
 import ../rules/club { Club, Listing }
-import ../rules/helpers { club_in_a_ring, item_id, listing, member_id, today }
+import ../rules/helpers {
+  club_in_a_ring, club_with_two_spellings, item_id, listing, member_id, today,
+}
 
 with test_tabs
 
@@ -165,4 +169,36 @@ test "saving a form changes only what was changed in it, however odd the rest is
   saved = saved_in(tab)
   expect saved.offices == club.offices and saved.members == members and saved.items == items
   expect saved.wishes == club.wishes and saved.rings == club.rings
+}
+
+fn expect_told_and_undone(tab: BrowserTab, news: Str) {
+  expect tab.is_visible(news)
+  tab.click("Undo")
+  expect tab.is_visible("Undone: {news}") and saved_in(tab) == club_with_two_spellings()
+}
+
+test "a form says what it saved, and Undo says the same, but an office is renamed without a word" {
+  tab = open_club(club_with_two_spellings(), "people")
+  enter_member(tab, " Uma ", "Leeds")
+  expect_told_and_undone(tab, "Added Uma.")
+
+  begin_thing(tab, "Ana", "lamp")
+  tab.type("Note (optional)", " Brass ")
+  tab.click("Save")
+  expect_told_and_undone(tab, "Added lamp (Brass).")
+
+  act_on_request(tab, "Edit")
+  tab.type("Kind of thing wanted", "tents")
+  tab.press("enter")
+  expect_told_and_undone(tab, "Changed Ana’s request for any Tents.")
+
+  tab.reload()  // This clears the earlier messages.
+  tab.click("People")
+  tab.click("Rename Leeds")
+  tab.type("Name", "Hull")
+  tab.click("Save")
+  expect tab.count(role(:dialog)) == 0 and tab.count(css(".toast")) == 0
+  expect tab.texts(css(".offices .name")) == ["Hull"]
+  tab.click("Undo")
+  expect tab.is_visible("Undone: Renamed Leeds.")
 }

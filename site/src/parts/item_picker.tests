@@ -60,6 +60,24 @@ test "a request isn't saved with text that wasn't picked, even if its member the
   expect tab.count(role(:dialog)) == 0
 }
 
+test "a form names each field that wasn't picked, and only gives its latest problem" {
+  tab = open_lamp()
+  tab.type(accepts, "Tipi")
+  tab.type(takers, "Dome")
+  tab.click("Save")
+  rest = "hasn’t been picked. Pick a thing from the list, or clear the text."
+  expect tab.texts(css("dialog .alert"))
+    == ["What you typed under “{accepts}” and “{takers}” {rest}"]
+
+  tab.type(accepts, " ")
+  tab.click("Save")
+  expect tab.texts(css("dialog .alert")) == ["What you typed under “{takers}” {rest}"]
+
+  for field in [takers, "What is it?"] { tab.type(field, "  ") }
+  tab.click("Save")
+  expect tab.texts(css("dialog .alert")) == ["A name can't be left blank."]
+}
+
 type Exit = escape | back | reload
 
 test "text that wasn't picked counts as typing when the form is left, unless it's only spaces" {

@@ -4,7 +4,8 @@ import ./circle { Circle }
 import ./club { Club, Listing, Request, Wish }
 import ./ids { ItemId, MemberId, RingId }
 
-pub const today = Date.of(2027, 1, 8) else panic("this is a date")
+// A page test's clock starts on this day too, so the page shows the waits that are given here.
+pub const today = Date.of(2027, 3, 1) else panic("this is a date")
 
 pub fn days_ago(days: Int) -> Date { today.plus_days(-days) else panic("this is a date") }
 

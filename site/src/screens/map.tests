@@ -1,6 +1,7 @@
 import test_tabs { BoundingBox, css, open_tab, role }
 import ../page_helpers { open_club }
-import ../rules/helpers { club_with_a_request, item_id, member_id, set_kind }
+import ../rules/club { Wish }
+import ../rules/helpers { add_noted, club_of, club_with_a_request, item_id, member_id, set_kind }
 import ../rules/random_clubs { random_club }
 
 with test_tabs
@@ -46,6 +47,23 @@ test "a chosen thing lists its wishes and its rings, and another ring can be sta
   tab.click("Start ring for Ana, Elin and Chloe")
   tab.click("Proposals")
   expect tab.texts(css(".proposal h3")) == ["Farah, Ivan and Hana"]
+}
+
+test "a chosen thing lists eight rings at most, and says so only if there are more" {
+  mugs = each(8, 9)
+  var club = club_of([("Ana", "Bike", 1)], "")
+  bike = item_id(club, "Bike")
+  for n in 0..mugs {
+    _ = club.add_member("Member {n}", club.office_named("Leeds"))
+    mug = add_noted(edit club, "Member {n}", "Mug", "")
+    for (gives, gets) in [(bike, mug), (mug, bike)] { club.add_wish(Wish { gives, gets }) }
+  }
+
+  tab = open_club(club, "map")
+  tab.type("Thing to look at", "Ana’s Bike")
+  expect tab.count(css(".possible li")) == 8
+  below: List<Text> = if mugs == 9 { ["These are the 8 shortest."] } else { [] }
+  expect tab.texts(css(".possible > p")) == below
 }
 
 test "the map counts each trade that a request covers once, and says what a ring would displace" {

@@ -1,5 +1,6 @@
 import test_tabs { css, open_tab, wait }
-import ../page_helpers { save_elsewhere, saved_text }
+import ../page_helpers { open_club, save_elsewhere, saved_text }
+import ../rules/helpers { club_of }
 import ../rules/random_clubs { random_club }
 
 with test_tabs
@@ -75,6 +76,25 @@ test "a yes to the suggested question closes its ring" {
   expect tab.texts(css("h1")) == ["Everyone who’s waiting can swap"]
   expect tab.texts(css(".proposal h3"))[2] == "Rosa, Tom and Marco"
   expect tab.count(css(".questions")) == 0
+}
+
+test "only the first three questions are asked, and a yes brings up the fourth" {
+  offers = [
+    ("Ana", "Axe", 80), ("Ben", "Bike", 70), ("Cy", "Cup", 60), ("Dev", "Drum", 50),
+    ("Eve", "Easel", 40), ("Flo", "Fan", 30), ("Gus", "Gong", 20), ("Hal", "Hat", 10),
+  ]
+  questions: List<Text> = [
+    "Would Ben take Ana’s Axe for their Bike?",
+    "Would Dev take Cy’s Cup for their Drum?",
+    "Would Flo take Eve’s Easel for their Fan?",
+    "Would Hal take Gus’s Gong for their Hat?",
+  ]
+
+  tab = open_club(club_of(offers, "Axe>Bike Cup>Drum Easel>Fan Gong>Hat"), "proposals")
+  expect tab.texts(css(".question")) == questions[..3]
+  tab.click("Ben said yes to Axe")
+  expect tab.texts(css(".proposal h3")) == ["Ana and Ben"]
+  expect tab.texts(css(".question")) == questions[1..]
 }
 
 test "a no is remembered, and brings the next question" {

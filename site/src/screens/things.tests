@@ -72,6 +72,25 @@ test "wishes for a withdrawn thing come back with it, even after an edit" {
   expect row(tab, "Fishing") == ["Fishing rod", "🎹 Tom’s Stage piano", "Waiting"]
 }
 
+test "taking a thing off offer asks before it calls off a ring, and then shows what follows" {
+  tab = open_club(helpers.club_with_two_spellings(), "proposals")
+  tab.click("Start ring for Ana, Ben and Cy")
+  started = saved_in(tab)
+  tab.click("Things")
+  for answer in ["Cancel", "Call off"] {
+    expect saved_in(tab) == started
+    tab.click("Actions for Guitar of Cy")
+    tab.click("Take off offer")
+    expect tab.is_visible("Call off 1 ring?")
+    expect tab.is_visible("The ring of Ana, Ben and Cy depends on this.")
+    tab.click(answer)
+  }
+
+  expect tab.address().ends_with("#rings") and tab.is_visible("No replacement ring for now")
+  expect tab.texts(css(".outlook li"))
+    == ["Ana’s Bike: back to waiting.", "Ben’s Dome: back to waiting.", "Cy’s Guitar: off offer."]
+}
+
 test "a thing needs an owner and a name, and may have a picture of its own" {
   tab = open_tab("/#things")
   tab.click("Add a thing")

@@ -1,6 +1,6 @@
 import test_tabs { BrowserTab, css, role }
 import ../page_helpers {
-  act_on_request, enter_request, open_club, save_elsewhere, saved_in, saved_text,
+  act_on_request, enter_request, open_club, proposed, save_elsewhere, saved_in, saved_text, wanted,
 }
 import ../rules/helpers {
   circle_of, club_with_a_request, complete_ring, item_id, item_ids, member_id, request, tent_club,
@@ -56,6 +56,30 @@ test "a thing that's off offer stays in a request through an edit" {
   act_on_request(tab, "Edit")
   tab.click("Save")
   expect saved_in(tab) == club and tab.count(role(:dialog)) == 0
+}
+
+fn act_on_ana(tab: BrowserTab, choice: Str) {
+  for target in ["People", "Actions for Ana", choice, "Wanted"] { tab.click(target) }
+}
+
+test "a request counts again when its member rejoins, and brings a ring once a thing is on offer" {
+  tab = open_club(helpers.club_with_two_spellings(), "people")
+  act_on_ana(tab, "Leaves the club")
+  expect tab.texts(css("h1")) == ["0 open requests"]
+  expect tab.is_visible("Nobody is asking for a kind of thing.")
+  expect cells(tab) == ["Ana", "Tent", "Nothing left on offer", "Member left"]
+
+  act_on_ana(tab, "Rejoins the club")
+  expect tab.texts(css("h1")) == ["1 open request"]
+  expect cells(tab) == ["Ana", "Tent", "Nothing left on offer", "Open"]
+  expect wanted(tab) == ["Tent, Ana, 1 free"] and proposed(tab) == []
+
+  for target in ["Things", "Actions for Bike of Ana", "Offer again", "Proposals"] {
+    tab.click(target)
+  }
+
+  expect tab.texts(css(".proposal h3")) == ["Ben, Cy and Ana"]
+  expect tab.texts(css(".reason")) == ["Ben has waited 20 days."]
 }
 
 type Elsewhere = changed | removed | met | started | emptied
