@@ -3,7 +3,7 @@
 import json
 import test_tabs { BrowserTab, css, open_tab }
 import ./rules/club { Club }
-import ./state { Saved }
+import ./state/saved { Saved, read_saved }
 
 // This isn't taken from the page's code, so that the tests notice if that changes its key.
 pub const storage_key = "swap-circle"
@@ -24,7 +24,7 @@ pub fn open_club(club: Club, screen: Str) -> BrowserTab {
 }
 
 pub fn saved_in(tab: BrowserTab) -> Club {
-  saved = state.read_saved(stored_text(tab) else "")
+  saved = read_saved(stored_text(tab) else "")
   (saved else panic("no club has been saved")).club
 }
 

@@ -1,6 +1,4 @@
 // The club as it's saved in this browser, and what follows from it. Every change goes through here.
-import json { Json, RawJson }
-import locale
 import router
 import storage
 import time { Date }
@@ -14,6 +12,8 @@ import ./rules/plan
 import ./rules/queue
 import ./rules/refusal { Refusal }
 import ./rules/standing
+import ./state/calendar
+import ./state/saved { Saved, read_saved }
 
 const storage_key = "swap-circle"
 
@@ -21,37 +21,8 @@ const storage_key = "swap-circle"
 // it uses the first that's free of ".2", ".3" and so on after it.
 const set_aside_key = "swap-circle.unread"
 
-pub data Saved is Json { club: Club, is_example: Bool = false }
-
-// The page always saves these lists. A Club would take a missing one for empty, and Stet only lets
-// a saved type lose its defaults by giving up its old data, so they're checked apart from it.
-// A club from before there were requests has neither of the last two.
-data Lists {
-  offices: List<RawJson>,
-  members: List<RawJson>,
-  items: List<RawJson>,
-  wishes: List<RawJson>,
-  turned_down: List<RawJson>,
-  rings: List<RawJson>,
-  requests: List<RawJson>?,
-  met_requests: List<RawJson>?,
-}
-
-Lists is Json { null_is_none = false }
-
-data Outline is Json { club: Lists }
-
-// Reads a saved club or a backup. It's none if the club lacks a list, or breaks one of its claims.
-pub fn read_saved(text: Str) -> Saved? {
-  lists = (try json.try_decode<Outline>(text)).club
-  if (lists.requests is none) != (lists.met_requests is none) { return none }
-  json.try_decode<Saved>(text)
-}
-
 // What was saved before a change, and what that change was.
 data Version { saved: Saved, news: Text }
-
-pub var today = local_today()
 
 var set_aside_text = latest_set_aside()
 var latest_called_off = List<RingId>()
@@ -117,18 +88,8 @@ task guard_unsaved_changes {
   await router.ask_before_leaving("Your latest changes aren’t saved. Leave anyway?")
 }
 
-// The page may be left open overnight.
-task follow_the_date {
-  loop {
-    await sleep(1m)
-    @today = local_today()
-  }
-}
-
-fn local_today() -> Date { locale.local_date(Clock.now()) else time.date(Clock.now()) }
-
 pub fn example_saved() -> Saved {
-  Saved { club: example.club_as_of(local_today()), is_example: true }
+  Saved { club: example.club_as_of(calendar.local_date()), is_example: true }
 }
 
 // Takes in what other tabs have saved. Undo would erase that, so it clears the history.
@@ -155,7 +116,7 @@ fn save(write: fn() fails Refusal) {
 
 // Saves a change, or fails and saves none of it. `news` describes it in a sentence.
 pub fn change(news: Str, make_change: pure fn(edit Club, Date) fails Refusal) {
-  day = @today
+  day = calendar.today
   save(() => {
     before = @store.change(latest => {
       var changed = copy latest.club

@@ -8,7 +8,7 @@ import ./page_helpers {
 }
 import ./rules/club { Club }
 import ./rules/helpers { club_in_a_ring, club_of, club_with_two_spellings }
-import ./state { Saved }
+import ./state/saved { Saved, read_saved }
 
 with test_tabs
 
@@ -119,7 +119,7 @@ fn says_another_tab_saved(tab: BrowserTab) -> Bool {
 
 fn unsaved_changes(tab: BrowserTab) -> Saved {
   tab.click("Download these changes")
-  state.read_saved(tab.downloads().last()?.text() else "") else panic("this is a backup")
+  read_saved(tab.downloads().last()?.text() else "") else panic("this is a backup")
 }
 
 test "after a failed save, Undo leaves another tab's ring alone, and the tab says what happened" {

@@ -8,7 +8,9 @@ import widgets/dialog
 import widgets/menus
 import widgets/toasts
 import ../rules/club { Club }
-import ../state { Saved }
+import ../state
+import ../state/calendar
+import ../state/saved { Saved, read_saved }
 
 pub view ClubMenu() {
   <menus.Popover class="ghost" aria-label="Club" popup_label="Club">
@@ -92,7 +94,7 @@ action delete_unreadable(text: Text) {
 }
 
 fn download_backup() {
-  Files.download(File([json.encode(state.saved)], "swap-circle-{state.today}.json"))
+  Files.download(File([json.encode(state.saved)], "swap-circle-{calendar.today}.json"))
 }
 
 action restore(file: File) {
@@ -100,7 +102,7 @@ action restore(file: File) {
 
   text = await Files.read_text(file)
   menus.close_popover()
-  backup = state.read_saved(text else "")
+  backup = read_saved(text else "")
     else return toasts.show("That file isn’t a backup, or it has been damaged.", kind: :error)
 
   members = backup.club.members.size.with_noun("member", "members")

@@ -12,6 +12,7 @@ import ../rules/links { Links }
 import ../rules/pictures
 import ../rules/refusal { Refusal }
 import ../state
+import ../state/calendar
 
 data Draft {
   offered_on: Date?,
@@ -61,7 +62,7 @@ pub view ItemDialog(item: ItemId?, on.close) {
       </label>
       <label>
         "On offer since"
-        <input type="date" required max="{state.today}" value={edit @draft.offered_on}/>
+        <input type="date" required max="{calendar.today}" value={edit @draft.offered_on}/>
       </label>
     </div>
     <div class="named-picture">
@@ -133,7 +134,7 @@ pub fn possible_owners(current: MemberId?) -> List<MemberId> {
 }
 
 fn draft_of(item: ItemId?) -> Draft {
-  id = item else return Draft { offered_on: state.today }
+  id = item else return Draft { offered_on: calendar.today }
   listing = state.club.item(id).listing
   Draft {
     offered_on: listing.offered_on,

@@ -4,6 +4,7 @@ import ./ring_diagram { RingDiagram }
 import ../rules/circle { Circle }
 import ../rules/standing
 import ../state
+import ../state/calendar
 import ../words
 
 pub fn start(circle: Circle) {
@@ -30,7 +31,7 @@ pub view ProposalCard(circle: Circle) {
     <footer>
       if @front is some(place) {
         name = words.short_name(state.club, place.member)
-        <p class="reason">"{name} has waited {words.days(place.since, state.today)}."</p>
+        <p class="reason">"{name} has waited {words.days(place.since, calendar.today)}."</p>
       }
       <button
         class="primary"

@@ -9,6 +9,7 @@ import ../rules/ids { ItemId, MemberId }
 import ../rules/refusal { Refusal }
 import ../rules/standing
 import ../state
+import ../state/calendar
 import ../words
 
 type Removal = item(ItemId) | member(MemberId)
@@ -33,7 +34,7 @@ action remove(removal: Removal, news: Text) {
 
   before = copy state.club
   var after = copy before
-  apply(edit after, removal, state.today) catch refusal {
+  apply(edit after, removal, calendar.today) catch refusal {
     return toasts.show(refusal.message, kind: :error)
   }
 

@@ -9,6 +9,7 @@ import ../rules/plan
 import ../rules/refusal { Refusal }
 import ../rules/standing
 import ../state
+import ../state/calendar
 import ../words
 
 type Reason = declines | keeps_item | leaves
@@ -36,7 +37,7 @@ fn preview(take club: Club, ring: RingId, trade: Trade, reason: Reason, today: D
 pub view WithdrawalDialog(id: RingId, trade: Trade, on.close) {
   var reason = Reason.declines
   live name = words.short_name(state.club, trade.member)
-  live outcome = preview(state.club, id, trade, @reason, state.today)
+  live outcome = preview(state.club, id, trade, @reason, calendar.today)
 
   <dialog.Dialog aria-label="{@name} withdraws" on.close={on.close()}>
     <form

@@ -10,6 +10,7 @@ import ../parts/removals
 import ../rules/ids { MemberId }
 import ../rules/queue
 import ../state
+import ../state/calendar
 
 data MemberRow {
   id: Int,
@@ -79,7 +80,7 @@ fn row_for(id: MemberId) -> MemberRow {
     name: member.name,
     office: state.club.office_name(id),
     on_offer: standings.count(standing => not standing.is_gone()),
-    days_waiting: place.map(it => queue.days_since(it.since, state.today)),
+    days_waiting: place.map(it => queue.days_since(it.since, calendar.today)),
     swaps: standings.count(standing => standing is :swapped),
     has_left: member.has_left,
   }

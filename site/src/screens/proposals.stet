@@ -5,6 +5,7 @@ import ../parts/proposal_card { ProposalCard }
 import ../parts/worth_asking { WorthAsking }
 import ../rules/queue { Place }
 import ../state
+import ../state/calendar
 import ../words
 
 pub view Proposals() {
@@ -61,6 +62,6 @@ view QueueRow(place: Place) {
     } else if not state.proposal.serves(place.member) {
       <span class="badge warning">"No ring"</span>
     }
-    <span class="wait">{words.days(place.since, state.today)}</span>
+    <span class="wait">{words.days(place.since, calendar.today)}</span>
   </li>
 }

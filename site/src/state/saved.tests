@@ -1,7 +1,7 @@
 import test_tabs { css, open_tab }
-import ./page_helpers { restore_from, saved_in }
-import ./rules/helpers { circle_of }
-import ./rules/random_clubs { club_with_a_past }
+import ../page_helpers { restore_from, saved_in }
+import ../rules/helpers { circle_of }
+import ../rules/random_clubs { club_with_a_past }
 
 with test_tabs
 
