@@ -14,6 +14,8 @@ import ./screens/rings { Rings }
 import ./screens/things { Things }
 import ./screens/wanted { Wanted }
 import ./state
+import ./state/changes
+import ./state/history
 
 const config = site.Config { base: "./" }
 
@@ -85,7 +87,12 @@ view TopBar(current: Screen) {
       }
     </nav>
     <div class="row">
-      <button class="ghost" aria-label="Undo" disabled={not state.can_undo} on.click={state.undo()}>
+      <button
+        class="ghost"
+        aria-label="Undo"
+        disabled={not history.can_undo}
+        on.click={changes.undo()}
+      >
         <Icon name={icons.undo_2}/>
         <span class="wide-only">"Undo"</span>
       </button>

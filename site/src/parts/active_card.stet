@@ -11,6 +11,7 @@ import ../rules/circle { Trade }
 import ../rules/ids { MemberId, RingId }
 import ../rules/ring { Ring }
 import ../state
+import ../state/changes
 import ../words
 
 pub view ActiveCard(id: RingId, ring: Ring) {
@@ -81,7 +82,7 @@ pub view ActiveCard(id: RingId, ring: Ring) {
 
 fn cancel(id: RingId, people: Str) {
   news = "Canceled the ring for {people}."
-  state.attempt_and_tell(news, (edit club, today) => club.cancel_ring(id, today))
+  changes.attempt_and_tell(news, (edit club, today) => club.cancel_ring(id, today))
 }
 
 view Steps(id: RingId, ring: Ring, member: MemberId) {
@@ -114,7 +115,7 @@ view Steps(id: RingId, ring: Ring, member: MemberId) {
 fn set_agreed(id: RingId, member: MemberId, has_agreed: Bool) {
   name = words.short_name(state.club, member)
   news = if has_agreed { "{name} agreed." } else { "{name} hasn’t agreed after all." }
-  is_saved = state.attempt(news, (edit club, _) => club.set_agreed(id, member, has_agreed))
+  is_saved = changes.attempt(news, (edit club, _) => club.set_agreed(id, member, has_agreed))
   if is_saved and state.club.ring(id).stage is :final {
     toasts.show("Everyone has agreed, so the ring is final.", kind: :success)
   }
@@ -123,8 +124,9 @@ fn set_agreed(id: RingId, member: MemberId, has_agreed: Bool) {
 fn set_handed_over(id: RingId, member: MemberId, is_done: Bool) {
   name = words.short_name(state.club, member)
   news = if is_done { "{name} handed over." } else { "{name} hasn’t handed over after all." }
-  is_saved =
-    state.attempt(news, (edit club, today) => { club.set_handed_over(id, member, is_done, today) })
+  is_saved = changes.attempt(news, (edit club, today) => {
+    club.set_handed_over(id, member, is_done, today)
+  })
 
   if is_saved and state.club.ring(id).stage is :completed(_) {
     toasts.show("🎉 Everything has changed hands. The ring is complete.", kind: :success)

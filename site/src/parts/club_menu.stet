@@ -8,9 +8,11 @@ import widgets/dialog
 import widgets/menus
 import widgets/toasts
 import ../rules/club { Club }
-import ../state
 import ../state/calendar
+import ../state/changes
 import ../state/saved { Saved, read_saved }
+import ../state/store
+import ../state/unreadable
 
 pub view ClubMenu() {
   <menus.Popover class="ghost" aria-label="Club" popup_label="Club">
@@ -45,10 +47,10 @@ pub view ClubMenu() {
 }
 
 pub view Notices() {
-  if state.is_unsaved {
+  if store.is_unsaved {
     <div class="notice problem">
       <p>
-        if state.is_overtaken {
+        if store.is_overtaken {
           "Another tab has changed the club, so your changes here can’t be saved. Download them if you want a copy, and then reload the page to carry on from the other tab’s club."
         } else {
           "This browser isn’t saving your changes, so they’ll be lost when the page is closed."
@@ -57,10 +59,10 @@ pub view Notices() {
       <button on.click={download_backup()}>"Download these changes"</button>
     </div>
   }
-  if state.unreadable_text is some(text) {
+  if unreadable.text is some(text) {
     <div class="notice problem" role="alert">
       <p>
-        if state.is_unreadable {
+        if store.is_unreadable {
           "The club that was saved here can’t be read, so it isn’t the one that you see. Keep a copy before you go on."
         } else {
           "A club that was saved here earlier couldn’t be read, and has been set aside."
@@ -70,13 +72,13 @@ pub view Notices() {
         <button on.click={Files.download(File([text], "swap-circle-damaged.json"))}>
           "Download it"
         </button>
-        if not state.is_unreadable {
+        if not store.is_unreadable {
           <button on.click={delete_unreadable(text)}>"Delete it"</button>
         }
       </div>
     </div>
   }
-  if state.saved.is_example and not state.is_unreadable {
+  if store.saved.is_example and not store.is_unreadable {
     <div class="notice example">
       <p>"This is an example club, so try anything you like."</p>
       <button class="small" on.click={start_empty()}>"Start your own"</button>
@@ -89,12 +91,12 @@ action delete_unreadable(text: Text) {
 
   question = "Delete the club that couldn’t be read?"
   if await dialog.confirm(question, accept: "Delete", is_destructive: true) {
-    state.delete_unreadable_text(text)
+    unreadable.delete(text)
   }
 }
 
 fn download_backup() {
-  Files.download(File([json.encode(state.saved)], "swap-circle-{calendar.today}.json"))
+  Files.download(File([json.encode(store.saved)], "swap-circle-{calendar.today}.json"))
 }
 
 action restore(file: File) {
@@ -107,7 +109,7 @@ action restore(file: File) {
 
   members = backup.club.members.size.with_noun("member", "members")
   if await may_replace("Restore this backup of {members}?") {
-    state.replace_all(backup, "Restored a backup.")
+    changes.replace_all(backup, "Restored a backup.")
   }
 }
 
@@ -116,7 +118,7 @@ action start_empty() {
 
   menus.close_popover()
   if await may_replace("Start an empty club?") {
-    state.replace_all(Saved { club: Club() }, "Started an empty club.")
+    changes.replace_all(Saved { club: Club() }, "Started an empty club.")
     router.push("#proposals")
   }
 }
@@ -126,12 +128,12 @@ action load_example() {
 
   menus.close_popover()
   if await may_replace("Load the example?") {
-    state.replace_all(state.example_saved(), "Loaded the example.")
+    changes.replace_all(store.example_saved(), "Loaded the example.")
   }
 }
 
 fn may_replace(question: Str) -> Bool {
-  if not state.has_work_to_lose() { return true }
+  if not store.has_work_to_lose() { return true }
 
   detail = "It replaces all the members, things and rings that are here now."
   await dialog.confirm(question, detail: detail, accept: "Replace", is_destructive: true)

@@ -13,6 +13,7 @@ import ../rules/pictures
 import ../rules/refusal { Refusal }
 import ../state
 import ../state/calendar
+import ../state/changes
 
 data Draft {
   offered_on: Date?,
@@ -163,7 +164,7 @@ fn save(item: ItemId?, opened: Item?, initial: Draft, draft: Draft) {
   trimmed = Listing { ..listing, name: unicode.trim(draft.name), note: unicode.trim(draft.note) }
   name = state.item_names.name_for(item, MemberId(owner), trimmed)
   news = "{if item is none { "Added" } else { "Changed" }} {name}."
-  state.change(news, (edit club, today) => {
+  changes.save(news, (edit club, today) => {
     if item is some(id) {
       if club.items.get(id) != opened { fail Refusal.out_of_date }
       club.change_item(id, listing, today)

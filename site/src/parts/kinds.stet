@@ -7,6 +7,7 @@ import ./form_dialog { FormDialog }
 import ../rules/refusal { Refusal }
 import ../rules/renaming { Renaming, Uses }
 import ../state
+import ../state/changes
 import ../words
 
 pub view Kinds() {
@@ -91,7 +92,7 @@ fn rename(kind: Str, opened: Uses, typed: Str) {
   }
 
   // Another tab may have saved while the question was open, or without this one hearing of it.
-  state.change(news, (edit club, _) => {
+  changes.save(news, (edit club, _) => {
     if renaming.uses_of(club, kind) != opened or renaming.preview(club, kind, typed) != expected {
       fail Refusal.out_of_date
     }

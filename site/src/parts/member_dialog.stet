@@ -7,6 +7,7 @@ import ../rules/club { Club }
 import ../rules/ids { MemberId }
 import ../rules/refusal { Refusal }
 import ../state
+import ../state/changes
 
 data Draft { name: Text = "", office: Text = "" }
 
@@ -63,7 +64,7 @@ fn draft_of(club: Club, member: MemberId?) -> Draft {
 
 fn save(member: MemberId?, initial: Draft, draft: Draft) {
   news = "{if member is none { "Added" } else { "Changed" }} {unicode.trim(draft.name)}."
-  state.change(news, (edit club, _) => {
+  changes.save(news, (edit club, _) => {
     office = club.office_named(draft.office)
     if member is some(id) {
       if not club.members.has(id) { fail Refusal.not_found }

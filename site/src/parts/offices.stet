@@ -6,6 +6,7 @@ import ./form_dialog { FormDialog }
 import ../rules/ids { OfficeId }
 import ../rules/refusal { Refusal }
 import ../state
+import ../state/changes
 
 pub view Offices() {
   <section class="panel offices" aria-label="Offices" tabindex="-1">
@@ -77,12 +78,12 @@ view RenameDialog(id: OfficeId, name: Str, on.close) {
 }
 
 fn rename(id: OfficeId, name: Str, typed: Str) {
-  state.change("Renamed {name}.", (edit club, _) => {
+  changes.save("Renamed {name}.", (edit club, _) => {
     if club.offices.get(id) != name { fail Refusal.out_of_date }
     club.rename_office(id, typed)
   })
 }
 
 fn remove(id: OfficeId, name: Str) {
-  state.attempt_and_tell("Removed {name}.", (edit club, _) => club.remove_office(id))
+  changes.attempt_and_tell("Removed {name}.", (edit club, _) => club.remove_office(id))
 }

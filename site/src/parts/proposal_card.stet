@@ -5,11 +5,12 @@ import ../rules/circle { Circle }
 import ../rules/standing
 import ../state
 import ../state/calendar
+import ../state/changes
 import ../words
 
 pub fn start(circle: Circle) {
   news = "Started a ring for {words.people_in(state.club, circle)}."
-  state.attempt_and_tell(news, (edit club, today) => _ = club.start_ring(circle, today))
+  changes.attempt_and_tell(news, (edit club, today) => _ = club.start_ring(circle, today))
 }
 
 pub view ProposalCard(circle: Circle) {

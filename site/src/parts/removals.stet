@@ -10,6 +10,7 @@ import ../rules/refusal { Refusal }
 import ../rules/standing
 import ../state
 import ../state/calendar
+import ../state/changes
 import ../words
 
 type Removal = item(ItemId) | member(MemberId)
@@ -54,7 +55,7 @@ action remove(removal: Removal, news: Text) {
     }
   }
 
-  is_saved = state.attempt(news, (edit club, today) => {
+  is_saved = changes.attempt(news, (edit club, today) => {
     if club != before { fail Refusal.out_of_date }
     apply(edit club, removal, today)
   })

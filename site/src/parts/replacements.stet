@@ -7,10 +7,11 @@ import ../rules/club { Club }
 import ../rules/plan { Plan }
 import ../rules/standing
 import ../state
+import ../state/changes
 import ../words
 
 pub view Replacements() {
-  live rings = state.just_called_off.map(id => state.club.ring(id))
+  live rings = changes.just_called_off.map(id => state.club.ring(id))
   live circles =
     state.proposal.circles.filter(it => @rings.any(ring => state.club.clash(ring.circle, it)))
   live has_restarted = @rings.any(ring => {
@@ -22,7 +23,7 @@ pub view Replacements() {
 
   // The withdrawal may have been recorded far down the page.
   task come_into_view {
-    restart on state.just_called_off
+    restart on changes.just_called_off
 
     Window.focus("replacements")
   }
@@ -41,7 +42,7 @@ pub view Replacements() {
       <button
         class="ghost icon"
         aria-label="Close replacements"
-        on.click={state.forget_called_off()}
+        on.click={changes.forget_called_off()}
       >
         <Icon name={icons.x}/>
       </button>

@@ -7,6 +7,7 @@ import ../rules/club { Request }
 import ../rules/ids { ItemId, MemberId }
 import ../rules/refusal { Refusal }
 import ../state
+import ../state/changes
 import ../words
 
 data Draft { member: Int? = none, kind: Text = "", gives: List<ItemId> = [] }
@@ -74,7 +75,7 @@ fn save(request: Request?, initial: Draft, draft: Draft) {
   kind = state.club.kind_named(draft.kind) else fail Refusal.blank_kind
   name = words.request_name(state.club, Request { member, kind })
   news = "{if request is none { "Added" } else { "Changed" }} {name}."
-  state.change(news, (edit club, _) => {
+  changes.save(news, (edit club, _) => {
     if request is some(was) {
       if club.requests.get(was) != Set.of(initial.gives) { fail Refusal.out_of_date }
       club.change_request(was, draft.kind, Set.of(draft.gives))

@@ -10,6 +10,7 @@ import ../rules/refusal { Refusal }
 import ../rules/standing
 import ../state
 import ../state/calendar
+import ../state/changes
 import ../words
 
 type Reason = declines | keeps_item | leaves
@@ -24,7 +25,7 @@ fn withdraw(edit club: Club, ring: RingId, trade: Trade, reason: Reason, today: 
 
 fn record(ring: RingId, trade: Trade, reason: Reason) {
   news = "{words.short_name(state.club, trade.member)} withdrew from a ring."
-  _ = state.attempt(news, (edit club, today) => withdraw(edit club, ring, trade, reason, today))
+  _ = changes.attempt(news, (edit club, today) => withdraw(edit club, ring, trade, reason, today))
 }
 
 type Preview = possible(Club) | refused(Refusal)

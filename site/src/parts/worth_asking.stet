@@ -4,6 +4,7 @@ import ./clicks
 import ../rules/club { Wish }
 import ../rules/questions { Question }
 import ../state
+import ../state/changes
 import ../words
 
 const max_questions = 3
@@ -53,9 +54,9 @@ view QuestionRow(question: Question) {
 }
 
 fn accept(wish: Wish, news: Str) {
-  state.attempt_and_tell(news, (edit club, _) => club.add_wish(wish))
+  changes.attempt_and_tell(news, (edit club, _) => club.add_wish(wish))
 }
 
 fn refuse(wish: Wish, news: Str) {
-  state.attempt_and_tell(news, (edit club, _) => club.turn_down(wish))
+  changes.attempt_and_tell(news, (edit club, _) => club.turn_down(wish))
 }

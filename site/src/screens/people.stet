@@ -11,6 +11,7 @@ import ../rules/ids { MemberId }
 import ../rules/queue
 import ../state
 import ../state/calendar
+import ../state/changes
 
 data MemberRow {
   id: Int,
@@ -109,5 +110,5 @@ view Actions(row: MemberRow, on.edit) {
 }
 
 fn rejoin(id: MemberId, name: Str) {
-  state.attempt_and_tell("{name} rejoined the club.", (edit club, _) => club.rejoin(id))
+  changes.attempt_and_tell("{name} rejoined the club.", (edit club, _) => club.rejoin(id))
 }

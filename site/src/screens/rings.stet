@@ -4,6 +4,7 @@ import ../parts/active_card { ActiveCard }
 import ../parts/replacements { Replacements }
 import ../rules/ring { Ring }
 import ../state
+import ../state/changes
 import ../words
 
 pub view Rings() {
@@ -23,7 +24,7 @@ pub view Rings() {
     </hgroup>
   </header>
   <section class="cards" aria-label="Rings under way" tabindex="-1">
-    if not state.just_called_off.is_empty() { <Replacements/> }
+    if not changes.just_called_off.is_empty() { <Replacements/> }
     for id in state.active_rings { <ActiveCard id={id} ring={state.club.ring(id)}/> }
     if state.active_rings.is_empty() {
       <p class="panel blank">

@@ -10,6 +10,7 @@ import ../rules/ids { ItemId, MemberId }
 import ../rules/links
 import ../rules/standing { Standing }
 import ../state
+import ../state/changes
 import ../words
 
 data ThingRow {
@@ -161,7 +162,7 @@ view Actions(row: ThingRow, on.edit) {
 }
 
 fn offer_again(id: ItemId, name: Str) {
-  state.attempt_and_tell(
+  changes.attempt_and_tell(
     "Put {name} back on offer.",
     (edit club, today) => club.offer_again(id, today),
   )

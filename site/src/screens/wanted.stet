@@ -9,6 +9,7 @@ import ../parts/wanted_list { WantedList }
 import ../rules/club { Request }
 import ../rules/ids { ItemId, MemberId }
 import ../state
+import ../state/changes
 import ../words
 
 table Status | label: Str {
@@ -130,5 +131,5 @@ view Actions(row: RequestRow, on.edit) {
 
 fn remove(request: Request) {
   news = "Removed {words.request_name(state.club, request)}."
-  state.attempt_and_tell(news, (edit club, _) => club.remove_request(request))
+  changes.attempt_and_tell(news, (edit club, _) => club.remove_request(request))
 }
