@@ -16,8 +16,13 @@ import ./screens/wanted { Wanted }
 import ./state
 import ./state/changes
 import ./state/history
+import ./state/store
 
 const config = site.Config { base: "./" }
+
+// Nothing on the page writes the club without first checking that no other tab has overtaken it.
+claim before store.change(_) { changes.begin_save returned true }
+claim before store.set(_) { changes.begin_save returned true }
 
 table Screen | label: Str {
   proposals  | "Proposals"

@@ -21,7 +21,7 @@ pub live just_called_off = @latest_called_off.filter(id => {
 pub fn forget_called_off() { @latest_called_off = [] }
 
 // This comes before every write to the store. It's false if one would erase another tab's work.
-fn begin_save() -> Bool {
+pub fn begin_save() -> Bool {
   store.catch_up()
   if store.is_overtaken { return false }
   unreadable.make_room()
