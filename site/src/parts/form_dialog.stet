@@ -1,7 +1,8 @@
-// A form in a dialog, which asks before a stray click, Escape, Back or a reload throws away what's
-// been typed.
+// A form in a dialog. It closes once it's saved, or else stays open and says why it wasn't. It asks
+// before a stray click, Escape, Back or a reload throws away what's been typed.
 import router
 import widgets/dialog
+import ../rules/refusal { Refusal }
 
 const discard_question = "Discard what you’ve entered?"
 
@@ -22,17 +23,22 @@ pub view Unpicked(label: Str) {
   }
 }
 
+fn unpicked_problem() -> Text? {
+  if @unpicked.is_empty() { return none }
+
+  fields = @unpicked.map(label => "“{label}”").join(" and ")
+  "What you typed under {fields} hasn’t been picked. Pick a thing from the list, or clear the text."
+}
+
 pub view FormDialog(
   title: Str,
-  accept: Str,
   is_edited: Bool,
-  problem: Str?,
+  save: later fn() fails Refusal,
   children: view(),
-  on.submit,
   on.close,
 ) {
   var screen = router.fragment()
-  var unpicked_problem: Text? = none
+  var problem: Text? = none
   live has_changes = is_edited or not @unpicked.is_empty()
 
   task guard_typing {
@@ -66,25 +72,30 @@ pub view FormDialog(
     await on.close()
   }
 
-  fn submit() {
-    @unpicked_problem = none
-    if @unpicked.is_empty() { return on.submit() }
+  action submit() {
+    skip if running
 
-    fields = @unpicked.map(label => "“{label}”").join(" and ")
-    advice = "Pick a thing from the list, or clear the text."
-    @unpicked_problem = "What you typed under {fields} hasn’t been picked. {advice}"
+    @problem = unpicked_problem()
+    if @problem is not none { return }
+
+    await save() catch refusal {
+      @problem = refusal.message
+      return
+    }
+
+    await on.close()
   }
 
   <dialog.Dialog class="form-dialog" aria-label={title} on.close={close_with_care()}>
     <form on.submit={submit()}>
       <h2>{title}</h2>
       children()
-      if (@unpicked_problem else problem) is some(message) {
+      if @problem is some(message) {
         <p class="alert danger" role="alert">{message}</p>
       }
       <footer>
         <button type="button" on.click={on.close()}>"Cancel"</button>
-        <button class="primary">{accept}</button>
+        <button class="primary">"Save"</button>
       </footer>
     </form>
   </dialog.Dialog>

@@ -2,7 +2,6 @@ import locale
 import time { Date }
 import unicode
 import widgets/menus
-import widgets/toasts
 import ./form_dialog { FormDialog }
 import ./item_picker { ItemPicker }
 import ./kind_field { KindField }
@@ -31,24 +30,12 @@ pub view ItemDialog(item: ItemId?, on.close) {
   var opened = item.map(id => copy state.club.item(id))
   var initial = draft_of(item)
   var draft = draft_of(item)
-  var problem: Text? = none
   live owner = @draft.owner.map(id => MemberId(id))
-
-  fn submit() {
-    save(item, @opened, @initial, @draft) catch refusal {
-      @problem = refusal.message
-      return
-    }
-
-    on.close()
-  }
 
   <FormDialog
     title={if item is none { "New thing" } else { "Edit thing" }}
-    accept="Save"
     is_edited={@draft != @initial}
-    problem={@problem}
-    on.submit={submit()}
+    save={() => save(item, @opened, @initial, @draft)}
     on.close={on.close()}
   >
     <div class="field-pair">
@@ -164,7 +151,7 @@ fn save(item: ItemId?, opened: Item?, initial: Draft, draft: Draft) {
   trimmed = Listing { ..listing, name: unicode.trim(draft.name), note: unicode.trim(draft.note) }
   name = state.item_names.name_for(item, MemberId(owner), trimmed)
   news = "{if item is none { "Added" } else { "Changed" }} {name}."
-  changes.save(news, (edit club, today) => {
+  changes.save_and_tell(news, (edit club, today) => {
     if item is some(id) {
       if club.items.get(id) != opened { fail Refusal.out_of_date }
       club.change_item(id, listing, today)
@@ -173,6 +160,4 @@ fn save(item: ItemId?, opened: Item?, initial: Draft, draft: Draft) {
     id = item else club.add_item(MemberId(owner), listing, today)
     links.change(edit club, id, initial.links, draft.links)
   })
-
-  toasts.show(news, kind: :success)
 }

@@ -2,7 +2,6 @@
 import icons { Icon }
 import locale
 import widgets/dialog
-import widgets/toasts
 import ./form_dialog { FormDialog }
 import ../rules/refusal { Refusal }
 import ../rules/renaming { Renaming, Uses }
@@ -45,26 +44,11 @@ fn sorted_kinds() -> List<Text> {
 view RenameDialog(kind: Str, on.close) {
   var opened = renaming.uses_of(state.club, kind)
   var typed: Text = kind
-  var problem: Text? = none
-
-  action submit() {
-    skip if running
-
-    @problem = none
-    await rename(kind, copy @opened, copy @typed) catch refusal {
-      @problem = refusal.message
-      return
-    }
-
-    await on.close()
-  }
 
   <FormDialog
     title="Rename the kind {kind}"
-    accept="Save"
     is_edited={@typed != kind}
-    problem={@problem}
-    on.submit={submit()}
+    save={() => await rename(kind, copy @opened, copy @typed)}
     on.close={on.close()}
   >
     <label>
@@ -92,15 +76,13 @@ fn rename(kind: Str, opened: Uses, typed: Str) {
   }
 
   // Another tab may have saved while the question was open, or without this one hearing of it.
-  changes.save(news, (edit club, _) => {
+  changes.save_and_tell(news, (edit club, _) => {
     if renaming.uses_of(club, kind) != opened or renaming.preview(club, kind, typed) != expected {
       fail Refusal.out_of_date
     }
 
     club.rename_kind(kind, typed)
   })
-
-  toasts.show(news, kind: :success)
 }
 
 fn what_moves(uses: Uses, merge: Renaming) -> Text {

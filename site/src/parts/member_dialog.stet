@@ -1,7 +1,6 @@
 import text_search
 import unicode
 import widgets/combobox
-import widgets/toasts
 import ./form_dialog { FormDialog }
 import ../rules/club { Club }
 import ../rules/ids { MemberId }
@@ -15,24 +14,12 @@ data Draft { name: Text = "", office: Text = "" }
 pub view MemberDialog(member: MemberId?, on.close) {
   var initial = draft_of(state.club, member)
   var draft = draft_of(state.club, member)
-  var problem: Text? = none
   live offices = state.club.offices.values().filter(it => text_search.contains(it, @draft.office))
-
-  fn submit() {
-    save(member, @initial, @draft) catch refusal {
-      @problem = refusal.message
-      return
-    }
-
-    on.close()
-  }
 
   <FormDialog
     title={if member is none { "New member" } else { "Edit member" }}
-    accept="Save"
     is_edited={@draft != @initial}
-    problem={@problem}
-    on.submit={submit()}
+    save={() => save(member, @initial, @draft)}
     on.close={on.close()}
   >
     <label>
@@ -64,7 +51,7 @@ fn draft_of(club: Club, member: MemberId?) -> Draft {
 
 fn save(member: MemberId?, initial: Draft, draft: Draft) {
   news = "{if member is none { "Added" } else { "Changed" }} {unicode.trim(draft.name)}."
-  changes.save(news, (edit club, _) => {
+  changes.save_and_tell(news, (edit club, _) => {
     office = club.office_named(draft.office)
     if member is some(id) {
       if not club.members.has(id) { fail Refusal.not_found }
@@ -74,6 +61,4 @@ fn save(member: MemberId?, initial: Draft, draft: Draft) {
       _ = club.add_member(draft.name, office)
     }
   })
-
-  toasts.show(news, kind: :success)
 }

@@ -54,23 +54,11 @@ view OfficeRow(id: OfficeId, name: Str) {
 view RenameDialog(id: OfficeId, name: Str, on.close) {
   var initial: Text = name
   var typed: Text = name
-  var problem: Text? = none
-
-  fn submit() {
-    rename(id, @initial, @typed) catch refusal {
-      @problem = refusal.message
-      return
-    }
-
-    on.close()
-  }
 
   <FormDialog
     title="Rename office"
-    accept="Save"
     is_edited={@typed != @initial}
-    problem={@problem}
-    on.submit={submit()}
+    save={() => rename(id, @initial, @typed)}
     on.close={on.close()}
   >
     <label>"Name" <input required maxlength="40" autocomplete="off" value={edit @typed}/></label>

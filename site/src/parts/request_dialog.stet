@@ -1,4 +1,3 @@
-import widgets/toasts
 import ./form_dialog { FormDialog }
 import ./item_dialog { possible_owners }
 import ./item_picker { ItemPicker }
@@ -16,24 +15,12 @@ data Draft { member: Int? = none, kind: Text = "", gives: List<ItemId> = [] }
 pub view RequestDialog(request: Request?, on.close) {
   var initial = draft_of(request)
   var draft = draft_of(request)
-  var problem: Text? = none
   live member = @draft.member.map(id => MemberId(id))
-
-  fn submit() {
-    save(request, @initial, @draft) catch refusal {
-      @problem = refusal.message
-      return
-    }
-
-    on.close()
-  }
 
   <FormDialog
     title={if request is none { "New request" } else { "Edit request" }}
-    accept="Save"
     is_edited={@draft != @initial}
-    problem={@problem}
-    on.submit={submit()}
+    save={() => save(request, @initial, @draft)}
     on.close={on.close()}
   >
     <label>
@@ -75,7 +62,7 @@ fn save(request: Request?, initial: Draft, draft: Draft) {
   kind = state.club.kind_named(draft.kind) else fail Refusal.blank_kind
   name = words.request_name(state.club, Request { member, kind })
   news = "{if request is none { "Added" } else { "Changed" }} {name}."
-  changes.save(news, (edit club, _) => {
+  changes.save_and_tell(news, (edit club, _) => {
     if request is some(was) {
       if club.requests.get(was) != Set.of(initial.gives) { fail Refusal.out_of_date }
       club.change_request(was, draft.kind, Set.of(draft.gives))
@@ -83,6 +70,4 @@ fn save(request: Request?, initial: Draft, draft: Draft) {
       club.add_request(member, draft.kind, Set.of(draft.gives))
     }
   })
-
-  toasts.show(news, kind: :success)
 }

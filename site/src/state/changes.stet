@@ -39,7 +39,12 @@ pub fn save(news: Str, make_change: pure fn(edit Club, Date) fails Refusal) {
   if not called_off.is_empty() { @latest_called_off = called_off }
 }
 
-// This is for a control that has no form in which to show a refusal.
+pub fn save_and_tell(news: Str, make_change: pure fn(edit Club, Date) fails Refusal) {
+  save(news, make_change)
+  toasts.show(news, kind: :success)
+}
+
+// These two are for a control that has no form in which to show a refusal.
 pub fn attempt(news: Str, make_change: pure fn(edit Club, Date) fails Refusal) -> Bool {
   save(news, make_change) catch refusal {
     toasts.show(refusal.message, kind: :error)
