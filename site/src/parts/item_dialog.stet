@@ -1,10 +1,10 @@
-import locale
 import time { Date }
 import unicode
 import widgets/menus
 import ./form_dialog { FormDialog }
 import ./item_picker { ItemPicker }
 import ./kind_field { KindField }
+import ./member_select { MemberSelect }
 import ../rules/club { Item, Listing }
 import ../rules/ids { ItemId, MemberId }
 import ../rules/links { Links }
@@ -16,7 +16,7 @@ import ../state/changes
 
 data Draft {
   offered_on: Date?,
-  owner: Int? = none,
+  owner: MemberId? = none,
   name: Text = "",
   picture: Text? = none,  // Until one is chosen, it's guessed from the name.
   kind: Text = "",
@@ -30,7 +30,6 @@ pub view ItemDialog(item: ItemId?, on.close) {
   var opened = item.map(id => copy state.club.item(id))
   var initial = draft_of(item)
   var draft = draft_of(item)
-  live owner = @draft.owner.map(id => MemberId(id))
 
   <FormDialog
     title={if item is none { "New thing" } else { "Edit thing" }}
@@ -39,15 +38,12 @@ pub view ItemDialog(item: ItemId?, on.close) {
     on.close={on.close()}
   >
     <div class="field-pair">
-      <label>
-        "Owner"
-        <select required disabled={item is not none} value={edit @draft.owner}>
-          <option value="">"Choose a member"</option>
-          for id in possible_owners(@owner) {
-            <option value="{Int(id)}">{state.club.member(id).name}</option>
-          }
-        </select>
-      </label>
+      <MemberSelect
+        label="Owner"
+        chosen={@draft.owner}
+        is_disabled={item is not none}
+        on.choose={@draft.owner = value}
+      />
       <label>
         "On offer since"
         <input type="date" required max="{calendar.today}" value={edit @draft.offered_on}/>
@@ -71,14 +67,14 @@ pub view ItemDialog(item: ItemId?, on.close) {
       id="accepts"
       label="Would accept for it"
       hint={accepts_hint(item)}
-      owner={@owner}
+      owner={@draft.owner}
       chosen={edit @draft.links.accepts}
     />
     <ItemPicker
       id="takers"
       label="Others would give for it"
       hint="The owners of these have said that they’d accept it."
-      owner={@owner}
+      owner={@draft.owner}
       chosen={edit @draft.links.takers}
     />
   </FormDialog>
@@ -114,19 +110,12 @@ view PicturePicker(current: Str, on.pick: Text) {
 
 fn Draft.shown_picture(self) -> Text { @picture else pictures.guess(@name) }
 
-pub fn possible_owners(current: MemberId?) -> List<MemberId> {
-  var ids =
-    state.club.members.keys().filter(id => current == id or not state.club.member(id).has_left)
-  locale.sort_by(edit ids, id => state.club.member(id).name)
-  ids
-}
-
 fn draft_of(item: ItemId?) -> Draft {
   id = item else return Draft { offered_on: calendar.today }
   listing = state.club.item(id).listing
   Draft {
     offered_on: listing.offered_on,
-    owner: Int(state.club.item(id).owner),
+    owner: state.club.item(id).owner,
     name: listing.name,
     picture: listing.picture,
     kind: listing.kind else "",
@@ -149,7 +138,7 @@ fn save(item: ItemId?, opened: Item?, initial: Draft, draft: Draft) {
   }
 
   trimmed = Listing { ..listing, name: unicode.trim(draft.name), note: unicode.trim(draft.note) }
-  name = state.item_names.name_for(item, MemberId(owner), trimmed)
+  name = state.item_names.name_for(item, owner, trimmed)
   news = "{if item is none { "Added" } else { "Changed" }} {name}."
   changes.save_and_tell(news, (edit club, today) => {
     if item is some(id) {
@@ -157,7 +146,7 @@ fn save(item: ItemId?, opened: Item?, initial: Draft, draft: Draft) {
       club.change_item(id, listing, today)
     }
 
-    id = item else club.add_item(MemberId(owner), listing, today)
+    id = item else club.add_item(owner, listing, today)
     links.change(edit club, id, initial.links, draft.links)
   })
 }

@@ -2,7 +2,7 @@
 import icons { Icon }
 import locale
 import widgets/dialog
-import ./form_dialog { FormDialog }
+import ./rename_dialog { RenameDialog }
 import ../rules/refusal { Refusal }
 import ../rules/renaming { Renaming, Uses }
 import ../state
@@ -11,8 +11,10 @@ import ../words
 
 pub view Kinds() {
   // The form isn't part of its row, which goes if another tab renames the kind.
-  var editing: Text? = none
+  var editing: (Text, Uses)? = none
   live kinds = sorted_kinds()
+
+  fn open_form(kind: Str) { @editing = (kind, renaming.uses_of(state.club, kind)) }
 
   <section class="panel kinds" aria-label="Kinds" tabindex="-1">
     <h2>"Kinds"</h2>
@@ -23,7 +25,7 @@ pub view Kinds() {
         for kind in @kinds {
           <li>
             <span class="name">{kind}</span>
-            <button class="ghost icon" aria-label="Rename {kind}" on.click={@editing = kind}>
+            <button class="ghost icon" aria-label="Rename {kind}" on.click={open_form(kind)}>
               <Icon name={icons.pencil}/>
             </button>
           </li>
@@ -31,7 +33,15 @@ pub view Kinds() {
       </ul>
       <p class="muted">"To merge two kinds, give one the other’s name."</p>
     }
-    if @editing is some(kind) { <RenameDialog kind={kind} on.close={@editing = none}/> }
+    if @editing is some((kind, opened)) {
+      <RenameDialog
+        title="Rename the kind {kind}"
+        label="New name"
+        name={kind}
+        rename={typed => await rename(kind, opened, typed)}
+        on.close={@editing = none}
+      />
+    }
   </section>
 }
 
@@ -39,22 +49,6 @@ fn sorted_kinds() -> List<Text> {
   var kinds = state.club.kinds()
   locale.sort_by(edit kinds, kind => kind)
   kinds
-}
-
-view RenameDialog(kind: Str, on.close) {
-  var opened = renaming.uses_of(state.club, kind)
-  var typed: Text = kind
-
-  <FormDialog
-    title="Rename the kind {kind}"
-    is_edited={@typed != kind}
-    save={() => await rename(kind, copy @opened, copy @typed)}
-    on.close={on.close()}
-  >
-    <label>
-      "New name" <input required maxlength="40" autocomplete="off" value={edit @typed}/>
-    </label>
-  </FormDialog>
 }
 
 // A merge waits for the volunteer to confirm it.

@@ -2,7 +2,7 @@
 import icons { Icon }
 import locale
 import ./clicks
-import ./form_dialog { FormDialog }
+import ./rename_dialog { RenameDialog }
 import ../rules/ids { OfficeId }
 import ../rules/refusal { Refusal }
 import ../state
@@ -25,7 +25,8 @@ fn sorted_offices() -> List<OfficeId> {
 }
 
 view OfficeRow(id: OfficeId, name: Str) {
-  var is_renaming = false
+  // The form keeps the name that it opened with, even if another tab renames the office.
+  var editing: Text? = none
   live members = state.club.members.values().filter(member => member.office == id)
 
   <li>
@@ -42,32 +43,24 @@ view OfficeRow(id: OfficeId, name: Str) {
         <Icon name={icons.trash_2}/>
       </button>
     }
-    <button class="ghost icon" aria-label="Rename {name}" on.click={@is_renaming = true}>
+    <button class="ghost icon" aria-label="Rename {name}" on.click={@editing = name}>
       <Icon name={icons.pencil}/>
     </button>
-    if @is_renaming {
-      <RenameDialog id={id} name={name} on.close={@is_renaming = false}/>
+    if @editing is some(opened) {
+      <RenameDialog
+        title="Rename office"
+        label="Name"
+        name={opened}
+        rename={typed => rename(id, opened, typed)}
+        on.close={@editing = none}
+      />
     }
   </li>
 }
 
-view RenameDialog(id: OfficeId, name: Str, on.close) {
-  var initial: Text = name
-  var typed: Text = name
-
-  <FormDialog
-    title="Rename office"
-    is_edited={@typed != @initial}
-    save={() => rename(id, @initial, @typed)}
-    on.close={on.close()}
-  >
-    <label>"Name" <input required maxlength="40" autocomplete="off" value={edit @typed}/></label>
-  </FormDialog>
-}
-
-fn rename(id: OfficeId, name: Str, typed: Str) {
-  changes.save("Renamed {name}.", (edit club, _) => {
-    if club.offices.get(id) != name { fail Refusal.out_of_date }
+fn rename(id: OfficeId, opened: Str, typed: Str) {
+  changes.save("Renamed {opened}.", (edit club, _) => {
+    if club.offices.get(id) != opened { fail Refusal.out_of_date }
     club.rename_office(id, typed)
   })
 }

@@ -1,7 +1,7 @@
 import ./form_dialog { FormDialog }
-import ./item_dialog { possible_owners }
 import ./item_picker { ItemPicker }
 import ./kind_field { KindField }
+import ./member_select { MemberSelect }
 import ../rules/club { Request }
 import ../rules/ids { ItemId, MemberId }
 import ../rules/refusal { Refusal }
@@ -9,13 +9,12 @@ import ../state
 import ../state/changes
 import ../words
 
-data Draft { member: Int? = none, kind: Text = "", gives: List<ItemId> = [] }
+data Draft { member: MemberId? = none, kind: Text = "", gives: List<ItemId> = [] }
 
 // With no `request`, this adds one.
 pub view RequestDialog(request: Request?, on.close) {
   var initial = draft_of(request)
   var draft = draft_of(request)
-  live member = @draft.member.map(id => MemberId(id))
 
   <FormDialog
     title={if request is none { "New request" } else { "Edit request" }}
@@ -23,26 +22,18 @@ pub view RequestDialog(request: Request?, on.close) {
     save={() => save(request, @initial, @draft)}
     on.close={on.close()}
   >
-    <label>
-      "Member"
-      <select
-        required
-        disabled={request is not none}
-        value={@draft.member}
-        on.change={@draft = Draft { member: value, kind: @draft.kind }}
-      >
-        <option value="">"Choose a member"</option>
-        for id in possible_owners(@member) {
-          <option value="{Int(id)}">{state.club.member(id).name}</option>
-        }
-      </select>
-    </label>
+    <MemberSelect
+      label="Member"
+      chosen={@draft.member}
+      is_disabled={request is not none}
+      on.choose={@draft = Draft { member: value, kind: @draft.kind }}
+    />
     <KindField label="Kind of thing wanted" is_required={true} kind={edit @draft.kind}/>
     <ItemPicker
       id="gives"
       label="Would give for it"
       hint="They’d give any one of these things of their own."
-      owner={@member}
+      owner={@draft.member}
       is_own={true}
       chosen={edit @draft.gives}
     />
@@ -52,11 +43,11 @@ pub view RequestDialog(request: Request?, on.close) {
 fn draft_of(request: Request?) -> Draft {
   opened = request else return Draft {}
   gives = state.club.requests.get(opened)?.keys() else []
-  Draft { member: Int(opened.member), kind: opened.kind, gives }
+  Draft { member: opened.member, kind: opened.kind, gives }
 }
 
 fn save(request: Request?, initial: Draft, draft: Draft) {
-  member = MemberId(draft.member else fail Refusal.not_found)
+  member = draft.member else fail Refusal.not_found
   if not state.club.members.has(member) { fail Refusal.out_of_date }
 
   kind = state.club.kind_named(draft.kind) else fail Refusal.blank_kind
