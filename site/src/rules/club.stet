@@ -1,5 +1,6 @@
 // The club is everything that the volunteer records. Its fields can only be changed in this module
 // and its parts, so the claims below hold whatever the page does.
+part club_names
 part club_people
 part club_items
 part club_kinds
@@ -181,12 +182,12 @@ pub type Club {
   // A trade that was turned down isn't also a wish.
   claim every wish in @turned_down { not @wishes.has(wish) }
   // Nothing has a blank name, and no two members or offices share one.
-  claim every _, name in @offices { not is_blank(name) }
-  claim every _, member in @members { not is_blank(member.name) }
-  claim every _, item in @items { not is_blank(item.listing.name) }
+  claim every _, name in @offices { not is_blank_when_saved(name) }
+  claim every _, member in @members { not is_blank_when_saved(member.name) }
+  claim every _, item in @items { not is_blank_when_saved(item.listing.name) }
   // allow(slow-guard): a company has a few offices.
   claim every id, name in @offices {
-    every other_id, other in @offices { id == other_id or not are_same_name(name, other) }
+    every other_id, other in @offices { id == other_id or not are_same_when_saved(name, other) }
   }
   // A saved club is checked by the first of these, in one pass. Proofs use the second.
   claim find_namesakes(@members) is none
@@ -243,66 +244,4 @@ pub fn Club.office_name(self, id: MemberId) -> Str {
 fn Club.take_id(edit self) -> Int {
   @next_id += 1
   @next_id - 1
-}
-
-fn tidy_name(typed: Str) -> Text {
-  if not is_name(typed) { fail Refusal.blank_name }
-  unicode.trim(typed)
-}
-
-fn is_name(typed: Str) -> Bool {
-  name = unicode.trim(typed)
-  not name.is_empty() and not as_seen(name).is_empty()
-}
-
-fn is_blank(name: Str) -> Bool { unicode.trim(name).is_empty() }
-
-fn are_same_name(a: Str, b: Str) -> Bool { unicode.name_key(a) == unicode.name_key(b) }
-
-// This is for a name that's being entered. A saved club only has to pass `are_same_name`, so one
-// that has lookalikes can still be read.
-fn look_alike(a: Str, b: Str) -> Bool {
-  are_same_name(a, b) or are_same_name(as_seen(a), as_seen(b))
-}
-
-// Names that look alike have the same key.
-pub fn lookalike_key(name: Str) -> Text { unicode.name_key(as_seen(name)) }
-
-// A page shows a run of spaces as one, and some characters not at all.
-pub fn as_seen(name: Str) -> Text {
-  visible = unicode.split_where(name, unicode.is_default_ignorable).join("")
-  unicode.words(visible).join(" ")
-}
-
-spec fn are_namesakes(a: MemberId, b: MemberId, members: Map<MemberId, Member>) -> Bool {
-  (some(one), some(other)) = (members.get(a), members.get(b)) else return false
-  a != b and unicode.name_key(one.name) == unicode.name_key(other.name)
-}
-
-fn find_namesakes(members: Map<MemberId, Member>) -> (MemberId, MemberId)? {
-  claim if result is some((a, b)) { are_namesakes(a, b, members) }
-  claim if result is none {
-    every a: MemberId {
-      every b: MemberId { not are_namesakes(a, b, members) }
-    }
-  }
-
-  var seen = Map<Text, MemberId>()
-  for id, member in members {
-    invariant every other_id, other in members {
-      _rest.has(other_id) or seen.get(unicode.name_key(other.name)) == other_id
-    }
-
-    invariant every name, other_id in seen {
-      not _rest.has(other_id)
-        and members.get(other_id) is some(other)
-        and unicode.name_key(other.name) == name
-    }
-
-    name_key = unicode.name_key(member.name)
-    if seen.get(name_key) is some(earlier) { return (earlier, id) }
-    seen[name_key] = id
-  }
-
-  none
 }

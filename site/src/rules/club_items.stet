@@ -15,7 +15,7 @@ pub fn Club.add_item(edit self, owner: MemberId, listing: Listing, today: Date) 
 
 pub fn Club.change_item(edit self, id: ItemId, listing: Listing, today: Date) {
   claim if (old @items).get(id) is some(item) and listing.offered_on <= today {
-    spec may_rename = not is_promised(old self, id) and is_name(listing.name)
+    spec may_rename = not is_promised(old self, id) and not is_blank_when_typed(listing.name)
     spec keeps_kind = tidies_kind(old self, item.listing.kind, listing.kind, item.listing.kind)
     if (listing.name == item.listing.name or may_rename)
         and (keeps_kind or not is_held(old self, id)) {
@@ -64,7 +64,7 @@ pub fn Club.items_of(self, member: MemberId) -> List<ItemId> {
 // Text that's the same as it was stays as it is, even if it wouldn't be accepted today.
 fn Club.tidy_listing(self, take listing: Listing, was: Listing?, today: Date) -> Listing {
   if listing.offered_on > today { fail Refusal.future_date }
-  if was?.name != listing.name { listing.name = tidy_name(listing.name) }
+  if was?.name != listing.name { listing.name = tidy_typed_name(listing.name) }
   if was?.note != listing.note { listing.note = unicode.trim(listing.note) }
   if was?.kind != listing.kind { listing.kind = @kind_named(listing.kind else "") }
   listing

@@ -13,18 +13,18 @@ pub fn Club.kind_named(self, typed: Str) -> Text? { spelling_among(@kinds(), typ
 
 // The same for a kind that's being renamed, whose own spelling only counts if it's left as it was.
 pub fn Club.new_name_for(self, kind: Str, typed: Str) -> Text? {
-  claim (result is none) == (typed != kind and not is_name(typed))
+  claim (result is none) == (typed != kind and is_blank_when_typed(typed))
 
   if typed == kind { return kind }
   spelling_among(@kinds().filter(other => other != kind), typed)
 }
 
 fn spelling_among(kinds: [Text], typed: Str) -> Text? {
-  if not is_name(typed) { return none }
+  if is_blank_when_typed(typed) { return none }
 
   // A backup that was edited may have lookalikes, so a kind that has this very name comes first.
   if kinds.has(typed) { return typed }
-  kinds.first_where(kind => look_alike(kind, typed)) else unicode.words(typed).join(" ")
+  kinds.first_where(kind => are_same_when_typed(kind, typed)) else unicode.words(typed).join(" ")
 }
 
 // If another kind has the new name, the two become one.

@@ -2,8 +2,8 @@
 part of club
 
 pub fn Club.add_office(edit self, typed: Str) -> OfficeId {
-  name = tidy_name(typed)
-  if @offices.any((_, other) => look_alike(other, name)) { fail Refusal.office_name_taken }
+  name = tidy_typed_name(typed)
+  if @offices.any((_, other) => are_same_when_typed(other, name)) { fail Refusal.office_name_taken }
 
   id = OfficeId(@take_id())
   @offices[id] = name
@@ -20,12 +20,12 @@ pub fn Club.office_named(edit self, typed: Str) -> OfficeId {
   for id, other in @offices {
     invariant every earlier, its_name in @offices { _rest.has(earlier) or its_name != typed }
 
-    if are_same_name(other, typed) { return id }
+    if are_same_when_saved(other, typed) { return id }
   }
 
-  name = tidy_name(typed)
+  name = tidy_typed_name(typed)
   for id, other in @offices {
-    if look_alike(other, name) { return id }
+    if are_same_when_typed(other, name) { return id }
   }
 
   @add_office(name)
@@ -40,9 +40,9 @@ pub fn Club.rename_office(edit self, id: OfficeId, typed: Str) {
 
   if @offices.get(id) == typed { return }
 
-  name = tidy_name(typed)
+  name = tidy_typed_name(typed)
   if not @offices.has(id) { fail Refusal.not_found }
-  if @offices.any((other_id, other) => other_id != id and look_alike(other, name)) {
+  if @offices.any((other_id, other) => other_id != id and are_same_when_typed(other, name)) {
     fail Refusal.office_name_taken
   }
 
@@ -90,8 +90,8 @@ pub fn Club.change_member(edit self, id: MemberId, typed: Str, office: OfficeId)
 
 // Two members can't share a name, or the volunteer couldn't tell whose agreement she's recording.
 fn Club.unused_member_name(self, typed: Str, renamed: MemberId?) -> Text {
-  name = tidy_name(typed)
-  if @members.any((id, other) => renamed != id and look_alike(other.name, name)) {
+  name = tidy_typed_name(typed)
+  if @members.any((id, other) => renamed != id and are_same_when_typed(other.name, name)) {
     fail Refusal.member_name_taken
   }
 
