@@ -76,7 +76,7 @@ pub view ActiveCard(id: RingId, ring: Ring) {
     </footer>
   </RingCard>
   if @withdrawing is some(trade) {
-    <WithdrawalDialog id={id} trade={trade} on.close={@withdrawing = none}/>
+    <WithdrawalDialog key={trade.member} id={id} trade={trade} on.close={@withdrawing = none}/>
   }
 }
 

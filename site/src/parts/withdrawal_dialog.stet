@@ -1,74 +1,64 @@
 // Asks why someone is backing out of a ring, and shows what would follow before it's recorded.
-import time { Date }
 import widgets/dialog
 import ./replacements { Outlook }
 import ../rules/circle { Trade }
 import ../rules/club { Club }
 import ../rules/ids { RingId }
 import ../rules/plan
-import ../rules/refusal { Refusal }
-import ../rules/standing
+import ../rules/withdrawal { Withdrawal }
 import ../state
 import ../state/calendar
 import ../state/changes
 import ../words
 
-type Reason = declines | keeps_item | leaves
+fn record(name: Str, withdrawal: Withdrawal) {
+  news = "{name} withdrew from a ring."
+  _ = changes.attempt(news, (edit club, today) => withdrawal.apply(edit club, today))
+}
 
-fn withdraw(edit club: Club, ring: RingId, trade: Trade, reason: Reason, today: Date) {
-  match reason {
-    :declines => club.decline(ring, trade.member, today)
-    :keeps_item => club.withdraw_item(trade.gives, today)
-    :leaves => club.leave(trade.member, today)
+fn describe(withdrawal: Withdrawal, trade: Trade) -> Text {
+  match withdrawal {
+    :declines(_, _) => "no longer wants {words.owned_item(state.club, trade.gets)}"
+    :keeps_item(item) => "is taking {words.item_name(state.club, item)} off offer"
+    :leaves(_) => "is leaving the club, and any other rings"
   }
 }
 
-fn record(ring: RingId, trade: Trade, reason: Reason) {
-  news = "{words.short_name(state.club, trade.member)} withdrew from a ring."
-  _ = changes.attempt(news, (edit club, today) => withdraw(edit club, ring, trade, reason, today))
-}
-
-type Preview = possible(Club) | refused(Refusal)
-
-fn preview(take club: Club, ring: RingId, trade: Trade, reason: Reason, today: Date) -> Preview {
-  withdraw(edit club, ring, trade, reason, today) catch refusal { return :refused(refusal) }
-  :possible(club)
-}
-
 pub view WithdrawalDialog(id: RingId, trade: Trade, on.close) {
-  var reason = Reason.declines
+  live choices: List<Withdrawal> = [
+    :declines(id, trade.member),
+    :keeps_item(trade.gives),
+    :leaves(trade.member),
+  ]
+  var chosen = @choices[0]
   live name = words.short_name(state.club, trade.member)
-  live outcome = preview(state.club, id, trade, @reason, calendar.today)
+  live outcome = @chosen.preview(state.club, calendar.today)
 
   <dialog.Dialog aria-label="{@name} withdraws" on.close={on.close()}>
     <form
       on.submit={
-        record(id, trade, @reason)
+        record(copy @name, @chosen)
         on.close()
       }
     >
       <h2>"{@name} withdraws"</h2>
       <fieldset>
         <legend>"What has changed?"</legend>
-        for choice in Reason.all {
+        for choice in @choices key choice {
           <label>
             <input
               type="radio"
               name="reason"
-              checked={@reason == choice}
-              on.change={@reason = choice}
+              checked={@chosen == choice}
+              on.change={@chosen = choice}
             />
-            match choice {
-              :declines => "{@name} no longer wants {words.owned_item(state.club, trade.gets)}"
-              :keeps_item => "{@name} is taking {words.item_name(state.club, trade.gives)} off offer"
-              :leaves => "{@name} is leaving the club, and any other rings"
-            }
+            "{@name} {describe(choice, trade)}"
           </label>
         }
       </fieldset>
       <div class="preview" role="status">
         match @outcome {
-          :possible(after) => <Consequences after={after}/>
+          :possible(after, called_off) => <Consequences after={after} rings={called_off}/>
           :refused(refusal) => <p class="danger">{refusal.message}</p>
         }
       </div>
@@ -80,14 +70,13 @@ pub view WithdrawalDialog(id: RingId, trade: Trade, on.close) {
   </dialog.Dialog>
 }
 
-view Consequences(after: Club) {
-  live rings = standing.called_off_between(state.club, after)
+view Consequences(after: Club, rings: [RingId]) {
   live proposal = plan.propose(after)
 
-  subject = if @rings.size == 1 { "The ring" } else { "{@rings.size} rings" }
+  subject = if rings.size == 1 { "The ring" } else { "{rings.size} rings" }
 
   <strong>"{subject} will be called off, and then:"</strong>
-  for id in @rings {
+  for id in rings {
     <Outlook club={after} proposal={@proposal} circle={after.ring(id).circle}/>
   }
 }
