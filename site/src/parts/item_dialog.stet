@@ -121,7 +121,7 @@ fn draft_of(item: ItemId?) -> Draft {
     kind: listing.kind else "",
     note: listing.note,
     is_bulky: listing.is_bulky,
-    links: links.of(state.club, id),
+    links: links.of(state.club, state.standings, id),
   }
 }
 

@@ -1,16 +1,17 @@
 // The wishes to and from one item, as its form and the tables show them.
 import ./club { Club, Wish }
 import ./ids { ItemId }
+import ./standing { Standing }
 
 // An item's wishes in both directions. `takers` are the items whose owners would accept it.
 pub data Links { accepts: List<ItemId> = [], takers: List<ItemId> = [] }
 
 // Returns an item's wishes, leaving out the items that have been swapped or withdrawn.
-pub fn of(club: Club, id: ItemId) -> Links {
+pub fn of(club: Club, standings: Map<ItemId, Standing>, id: ItemId) -> Links {
   var found = Links {}
   for wish in club.wishes {
-    if wish.gives == id and is_around(club, wish.gets) { found.accepts.push(wish.gets) }
-    if wish.gets == id and is_around(club, wish.gives) { found.takers.push(wish.gives) }
+    if wish.gives == id and not standings[wish.gets].is_gone() { found.accepts.push(wish.gets) }
+    if wish.gets == id and not standings[wish.gives].is_gone() { found.takers.push(wish.gives) }
   }
 
   found
@@ -23,10 +24,6 @@ pub fn kinds_accepted(club: Club, id: ItemId) -> List<Text> {
   } else {
     none
   })
-}
-
-fn is_around(club: Club, id: ItemId) -> Bool {
-  not club.item(id).is_withdrawn and not club.is_swapped(id)
 }
 
 // Only the differences are saved, so a wish that the form didn't show is left as it is.

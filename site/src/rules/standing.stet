@@ -14,6 +14,7 @@ pub table Standing | label: Str {
 
 pub fn Standing.is_free(self) -> Bool { self is :waiting | :proposed }
 
+// A thing that's gone is left out of the pickers, the lists of wishes and the Map.
 pub fn Standing.is_gone(self) -> Bool { self is :swapped | :withdrawn }
 
 pub fn of_items(club: Club, plan: Plan) -> Map<ItemId, Standing> {

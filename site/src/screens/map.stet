@@ -79,7 +79,7 @@ fn sorted_items() -> List<ItemId> {
 }
 
 view Details(id: ItemId) {
-  live accepts = links.of(state.club, id).accepts
+  live accepts = links.of(state.club, state.standings, id).accepts
   live takers = state.trades.filter(wish => wish.gets == id).map(wish => wish.gives)
 
   standing = state.standings[id]

@@ -131,7 +131,7 @@ view Title(id: ItemId, on.edit) {
 }
 
 view Accepts(id: ItemId) {
-  live accepted = links.of(state.club, id).accepts
+  live accepted = links.of(state.club, state.standings, id).accepts
   live kinds = links.kinds_accepted(state.club, id)
 
   <ul class="wishes">
