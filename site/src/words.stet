@@ -43,7 +43,7 @@ pub fn people_in(club: Club, circle: Circle) -> Text {
   names(club, circle.trades.map(trade => trade.member))
 }
 
-pub fn kind_of(circle: Circle) -> Str {
+pub fn size_label(circle: Circle) -> Str {
   match circle.size() {
     2 => "Direct swap"
     3 => "Ring of three"

@@ -18,7 +18,7 @@ pub view ProposalCard(circle: Circle) {
 
   <RingCard circle={circle} class="proposal">
     view drawing() {
-      <RingDiagram circle={circle} caption={words.kind_of(circle)}/>
+      <RingDiagram circle={circle} caption={words.size_label(circle)}/>
     }
     view badges() {
       if standing.is_replacement(state.club, circle) {

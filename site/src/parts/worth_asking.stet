@@ -27,12 +27,12 @@ view QuestionRow(question: Question) {
   name = words.short_name(state.club, state.club.item(wish.gives).owner)
   trade =
     "{words.owned_item(state.club, wish.gets)} for their {words.item_name(state.club, wish.gives)}"
-  kind = unicode.lower(words.kind_of(question.circle))
+  size = unicode.lower(words.size_label(question.circle))
 
   <li>
     <p class="question">"Would {name} take {trade}?"</p>
     <p class="muted">
-      "That would make a {kind} for {words.people_in(state.club, question.circle)}."
+      "That would make a {size} for {words.people_in(state.club, question.circle)}."
     </p>
     <div class="row">
       <button

@@ -42,8 +42,6 @@ pub fn Circle.of(offers: [(MemberId, ItemId)]) -> Circle? {
 
 pub fn Circle.size(self) -> Size { @trades.size }
 
-pub fn Circle.is_direct(self) -> Bool { @trades.size == 2 }
-
 pub fn Circle.has_member(self, member: MemberId) -> Bool {
   @trades.any(trade => trade.member == member)
 }

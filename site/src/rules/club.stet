@@ -8,7 +8,7 @@ part club_requests
 part club_cover
 part club_rings
 part club_withdrawals
-part club_changes
+part club_specs
 
 import json { Json }
 import time { Date }
