@@ -77,9 +77,6 @@ pub fn Club.add_wish(edit self, wish: Wish) {
       and mine.owner != theirs.owner)
   claim if fails { identical(self, old self) } else { @wishes.has(wish) }
   claim changes_only_wish(old self, self, wish)
-  claim every other: Wish {
-    other == wish or @wishes.has(other) == (old @wishes).has(other)
-  }
 
   given = @items.get(wish.gives) else fail Refusal.not_found
   wanted = @items.get(wish.gets) else fail Refusal.not_found

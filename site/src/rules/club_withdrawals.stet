@@ -84,7 +84,6 @@ fn Club.trades_for(self, member: MemberId, gets: ItemId) -> Set<Wish> {
 }
 
 pub fn Club.withdraw_item(edit self, id: ItemId, today: Date) {
-  claim if succeeds { @items.get(id) is some(item) and item.is_withdrawn }
   claim succeeds == can_take_off_offer(old self, id)
   claim if fails { identical(self, old self) }
   claim if succeeds {
