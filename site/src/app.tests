@@ -1,7 +1,42 @@
 import test_tabs { css, open_blank_tab, open_tab }
-import ./page_helpers { begin_thing, enter_member, enter_thing, pick_in, tick }
+import ./page_helpers { begin_thing, enter_member, enter_thing, open_thing, pick_in, tick }
 
 with test_tabs
+
+test "the example in README.md runs as it's shown" {
+  tab = open_tab("/")
+  tab.click("Start your own")
+  expect tab.is_visible("Nobody is waiting for a swap")
+
+  people = ["Ana", "Ben", "Cy"]
+  for name in people {
+    enter_member(tab, name, "Leeds")
+    expect tab.is_visible("Added {name}.")
+  }
+
+  for (owner, thing) in [("Ana", "Bike"), ("Ben", "Tent"), ("Cy", "Guitar")] {
+    enter_thing(tab, owner, thing)
+    expect tab.is_visible("Added {thing}.")
+  }
+
+  for (thing, accepted) in [("Bike", "Tent"), ("Tent", "Guitar"), ("Guitar", "Bike")] {
+    open_thing(tab, thing)
+    pick_in(tab, "Would accept for it", accepted)
+    tab.click("Save")
+    expect tab.is_visible("Changed {thing}.")
+  }
+
+  tab.click("Proposals")
+  expect tab.is_visible("Everyone who’s waiting can swap") and tab.is_visible("Ring of three")
+  tab.click("Start ring for Ana, Ben and Cy")
+  expect tab.is_visible("Started a ring for Ana, Ben and Cy.")
+
+  tick(tab, people, "agreed")
+  expect tab.is_visible("Everyone has agreed, so the ring is final.")
+  tick(tab, people, "handed over")
+  expect tab.is_visible("🎉 Everything has changed hands. The ring is complete.")
+  expect tab.texts(css(".history li p")) == ["Ana got Tent, Ben got Guitar, Cy got Bike."]
+}
 
 test "a volunteer goes from an empty club to a completed ring" {
   tab = open_tab("/")

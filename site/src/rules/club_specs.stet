@@ -1,5 +1,5 @@
-// The terms that the claims in the club's other parts are written in: when a change is allowed, what
-// it records, and what it leaves alone. There's one lemma too, and none of this ever runs.
+// The terms that the claims in the club's other parts are written in: when a change is allowed,
+// what it records, and what it leaves alone. There's one lemma too, and none of this ever runs.
 part of club
 
 spec fn keeps_people(was: Club, now: Club) -> Bool {
